@@ -1,0 +1,39 @@
+// Who may do what. A server holds one network, and everyone who's signed in may read all of it.
+import error
+import server/saved_state { Tx }
+
+// server/members stores a role as its rank.
+pub table Role  | rank: Int {
+  planner       | 0
+  surveyor      | 1
+  administrator | 2
+}
+
+pub fn role_with_rank(rank: Int) -> Role {
+  match rank {
+    0 => :planner
+    1 => :surveyor
+    2 => :administrator
+    else => panic("only the ranks of roles are stored")
+  }
+}
+
+pub type Action = define_properties
+
+table role_may(role: Role, action: Action) -> Bool {
+  :administrator | _ => true
+  _              | _ => false
+}
+
+// A change that's made for nobody, such as a failed login, has rank 0 but no role.
+pub fn may(tx: Tx, action: Action) -> Bool {
+  not tx.user_id.is_empty() and role_may(role_with_rank(tx.role), action)
+}
+
+pub fn permit(tx: Tx, action: Action) {
+  if not may(tx, action) {
+    fail error.forbidden("your role can't do that", code: "not_allowed")
+  }
+}
+
+expect Role.all.all(role => role_with_rank(role.rank) == role)
