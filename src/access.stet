@@ -1,5 +1,6 @@
 // Who may do what. A server holds one network, and everyone who's signed in may read all of it.
 import error
+import server/members
 import server/saved_state { Tx }
 
 // server/members stores a role as its rank.
@@ -18,7 +19,7 @@ pub fn role_with_rank(rank: Int) -> Role {
   }
 }
 
-pub type Action = define_properties
+pub type Action = manage_people | define_properties
 
 table role_may(role: Role, action: Action) -> Bool {
   :administrator | _ => true
@@ -34,6 +35,16 @@ pub fn permit(tx: Tx, action: Action) {
   if not may(tx, action) {
     fail error.forbidden("your role can't do that", code: "not_allowed")
   }
+}
+
+// An administrator may change anyone's account but their own, so there's always one left.
+pub fn permit_account_change(tx: Tx, member_id: Str) -> members.Permission {
+  permit(tx, :manage_people)
+  if member_id == tx.user_id {
+    fail error.forbidden("ask another administrator to change your account", code: "own_account")
+  }
+
+  members.allowed_by_app()
 }
 
 expect Role.all.all(role => role_with_rank(role.rank) == role)
