@@ -1,0 +1,173 @@
+// A track gives every spot along a line exactly one value. Spot x is the centimeter that starts x
+// centimeters from the start.
+
+// The spots from `from` up to `to`, which isn't included.
+pub data Run<V> { from: Size, to: Size, value: V }
+
+pub type Track<V: Key + Copy + Owned> { pub readonly runs: List<Run<V>>, pub readonly length: Size }
+  // The runs cover the line with no gaps and no overlaps.
+  claim @length == if @runs.is_empty() { 0 } else { @runs[@runs.size - 1].to }
+  claim @runs.is_empty() or @runs[0].from == 0
+  claim every run in @runs { run.from < run.to <= @length }
+  claim every i in 1..@runs.size { @runs[i - 1].to == @runs[i].from }
+
+  // Touching runs with equal values are joined.
+  claim every i in 1..@runs.size { @runs[i - 1].value != @runs[i].value }
+
+// The position of the run that holds a spot.
+pub spec fn Track.run_at(self, spot: Int) -> Int {
+  opaque
+
+  require 0 <= spot < @length
+  claim 0 <= result < @runs.size and @runs[result].from <= spot < @runs[result].to
+
+  @runs.find_where(run => spot < run.to) else 0
+}
+
+pub spec fn Track.at(self, spot: Int) -> V {
+  require 0 <= spot < @length
+
+  @runs[@run_at(spot)].value
+}
+
+pub proof fn runs_are_in_order<V: Key + Copy + Owned>(track: Track<V>, i: Int, j: Int) {
+  require 0 <= i < j < track.runs.size
+  decreases j - i
+  claim track.runs[i].to <= track.runs[j].from
+
+  if i + 1 < j { runs_are_in_order(track, i, j - 1) }
+}
+
+// No spot is in two runs.
+pub proof fn runs_are_apart<V: Key + Copy + Owned>(track: Track<V>) {
+  claim every i, run in track.runs {
+    every spot in run.from..run.to { track.run_at(spot) == i }
+  }
+
+  prove every j in 0..track.runs.size {
+    every i in 0..j { track.runs[i].to <= track.runs[j].from }
+  } by {
+    runs_are_in_order(track, i, j)
+  }
+}
+
+pub fn empty<V: Key + Copy + Owned>() -> Track<V> {
+  claim result.length == 0
+
+  Track { runs: [], length: 0 }
+}
+
+// Lengthens the track to `to`, and gives the new spots this value.
+pub fn Track.extend_to(edit self, to: Size, take value: V) {
+  require @length <= to
+  claim @length == to
+  claim every spot in 0..old @length { @at(spot) == (old self).at(spot) }
+  claim every spot in old @length..to { @at(spot) == old value }
+
+  if to == @length { return }
+  count = @runs.size
+  if count > 0 and @runs[count - 1].value == value {
+    @runs[count - 1].to = to
+  } else {
+    @runs.push(Run { from: @length, to, value })
+  }
+
+  @length = to
+  proof runs_are_apart(self)
+}
+
+// Adds the spots of `source` from `from` up to `to` at the end.
+pub fn Track.append(edit self, source: Track<V>, from: Size, to: Size) {
+  require from <= to <= source.length
+  claim @length == old @length + to - from
+  claim every spot in 0..old @length { @at(spot) == (old self).at(spot) }
+  claim every spot in old @length..@length { @at(spot) == source.at(spot - old @length + from) }
+
+  proof runs_are_apart(source)
+  start = @length
+  for i, run in source.runs {
+    invariant @length
+      == start + (if i == 0 { 0 } else { max(min(source.runs[i - 1].to, to) - from, 0) })
+    invariant every spot in 0..start { @at(spot) == (old self).at(spot) }
+    invariant every spot in start..@length { @at(spot) == source.at(spot - start + from) }
+
+    if from < run.to and run.from < to { @extend_to(start + min(run.to, to) - from, run.value) }
+  }
+}
+
+pub fn filled<V: Key + Copy + Owned>(length: Size, take value: V) -> Track<V> {
+  claim result.length == length
+  claim every spot in 0..length { result.at(spot) == old value }
+
+  var track = empty<V>()
+  track.extend_to(length, value)
+  track
+}
+
+// Changes the value of each spot from `from` up to `to`.
+pub fn Track.change(edit self, from: Size, to: Size, f: pure fn(V) -> V) {
+  require from <= to <= @length
+  claim @length == old @length
+  claim every spot in 0..@length {
+    @at(spot) == if from <= spot < to { f((old self).at(spot)) } else { (old self).at(spot) }
+  }
+
+  var part = empty<V>(), changed = empty<V>()
+  part.append(self, from, to)
+  changed.append(self, 0, from)
+  changed.append(part.map(f), 0, part.length)
+  changed.append(self, to, @length)
+  self = changed
+}
+
+pub fn Track.map<V, W: Key + Copy + Owned>(self, f: pure fn(V) -> W) -> Track<W> {
+  claim result.length == @length
+  claim every spot in 0..@length { result.at(spot) == f(@at(spot)) }
+
+  proof runs_are_apart(self)
+  var mapped = empty<W>()
+  for i, run in @runs {
+    invariant mapped.length == if i == 0 { 0 } else { @runs[i - 1].to }
+    invariant every spot in 0..mapped.length { mapped.at(spot) == f(@at(spot)) }
+
+    mapped.extend_to(run.to, f(run.value))
+  }
+
+  mapped
+}
+
+// Lays two tracks side by side, and works out each spot's value from theirs.
+pub fn Track.combine<V, U: Key + Copy + Owned, W: Key + Copy + Owned>(
+  self,
+  other: Track<U>,
+  f: pure fn(V, U) -> W,
+) -> Track<W> {
+  require other.length == @length
+  claim result.length == @length
+  claim every spot in 0..@length { result.at(spot) == f(@at(spot), other.at(spot)) }
+
+  proof {
+    runs_are_apart(self)
+    runs_are_apart(other)
+  }
+
+  var combined = empty<W>(), i = 0, j = 0
+  while combined.length < @length {
+    invariant combined.length <= @length
+    invariant if combined.length < @length {
+      0 <= i < @runs.size
+        and @runs[i].from <= combined.length < @runs[i].to
+        and 0 <= j < other.runs.size
+        and other.runs[j].from <= combined.length < other.runs[j].to
+    }
+
+    invariant every spot in 0..combined.length { combined.at(spot) == f(@at(spot), other.at(spot)) }
+
+    to = min(@runs[i].to, other.runs[j].to)
+    combined.extend_to(to, f(@runs[i].value, other.runs[j].value))
+    if @runs[i].to == to { i += 1 }
+    if other.runs[j].to == to { j += 1 }
+  }
+
+  combined
+}
