@@ -16,6 +16,13 @@ pub type Number = Int where -999_999_999_999_999 <= it <= 999_999_999_999_999
 pub type Value = number(Number) | text(Label)
 pub Value is Json { tag = :untagged }
 
+pub fn Value.sort_key(self) -> (Int, Text) {
+  match self {
+    :number(number) => (number, "")
+    :text(label) => (0, label)
+  }
+}
+
 pub type Shape = stretch | point
 
 // The part of a definition that decides how a property is kept on a pipe.

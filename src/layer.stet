@@ -1,0 +1,178 @@
+// A layer is what's known of one property along one pipe.
+//
+// For a property of stretches, a spot is a centimeter of pipe. For one of points, it's a mark at a
+// whole number of centimeters. Both ends of the pipe have a mark, so there's one spot more.
+import ./property { Form, Shape, Value }
+import ./track { Track }
+
+// The values at one spot, in ascending order. There are none where the property is unknown.
+pub type Values = List<Value>
+
+pub type Layer { pub readonly form: Form, pub readonly track: Track<Values> }
+  // A single-valued property never has two values at the same spot.
+  claim if @form.single_valued {
+    every run in @track.runs { run.value.size <= 1 }
+  }
+
+pub fn spot_count(shape: Shape, pipe_length: Size) -> Size {
+  if shape is :point { pipe_length + 1 } else { pipe_length }
+}
+
+pub spec fn Layer.at(self, spot: Int) -> [Value] {
+  if 0 <= spot < @track.length { @track.at(spot) } else { [] }
+}
+
+// Carries a fact about every spot over to every run.
+proof fn runs_hold_what_spots_do(values: Track<Values>) {
+  claim every run in values.runs { run.value == values.at(run.from) }
+
+  track.runs_are_apart(values)
+}
+
+pub fn unknown(form: Form, pipe_length: Size) -> Layer {
+  claim result.form == form and result.track.length == spot_count(form.shape, pipe_length)
+  claim every spot: Int { result.at(spot).is_empty() }
+
+  blank = track.filled(spot_count(form.shape, pipe_length), Values())
+  proof runs_hold_what_spots_do(blank)
+  Layer { form, track: blank }
+}
+
+pub fn Layer.is_blank(self) -> Bool {
+  claim if result {
+    every spot: Int { @at(spot).is_empty() }
+  }
+
+  @track.runs.all(run => run.value.is_empty())
+}
+
+// `record` replaces the value of a single-valued property, and adds to those of any other.
+pub type Edit = record(Value) | erase(Value) | erase_all
+
+// Whether a spot has `value` after an edit, given whether it had it before.
+pub spec fn has_after(change: Edit, form: Form, value: Value, had_it: Bool) -> Bool {
+  match change {
+    :record(recorded) => value == recorded or (had_it and not form.single_valued)
+    :erase(erased) => had_it and value != erased
+    :erase_all => false
+  }
+}
+
+fn edited(values: Values, change: Edit, form: Form) -> Values {
+  claim every value: Value {
+    result.has(value) == has_after(change, form, value, values.has(value))
+  }
+
+  claim if form.single_valued and values.size <= 1 { result.size <= 1 }
+
+  match change {
+    :record(value) if form.single_valued => [value]
+    :record(value) if values.has(value) => values
+    :record(value) => (values + [value]).sorted_by(each => each.sort_key())
+    :erase(value) => values.filter(each => each != value)
+    :erase_all => []
+  }
+}
+
+// Edits the spots from `from` up to `to`.
+pub fn Layer.apply(edit self, from: Size, to: Size, change: Edit) {
+  require from <= to <= @track.length
+  claim @form == old @form and @track.length == old @track.length
+  claim every spot: Int { from <= spot < to or @at(spot) == (old self).at(spot) }
+  claim every spot in from..to {
+    every value: Value {
+      @at(spot).has(value) == has_after(change, @form, value, (old self).at(spot).has(value))
+    }
+  }
+
+  form = @form
+  @track.change(from, to, values => edited(values, change, form))
+  proof runs_hold_what_spots_do(@track)
+}
+
+pub data Stretch { from: Size, to: Size, value: Value }
+
+// The stretch has its value all the way, and can't be made longer at either end.
+pub spec fn Layer.is_whole_stretch(self, stretch: Stretch) -> Bool {
+  Stretch { from, to, value } = stretch
+  from < to
+    and (every spot in from..to { @at(spot).has(value) })
+    and not @at(from - 1).has(value)
+    and not @at(to).has(value)
+}
+
+pub spec fn is_listed(stretches: [Stretch], value: Value, spot: Int) -> Bool {
+  any stretch in stretches { stretch.value == value and stretch.from <= spot < stretch.to }
+}
+
+// Lists each value's stretches, in order of where they start. A stretch goes on for as long as its
+// value does, whatever other values come and go beside it.
+pub fn Layer.stretches(self) -> List<Stretch> {
+  claim every stretch in result { @is_whole_stretch(stretch) }
+  claim every spot in 0..@track.length {
+    every value in @at(spot) { is_listed(result, value, spot) }
+  }
+
+  proof track.runs_are_apart(@track)
+  runs = @track.runs
+  var found = List<Stretch>()
+  for i, run in runs {
+    invariant every stretch in found { @is_whole_stretch(stretch) }
+    invariant every k in 0..i {
+      every value in runs[k].value { is_listed(found, value, runs[k].from) }
+    }
+
+    for j, value in run.value {
+      invariant every stretch in found { @is_whole_stretch(stretch) }
+      invariant every k in 0..i {
+        every earlier in runs[k].value { is_listed(found, earlier, runs[k].from) }
+      }
+
+      invariant every k in 0..j { is_listed(found, run.value[k], run.from) }
+
+      if i > 0 and runs[i - 1].value.has(value) {
+        proof listed_to_its_end(self, found, value, i - 1, run.from)
+      } else {
+        found.push(Stretch { from: run.from, to: @end_of(value, i), value })
+      }
+    }
+  }
+
+  prove every spot in 0..@track.length {
+    every value in @at(spot) { is_listed(found, value, spot) }
+  } by {
+    listed_to_its_end(self, found, value, @track.run_at(spot), spot)
+  }
+
+  found
+}
+
+// A whole stretch that has the start of a run goes on for as long as its value does.
+proof fn listed_to_its_end(layer: Layer, found: [Stretch], value: Value, i: Int, spot: Int) {
+  require 0 <= i < layer.track.runs.size and layer.track.runs[i].value.has(value)
+  require every stretch in found { layer.is_whole_stretch(stretch) }
+  require is_listed(found, value, layer.track.runs[i].from)
+  require layer.track.runs[i].from <= spot <= layer.track.runs[i].to and layer.at(spot).has(value)
+  claim is_listed(found, value, spot)
+
+  track.runs_are_apart(layer.track)
+}
+
+// Returns where a value ends, starting from a run that has it.
+fn Layer.end_of(self, value: Value, first: Size) -> Size {
+  require first < @track.runs.size and @track.runs[first].value.has(value)
+  claim @track.runs[first].from < result and not @at(result).has(value)
+  claim every spot in @track.runs[first].from..result { @at(spot).has(value) }
+
+  proof track.runs_are_apart(@track)
+  runs = @track.runs
+  var last = first
+  while last + 1 < runs.size and runs[last + 1].value.has(value) {
+    invariant last < runs.size and runs[first].from < runs[last].to
+    invariant every spot in runs[first].from..runs[last].to { @at(spot).has(value) }
+
+    last += 1
+  }
+
+  runs[last].to
+}
