@@ -19,11 +19,12 @@ pub fn role_with_rank(rank: Int) -> Role {
   }
 }
 
-pub type Action = manage_people | define_properties
+pub type Action = manage_people | define_properties | survey | delete_pipes
 
 table role_may(role: Role, action: Action) -> Bool {
-  :administrator | _ => true
-  _              | _ => false
+  :administrator | _       => true
+  :surveyor      | :survey => true
+  _              | _       => false
 }
 
 // A change that's made for nobody, such as a failed login, has rank 0 but no role.

@@ -2,6 +2,7 @@
 //
 // For a property of stretches, a spot is a centimeter of pipe. For one of points, it's a mark at a
 // whole number of centimeters. Both ends of the pipe have a mark, so there's one spot more.
+import server/store
 import ./property { Form, Shape, Value }
 import ./track { Track }
 
@@ -13,6 +14,8 @@ pub type Layer { pub readonly form: Form, pub readonly track: Track<Values> }
   claim if @form.single_valued {
     every run in @track.runs { run.value.size <= 1 }
   }
+
+pub Layer is store.Row
 
 pub fn spot_count(shape: Shape, pipe_length: Size) -> Size {
   if shape is :point { pipe_length + 1 } else { pipe_length }

@@ -11,12 +11,14 @@ import server/members
 import server/saved_state
 import ./access { Role }
 import ./accounts
+import ./pipe_routes
 import ./property_routes
 import ./state { database }
 
 fn add_routes(edit router: http.Router<Text>) {
   accounts.add_routes(edit router)
   property_routes.add_routes(edit router)
+  pipe_routes.add_routes(edit router)
   router.health("/healthz", () => true)
 }
 

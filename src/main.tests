@@ -1,7 +1,7 @@
 // These tests run the real server on a simulated network, disk and clock.
 import tasks
 import server/scenarios { anonymous, kill, start }
-import ./scenes { add_person, first_administrator, hire, log_in, material }
+import ./scenes { add_person, add_pipe, first_administrator, hire, log_in, material }
 
 with scenarios
 
@@ -76,5 +76,26 @@ test "a person replaces the password that they were given" {
     expect sam.put("/me/password", passwords).status() == 200
     expect anonymous().post("/login", `{"name":"sam","password":"sam password"}`).status() == 401
     expect anonymous().post("/login", `{"name":"sam","password":"only Sam knows"}`).status() == 200
+  })
+}
+
+test "pipes are registered, renamed, listed by name and deleted" {
+  with_server(() => {
+    ada = log_in("ada")
+    sam = hire(ada, "sam", "surveyor")
+    mill = add_pipe(sam, "Mill Lane", 500)
+    _ = add_pipe(sam, "High Street", 1_000)
+    expect sam.post("/pipes", `{"name":"Mill Lane","length_cm":1}`).text_at("error") == "taken"
+    expect sam.post("/pipes", `{"name":"Nothing","length_cm":0}`).status() == 400
+    expect sam.patch(mill, `{"name":"High Street"}`).text_at("error") == "taken"
+    expect sam.patch(mill, `{"name":"Mill Road"}`).int_at("length_cm") == 500
+
+    first = sam.get("/pipes?limit=1")
+    expect first.text_at("pipes.0.name") == "High Street"
+    expect sam.get("/pipes?from={first.text_at("next")}").text_at("pipes.0.name") == "Mill Road"
+
+    expect sam.delete(mill).status() == 403
+    expect ada.delete(mill).status() == 204
+    expect sam.get(mill).status() == 404
   })
 }

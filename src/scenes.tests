@@ -24,3 +24,9 @@ pub const material = `
   {"name":"material","shape":"stretch","must_cover":true,
     "values":{"type":"choice","choices":["iron","steel","plastic"]}}
   `
+
+// Returns the new pipe's path.
+pub fn add_pipe(surveyor: TestClient, name: Str, length: Int) -> Text {
+  added = surveyor.post("/pipes", json.object().put("name", name).put("length_cm", length).finish())
+  "/pipes/{added.text_at("id")}"
+}

@@ -1,23 +1,44 @@
 // The stored data, and the rules that every change to it has to pass.
+import error
 import server/saved_state { Tx }
 import server/store
 import ./access
+import ./pipe { Pipe }
 import ./property { Property }
 
+pub data PipeIndexes { name: store.Index<Text>, property: store.Index<Text> }
+
+pub PipeIndexes is store.Indexes<Text, Pipe> {
+  fn add_keys(edit self, _id: Text, row: Pipe) {
+    @name.add_unique(row.name)
+    for name, _ in row.survey.layers { @property.add(name) }
+  }
+}
+
 pub type State {
-  pub properties: store.Table<Text, Property> = store.Table(),  // by name
+  pub properties: store.Table<Text, Property> = store.Table(),                      // by name
+  pub pipes: store.Table<Text, Pipe, store.InMemory, PipeIndexes> = store.Table(),  // by id
 }
 
 pub State is store.Tables
 
 pub const database = saved_state.Database<State>.new()
 
+pub fn State.save_pipe(edit self, id: Text, take saved: Pipe) {
+  if @pipes.has_conflict(id, saved) {
+    fail error.conflict("another pipe has that name", code: "taken")
+  }
+
+  @pipes.put(id, saved)
+}
+
 pub State is saved_state.Stored {
   keeps_members = true
 
   fn rules(before: State, after: State, edit tx: Tx) {
-    State { properties: _ } = after  // A new table won't compile until it's listed here.
+    State { properties: _, pipes: _ } = after  // A new table won't compile until it's listed here.
     property_rules(before, after, edit tx)
+    pipe_rules(before, after, edit tx)
   }
 }
 
@@ -31,4 +52,20 @@ fn property_rules(before: State, after: State, edit tx: Tx) {
     after.properties.size() <= 1_000,
     message: "There are too many properties.",
   )
+}
+
+fn pipe_rules(before: State, after: State, edit tx: Tx) {
+  by_surveyor = after.pipes.all_changes(before.pipes, (_, _, saved) => {
+    access.may(tx, if saved is none { :delete_pipes } else { :survey })
+  })
+
+  tx.guard_rule("only surveyors change pipes, and only administrators delete them", by_surveyor)
+
+  // With the claim on Layer, this keeps a single-valued property from having two values.
+  as_defined = after.pipes.all_changes(before.pipes, (_, _, saved) => {
+    layers = (saved else return true).survey.layers
+    layers.all((name, each) => after.properties.get(name)?.form == each.form)
+  })
+
+  tx.guard_rule("a pipe keeps each property in the form that it's defined with", as_defined)
 }

@@ -1,6 +1,8 @@
 // A track gives every spot along a line exactly one value. Spot x is the centimeter that starts x
 // centimeters from the start.
 
+import server/store
+
 // The spots from `from` up to `to`, which isn't included.
 pub data Run<V> { from: Size, to: Size, value: V }
 
@@ -13,6 +15,8 @@ pub type Track<V: Key + Copy + Owned> { pub readonly runs: List<Run<V>>, pub rea
 
   // Touching runs with equal values are joined.
   claim every i in 1..@runs.size { @runs[i - 1].value != @runs[i].value }
+
+pub Track<V: store.Row> is store.Row
 
 // The position of the run that holds a spot.
 pub spec fn Track.run_at(self, spot: Int) -> Int {

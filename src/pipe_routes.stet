@@ -1,0 +1,75 @@
+// The routes by which surveyors register pipes.
+import error
+import json { Json }
+import server/http { Created, Reply, Request, Response, SignedIn }
+import server/verbs { Verbs }
+import ./access
+import ./pipe { Pipe }
+import ./property { Label }
+import ./state { database }
+import ./survey { Length, Survey }
+
+pub fn add_routes(edit router: http.Router<Text>) {
+  router.write("POST /pipes", register)
+  router.read("GET /pipes", list)
+  router.read("GET /pipes/:id", show)
+  router.write("PATCH /pipes/:id", rename)
+  router.write("DELETE /pipes/:id", delete)
+}
+
+pub data Summary { id: Text, name: Text, length_cm: Int }
+pub Summary is Json
+
+pub fn summary(id: Str, shown: Pipe) -> Summary {
+  Summary { id, name: shown.name, length_cm: shown.survey.length }
+}
+
+data NewPipe is Json { name: Label, length_cm: Length }
+
+fn register(caller: SignedIn<Text>, request: Request, new: NewPipe) -> Response {
+  database.write(request, caller, (state, tx) => {
+    access.permit(tx, :survey)
+    id = tx.new_id()
+    added = Pipe { name: new.name, survey: Survey(new.length_cm) }
+    state.save_pipe(id, added)
+    Created(summary(id, added)).respond()
+  })
+}
+
+pub type PageSize = Int where 1 <= it <= 1_000
+data Wanted is http.Query { from: Text = "", limit: PageSize = 100 }
+
+data Pipes { pipes: List<Summary>, next: Text? }
+Pipes is Json { writes_null = true }
+
+fn list(_: SignedIn<Text>, request: Request, wanted: Wanted) -> Pipes {
+  database.read(request, state => {
+    by_name = state.pipes.all_by(it => it.name)
+    page = by_name.page(wanted.from, wanted.limit, (id, each) => summary(id, each))
+    Pipes { pipes: page.items, next: page.next }
+  })
+}
+
+fn show(_: SignedIn<Text>, request: Request, id: Str) -> Summary {
+  database.read(request, state => summary(id, error.found(state.pipes.get(id))))
+}
+
+data NewName is Json { name: Label }
+
+fn rename(caller: SignedIn<Text>, request: Request, id: Str, new: NewName) -> Response {
+  database.write(request, caller, (state, tx) => {
+    access.permit(tx, :survey)
+    renamed = Pipe { ..error.found(state.pipes.get(id)), name: new.name }
+    state.save_pipe(id, renamed)
+    http.json_of(200, summary(id, renamed))
+  })
+}
+
+fn delete(caller: SignedIn<Text>, request: Request, id: Str) -> Response {
+  database.write(request, caller, (state, tx) => {
+    access.permit(tx, :delete_pipes)
+    if not state.pipes.has(id) { fail error.not_found() }
+    state.pipes.remove(id)
+    http.empty(204)
+  })
+}
