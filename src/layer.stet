@@ -93,6 +93,24 @@ pub fn Layer.apply(edit self, from: Size, to: Size, change: Edit) {
   proof runs_hold_what_spots_do(@track)
 }
 
+// Lists each value at each mark, for a property of points. Points are never joined.
+pub fn Layer.points(self) -> List<(Size, Value)> {
+  var found = List<(Size, Value)>()
+  for run in @track.runs {
+    if run.value.is_empty() { continue }
+    for mark in run.from..run.to {
+      for value in run.value { found.push((mark, value)) }
+    }
+  }
+
+  found
+}
+
+// Counts each point, and each value of each run of a stretch.
+pub fn Layer.value_count(self) -> Int {
+  @track.runs.sum(run => run.value.size * if @form.shape is :point { run.to - run.from } else { 1 })
+}
+
 pub data Stretch { from: Size, to: Size, value: Value }
 
 // The stretch has its value all the way, and can't be made longer at either end.

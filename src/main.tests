@@ -1,7 +1,10 @@
 // These tests run the real server on a simulated network, disk and clock.
 import tasks
 import server/scenarios { anonymous, kill, start }
-import ./scenes { add_person, add_pipe, first_administrator, hire, log_in, material }
+import ./scenes {
+  add_person, add_pipe, first_administrator, hire, log_in, material, erase, record, recorded,
+  records_json, set_up_network,
+}
 
 with scenarios
 
@@ -97,5 +100,63 @@ test "pipes are registered, renamed, listed by name and deleted" {
     expect sam.delete(mill).status() == 403
     expect ada.delete(mill).status() == 204
     expect sam.get(mill).status() == 404
+  })
+}
+
+test "a later record replaces a single value, and equal stretches are joined" {
+  with_server(() => {
+    sam = set_up_network(log_in("ada"))
+    pipe = add_pipe(sam, "High Street", 1_000)
+    expect record(sam, pipe, "valve 1000 gate, material 0-400 iron, material 400-900 iron").status()
+      == 200
+    expect recorded(sam, pipe) == records_json("material 0-900 iron, valve 1000 gate")
+
+    expect record(sam, pipe, "material 100-200 steel, valve 1000 ball, valve 999 ball").status()
+      == 200
+    expect recorded(sam, pipe) == records_json(
+      "material 0-100 iron, material 100-200 steel, material 200-900 iron, valve 999 ball, valve 1000 ball"
+    )
+
+    expect erase(sam, pipe, "material 0-1000 iron, valve 999").status() == 200
+    expect recorded(sam, pipe) == records_json("material 100-200 steel, valve 1000 ball")
+  })
+}
+
+test "one bad record refuses its whole batch" {
+  with_server(() => {
+    sam = set_up_network(log_in("ada"))
+    pipe = add_pipe(sam, "High Street", 1_000)
+    for (bad, code) in [
+      ("color 0-5 red", "no_such_property"),
+      ("material 0-1001 iron", "bad_place"),
+      ("material 5-5 iron", "bad_place"),
+      ("material 6-5 iron", "bad_place"),
+      ("material 5 iron", "bad_place"),
+      ("valve 0-5 gate", "bad_place"),
+      ("valve 1001 gate", "bad_place"),
+      ("material 0-5 wood", "bad_value"),
+      ("material 0-5", "bad_value"),
+      ("laid 0-5 1799", "bad_value"),
+      ("defect 0-5 7", "bad_value"),
+    ] {
+      refused = record(sam, pipe, "laid 0-1000 1931, {bad}")
+      expect refused.status() == 400 and refused.text_at("error") == code
+      expect refused.text_at("field") == "records[1]"
+    }
+
+    expect recorded(sam, pipe) == "[]"
+  })
+}
+
+test "surveyors who record at the same time lose nothing" {
+  with_server(() => {
+    sam = set_up_network(log_in("ada"))
+    pipe = add_pipe(sam, "High Street", 300)
+    statuses = simulate(only: [], () => tasks.map_index(3, i => {
+      record(sam, pipe, "material {i * 100}-{i * 100 + 100} iron").status()
+    }))
+
+    expect statuses == [200, 200, 200]
+      and recorded(sam, pipe) == records_json("material 0-300 iron")
   })
 }

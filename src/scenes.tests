@@ -1,6 +1,6 @@
 // Helpers for the tests that run the real server on a simulated network, disk and clock.
 import json
-import server/scenarios { TestClient, anonymous, as_user }
+import server/scenarios { Reply, TestClient, anonymous, as_user }
 
 pub const first_administrator: List<Text> = ["ADMIN_NAME=ada", "ADMIN_PASSWORD=ada password"]
 
@@ -29,4 +29,55 @@ pub const material = `
 pub fn add_pipe(surveyor: TestClient, name: Str, length: Int) -> Text {
   added = surveyor.post("/pipes", json.object().put("name", name).put("length_cm", length).finish())
   "/pipes/{added.text_at("id")}"
+}
+
+// Defines the sample properties, and returns a surveyor.
+pub fn set_up_network(administrator: TestClient) -> TestClient {
+  for definition in [
+    material,
+    `{"name":"surface","shape":"stretch","values":{"type":"choice","choices":["pavement","grass"]}}`,
+    `{"name":"laid","shape":"stretch","unit":"year","values":{"type":"number","min":1800}}`,
+    `{"name":"defect","shape":"stretch","single_valued":false,"values":{"type":"text"}}`,
+    `{"name":"valve","shape":"point","values":{"type":"choice","choices":["gate","ball"]}}`,
+  ] {
+    expect administrator.post("/properties", definition).status() == 201
+  }
+
+  hire(administrator, "sam", "surveyor")
+}
+
+// Turns "material 0-50 iron, valve 20 gate" into records. One may have no value.
+pub fn records_json(written: Str) -> Text {
+  records = written.split(',').filter_map(each => {
+    words = each.words().list()
+    (first, second) = (try words.get(1)).cut('-')
+    place = if second is some(to) {
+      "\"from_cm\":{first},\"to_cm\":{to}"
+    } else {
+      "\"at_cm\":{first}"
+    }
+
+    value = match words.get(2) {
+      some(word) => ",\"value\":{if word.to_int() is none { json.quote(word) } else { word }}"
+      none => ""
+    }
+
+    "\{\"property\":\"{words[0]}\",{place}{value}}"
+  })
+
+  "[{records.join(",")}]"
+}
+
+fn findings(written: Str) -> Text { "\{\"records\":{records_json(written)}}" }
+
+pub fn record(surveyor: TestClient, pipe: Str, written: Str) -> Reply {
+  surveyor.post("{pipe}/records", findings(written))
+}
+
+pub fn erase(surveyor: TestClient, pipe: Str, written: Str) -> Reply {
+  surveyor.post("{pipe}/erasures", findings(written))
+}
+
+pub fn recorded(reader: TestClient, pipe: Str) -> Text {
+  reader.get("{pipe}/records").json_at("records")
 }

@@ -27,6 +27,8 @@ pub fn Survey.new(length: Length) -> Survey {
   Survey { length, layers: Map() }
 }
 
+pub fn Survey.value_count(self) -> Int { @layers.map((_, each) => each.value_count()).sum() }
+
 // Whether the survey keeps this property in this form, if it has it at all.
 pub fn Survey.agrees_on(self, name: Text, form: Form) -> Bool {
   if @layers.get(name) is some(found) { found.form == form } else { true }

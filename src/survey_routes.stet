@@ -1,0 +1,50 @@
+// The routes by which surveyors record what's along a pipe.
+import error
+import json { Json }
+import server/http { Request, Response, SignedIn }
+import server/verbs { Verbs }
+import ./access
+import ./pipe_routes { Summary, summary }
+import ./records { Batch, Purpose, Record }
+import ./state { database }
+
+pub fn add_routes(edit router: http.Router<Text>) {
+  router.read("GET /pipes/:id/records", list)
+  router.write("POST /pipes/:id/records", record)
+  router.write("POST /pipes/:id/erasures", erase)
+}
+
+data Listing is Json { pipe: Summary, records: List<Record> }
+
+fn list(_: SignedIn<Text>, request: Request, id: Str) -> Listing {
+  database.read(request, state => {
+    shown = error.found(state.pipes.get(id))
+    Listing { pipe: summary(id, shown), records: records.list(shown.survey) }
+  })
+}
+
+data Findings is Json { records: Batch }
+
+fn record(caller: SignedIn<Text>, request: Request, id: Str, findings: Findings) -> Response {
+  save(caller, request, id, findings, :record)
+}
+
+fn erase(caller: SignedIn<Text>, request: Request, id: Str, findings: Findings) -> Response {
+  save(caller, request, id, findings, :erase)
+}
+
+fn save(
+  caller: SignedIn<Text>,
+  request: Request,
+  id: Str,
+  findings: Findings,
+  purpose: Purpose,
+) -> Response {
+  database.write(request, caller, (state, tx) => {
+    access.permit(tx, :survey)
+    var surveyed = error.found(state.pipes.get(id))
+    records.apply(edit surveyed.survey, findings.records, purpose, state)
+    state.save_pipe(id, surveyed)
+    http.json_of(200, summary(id, surveyed))
+  })
+}
