@@ -160,3 +160,25 @@ test "surveyors who record at the same time lose nothing" {
       and recorded(sam, pipe) == records_json("material 0-300 iron")
   })
 }
+
+test "lengths by value, with the unknown part, add up to the pipe's" {
+  with_server(() => {
+    sam = set_up_network(log_in("ada"))
+    pipe = add_pipe(sam, "High Street", 1_000)
+    _ = record(sam, pipe, "material 0-900 iron, material 101-200 steel")
+    material_lengths = sam.get("{pipe}/lengths/material")
+    expect material_lengths.json_at("known")
+      == `[{"values":["iron"],"length_cm":801},{"values":["steel"],"length_cm":99}]`
+    expect material_lengths.int_at("unknown_cm") == 100
+
+    _ = record(sam, pipe, "defect 0-30 rust, defect 20-30 dent")
+    defect_lengths = sam.get("{pipe}/lengths/defect")
+    expect defect_lengths.json_at("known")
+      == `[{"values":["rust"],"length_cm":20},{"values":["dent","rust"],"length_cm":10}]`
+    expect defect_lengths.int_at("unknown_cm") == 970
+
+    expect sam.get("{pipe}/lengths/laid").body == `{"length_cm":1000,"known":[],"unknown_cm":1000}`
+    expect sam.get("{pipe}/lengths/valve").text_at("error") == "no_length"
+    expect sam.get("{pipe}/lengths/color").status() == 404
+  })
+}

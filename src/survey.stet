@@ -34,6 +34,14 @@ pub fn Survey.agrees_on(self, name: Text, form: Form) -> Bool {
   if @layers.get(name) is some(found) { found.form == form } else { true }
 }
 
+pub fn Survey.layer(self, name: Text, form: Form) -> Layer {
+  require @agrees_on(name, form)
+  claim result.form == form and result.track.length == spot_count(form.shape, @length)
+  claim every spot: Int { result.at(spot) == @at(name, spot) }
+
+  @layers.get(name) else layer.unknown(form, @length)
+}
+
 // Edits a property at the spots from `from` up to `to`.
 pub fn Survey.apply(edit self, name: Text, form: Form, from: Size, to: Size, change: Edit) {
   require from <= to <= spot_count(form.shape, @length), @agrees_on(name, form)

@@ -1,9 +1,10 @@
-// The routes by which surveyors record what's along a pipe.
+// The routes by which surveyors record what's along a pipe, and everyone reads it.
 import error
 import json { Json }
 import server/http { Request, Response, SignedIn }
 import server/verbs { Verbs }
 import ./access
+import ./lengths { Lengths }
 import ./pipe_routes { Summary, summary }
 import ./records { Batch, Purpose, Record }
 import ./state { database }
@@ -12,6 +13,7 @@ pub fn add_routes(edit router: http.Router<Text>) {
   router.read("GET /pipes/:id/records", list)
   router.write("POST /pipes/:id/records", record)
   router.write("POST /pipes/:id/erasures", erase)
+  router.read("GET /pipes/:id/lengths/:name", measure)
 }
 
 data Listing is Json { pipe: Summary, records: List<Record> }
@@ -20,6 +22,18 @@ fn list(_: SignedIn<Text>, request: Request, id: Str) -> Listing {
   database.read(request, state => {
     shown = error.found(state.pipes.get(id))
     Listing { pipe: summary(id, shown), records: records.list(shown.survey) }
+  })
+}
+
+fn measure(_: SignedIn<Text>, request: Request, id: Str, name: Str) -> Lengths {
+  database.read(request, state => {
+    known = error.found(state.pipes.get(id)).survey
+    form = error.found(state.properties.get(name)).form
+    if form.shape is :point {
+      fail error.bad_request("points have no length", code: "no_length")
+    }
+
+    lengths.of(known.layer(name, form))
   })
 }
 

@@ -175,3 +175,44 @@ pub fn Track.combine<V, U: Key + Copy + Owned, W: Key + Copy + Owned>(
 
   combined
 }
+
+// How many of the spots before `end` have this value, counted one at a time.
+pub spec fn Track.spots_with(self, value: V, end: Int) -> Int {
+  require 0 <= end <= @length
+
+  if end == 0 { return 0 }
+  @spots_with(value, end - 1) + if @at(end - 1) == value { 1 } else { 0 }
+}
+
+proof fn count_within_run<V: Key + Copy + Owned>(track: Track<V>, i: Int, end: Int) {
+  require 0 <= i < track.runs.size and track.runs[i].from <= end <= track.runs[i].to
+  decreases end
+
+  spec run = track.runs[i]
+  claim every value: V {
+    track.spots_with(value, end)
+      == track.spots_with(value, run.from) + if value == run.value { end - run.from } else { 0 }
+  }
+
+  runs_are_apart(track)
+  if end > run.from { count_within_run(track, i, end - 1) }
+}
+
+// Returns the number of spots that have each value.
+pub fn Track.totals(self) -> Map<V, Int> {
+  claim result.values().sum() == @length
+  claim every value: V { (result.get(value) else 0) == @spots_with(value, @length) }
+
+  var totals = Map<V, Int>()
+  for i, run in @runs {
+    spec done = if i == 0 { 0 } else { @runs[i - 1].to }
+
+    invariant totals.values().sum() == done
+    invariant every value: V { (totals.get(value) else 0) == @spots_with(value, done) }
+
+    proof count_within_run(self, i, run.to)
+    totals.get_or_insert(run.value, 0) += run.to - run.from
+  }
+
+  totals
+}
