@@ -93,6 +93,42 @@ pub fn Layer.apply(edit self, from: Size, to: Size, change: Edit) {
   proof runs_hold_what_spots_do(@track)
 }
 
+// Takes the section from `from` to `to` out of a pipe, and puts `added` centimeters in its place.
+pub data Splice { pipe_length: Size, from: Size, to: Size, added: Size }
+  where from < to <= pipe_length and added > 0
+
+// The spots before this one stay where they are. That includes the mark at `from`, unless there's
+// no old pipe left for it to be on.
+pub fn Splice.head_end(self, shape: Shape) -> Size {
+  if shape is :point and @from > 0 { @from + 1 } else { @from }
+}
+
+// The spots from this one on move along with the end of the pipe.
+pub fn Splice.tail_start(self, shape: Shape) -> Size {
+  if @to == @pipe_length { spot_count(shape, @to) } else { @to }
+}
+
+pub spec fn Layer.at_after(self, splice: Splice, spot: Int) -> [Value] {
+  old_spot = spot - splice.added + (splice.to - splice.from)
+  if spot < splice.head_end(@form.shape) { return @at(spot) }
+  if old_spot >= splice.tail_start(@form.shape) { @at(old_spot) } else { [] }
+}
+
+pub fn Layer.spliced(self, splice: Splice) -> Layer {
+  require @track.length == spot_count(@form.shape, splice.pipe_length)
+  claim result.form == @form
+  claim result.track.length == @track.length + splice.added - (splice.to - splice.from)
+  claim every spot: Int { result.at(spot) == @at_after(splice, spot) }
+
+  tail_start = splice.tail_start(@form.shape)
+  var joined = track.empty<Values>()
+  joined.append(@track, 0, splice.head_end(@form.shape))
+  joined.extend_to(tail_start + splice.added - (splice.to - splice.from), [])
+  joined.append(@track, tail_start, @track.length)
+  proof runs_hold_what_spots_do(joined)
+  Layer { form: @form, track: joined }
+}
+
 // Lists each value at each mark, for a property of points. Points are never joined.
 pub fn Layer.points(self) -> List<(Size, Value)> {
   var found = List<(Size, Value)>()

@@ -15,12 +15,14 @@ import ./pipe_routes
 import ./property_routes
 import ./state { database }
 import ./survey_routes
+import ./work_routes
 
 fn add_routes(edit router: http.Router<Text>) {
   accounts.add_routes(edit router)
   property_routes.add_routes(edit router)
   pipe_routes.add_routes(edit router)
   survey_routes.add_routes(edit router)
+  work_routes.add_routes(edit router)
   router.health("/healthz", () => true)
 }
 

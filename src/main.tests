@@ -3,7 +3,7 @@ import tasks
 import server/scenarios { anonymous, kill, start }
 import ./scenes {
   add_person, add_pipe, first_administrator, hire, log_in, material, erase, record, recorded,
-  records_json, set_up_network,
+  records_json, reroute, set_up_network,
 }
 
 with scenarios
@@ -180,5 +180,60 @@ test "lengths by value, with the unknown part, add up to the pipe's" {
     expect sam.get("{pipe}/lengths/laid").body == `{"length_cm":1000,"known":[],"unknown_cm":1000}`
     expect sam.get("{pipe}/lengths/valve").text_at("error") == "no_length"
     expect sam.get("{pipe}/lengths/color").status() == 404
+  })
+}
+
+test "new pipe inherits nothing, and what's beyond it moves along" {
+  with_server(() => {
+    sam = set_up_network(log_in("ada"))
+    pipe = add_pipe(sam, "High Street", 1_000)
+    _ = record(sam, pipe, "material 0-1000 iron, valve 200 gate, valve 250 gate, valve 300 ball")
+    expect reroute(sam, pipe, 200, 300, 150).int_at("length_cm") == 1_050
+    expect recorded(sam, pipe)
+      == records_json("material 0-200 iron, material 350-1050 iron, valve 200 gate, valve 350 ball")
+
+    log = sam.get("{pipe}/log")
+    expect log.int_at("log.size") == 1 and log.int_at("log.0.revision") == 1
+    expect log.json_at("log.0.work")
+      == `{"type":"reroute","from_cm":200,"to_cm":300,"new_length_cm":150}`
+  })
+}
+
+test "a pipe that's replaced from end to end keeps nothing, even at its ends" {
+  with_server(() => {
+    sam = set_up_network(log_in("ada"))
+    pipe = add_pipe(sam, "High Street", 1_000)
+    _ = record(sam, pipe, "material 0-1000 iron, valve 0 gate, valve 1000 ball")
+    expect reroute(sam, pipe, 0, 1_000, 1_000).status() == 201
+    expect recorded(sam, pipe) == "[]"
+  })
+}
+
+test "a reroute has to fit the pipe" {
+  with_server(() => {
+    sam = set_up_network(log_in("ada"))
+    pipe = add_pipe(sam, "High Street", 1_000)
+    expect reroute(sam, pipe, 5, 5, 1).text_at("error") == "bad_place"
+    expect reroute(sam, pipe, 5, 1_001, 1).text_at("error") == "bad_place"
+    expect reroute(sam, pipe, 5, 6, 0).status() == 400
+    expect reroute(sam, pipe, 5, 6, 1_000_000_000).text_at("error") == "too_long"
+    expect sam.get("{pipe}/log").int_at("log.size") == 0
+  })
+}
+
+test "distances that were measured before a reroute aren't applied after it" {
+  with_server(() => {
+    sam = set_up_network(log_in("ada"))
+    pipe = add_pipe(sam, "High Street", 1_000)
+    statuses = simulate(only: [], () => tasks.map_index(3, i => {
+      if i == 0 { return record(sam, pipe, "material 0-1000 iron").status() }
+      reroute(sam, pipe, 0, 100, 300).status()
+    }))
+
+    expect statuses[1..].sorted() == [201, 409] and statuses[0] is 200 | 409
+    expect recorded(sam, pipe)
+      == records_json(if statuses[0] == 200 { "material 300-1200 iron" } else { "" })
+    expect erase(sam, pipe, "material 0-1000").text_at("error") == "stale_revision"
+    expect record(sam, pipe, "material 0-300 plastic", revision: 1).status() == 200
   })
 }

@@ -17,11 +17,11 @@ pub fn add_routes(edit router: http.Router<Text>) {
   router.write("DELETE /pipes/:id", delete)
 }
 
-pub data Summary { id: Text, name: Text, length_cm: Int }
+pub data Summary { id: Text, name: Text, length_cm: Int, revision: Int }
 pub Summary is Json
 
 pub fn summary(id: Str, shown: Pipe) -> Summary {
-  Summary { id, name: shown.name, length_cm: shown.survey.length }
+  Summary { id, name: shown.name, length_cm: shown.survey.length, revision: shown.revision }
 }
 
 data NewPipe is Json { name: Label, length_cm: Length }
@@ -37,15 +37,16 @@ fn register(caller: SignedIn<Text>, request: Request, new: NewPipe) -> Response 
 }
 
 pub type PageSize = Int where 1 <= it <= 1_000
-data Wanted is http.Query { from: Text = "", limit: PageSize = 100 }
+pub data Paging { from: Text = "", limit: PageSize = 100 }
+pub Paging is http.Query
 
 data Pipes { pipes: List<Summary>, next: Text? }
 Pipes is Json { writes_null = true }
 
-fn list(_: SignedIn<Text>, request: Request, wanted: Wanted) -> Pipes {
+fn list(_: SignedIn<Text>, request: Request, paging: Paging) -> Pipes {
   database.read(request, state => {
     by_name = state.pipes.all_by(it => it.name)
-    page = by_name.page(wanted.from, wanted.limit, (id, each) => summary(id, each))
+    page = by_name.page(paging.from, paging.limit, (id, each) => summary(id, each))
     Pipes { pipes: page.items, next: page.next }
   })
 }

@@ -68,14 +68,28 @@ pub fn records_json(written: Str) -> Text {
   "[{records.join(",")}]"
 }
 
-fn findings(written: Str) -> Text { "\{\"records\":{records_json(written)}}" }
-
-pub fn record(surveyor: TestClient, pipe: Str, written: Str) -> Reply {
-  surveyor.post("{pipe}/records", findings(written))
+fn findings(written: Str, revision: Int) -> Text {
+  "\{\"revision\":{revision},\"records\":{records_json(written)}}"
 }
 
-pub fn erase(surveyor: TestClient, pipe: Str, written: Str) -> Reply {
-  surveyor.post("{pipe}/erasures", findings(written))
+pub fn record(surveyor: TestClient, pipe: Str, written: Str, revision: Int = 0) -> Reply {
+  surveyor.post("{pipe}/records", findings(written, revision))
+}
+
+pub fn erase(surveyor: TestClient, pipe: Str, written: Str, revision: Int = 0) -> Reply {
+  surveyor.post("{pipe}/erasures", findings(written, revision))
+}
+
+pub fn reroute(
+  surveyor: TestClient,
+  pipe: Str,
+  from: Int,
+  to: Int,
+  new_length: Int,
+  revision: Int = 0,
+) -> Reply {
+  place = json.object().put("revision", revision).put("from_cm", from).put("to_cm", to)
+  surveyor.post("{pipe}/reroutes", place.put("new_length_cm", new_length).finish())
 }
 
 pub fn recorded(reader: TestClient, pipe: Str) -> Text {

@@ -3,7 +3,7 @@ import error
 import server/saved_state { Tx }
 import server/store
 import ./access
-import ./pipe { Pipe }
+import ./pipe { LogEntry, Pipe }
 import ./property { Property }
 
 pub data PipeIndexes { name: store.Index<Text>, property: store.Index<Text> }
@@ -16,8 +16,9 @@ pub PipeIndexes is store.Indexes<Text, Pipe> {
 }
 
 pub type State {
-  pub properties: store.Table<Text, Property> = store.Table(),                      // by name
+  pub properties: store.Table<Text, Property> = store.Table(),  // by name
   pub pipes: store.Table<Text, Pipe, store.InMemory, PipeIndexes> = store.Table(),  // by id
+  pub log: store.Table<(Text, Int), LogEntry> = store.Table(),  // by pipe and revision
 }
 
 pub State is store.Tables
@@ -36,9 +37,11 @@ pub State is saved_state.Stored {
   keeps_members = true
 
   fn rules(before: State, after: State, edit tx: Tx) {
-    State { properties: _, pipes: _ } = after  // A new table won't compile until it's listed here.
+    // A new table won't compile until it's listed here.
+    State { properties: _, pipes: _, log: _ } = after
     property_rules(before, after, edit tx)
     pipe_rules(before, after, edit tx)
+    log_rules(before, after, edit tx)
   }
 }
 
@@ -68,4 +71,22 @@ fn pipe_rules(before: State, after: State, edit tx: Tx) {
   })
 
   tx.guard_rule("a pipe keeps each property in the form that it's defined with", as_defined)
+}
+
+fn log_rules(before: State, after: State, edit tx: Tx) {
+  tx.guard_rule("the log only grows", after.log.all_old_rows(before.log, _ => false))
+
+  is_logged = after.pipes.all_changes(before.pipes, (id, was, now) => {
+    saved = now else return true
+    keeps_length = if was is some(earlier) {
+      earlier.survey.length == saved.survey.length
+    } else {
+      true
+    }
+
+    saved.revision == after.log.count_under(id)
+      and (keeps_length or was?.revision != saved.revision)
+  })
+
+  tx.guard_rule("a pipe's length and revision change only with an entry in its log", is_logged)
 }

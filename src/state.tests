@@ -1,6 +1,7 @@
 // These tests break each rule in `State.rules` on purpose. The routes never do, so nothing else
 // would notice if a rule were weakened or removed.
 import ./access { Role }
+import ./pipe { Reroute }
 import ./property { Form }
 import ./survey { Survey }
 
@@ -14,13 +15,21 @@ const note = Property {
 fn pipe_with(name: Text, form: Form) -> Pipe {
   var known = Survey(100)
   known.apply(name, form, 0, 50, :record(:text("old")))
-  Pipe { name: "High Street", survey: known }
+  Pipe { name: "High Street", survey: known, revision: 1 }
+}
+
+const entry = LogEntry {
+  at: Moment.epoch(),
+  by: "ann",
+  note: "",
+  work: :reroute(Reroute { from_cm: 0, to_cm: 1, new_length_cm: 1 }),
 }
 
 fn sample() -> State {
   var state = State {}
   state.properties.put("note", note)
   state.pipes.put("p", pipe_with("note", note.form))
+  state.log.put(("p", 1), entry)
   state
 }
 
@@ -57,4 +66,22 @@ test "a pipe keeps each property in the form that it's defined with" {
   several = Form { ..note.form, single_valued: false }
   expect not is_allowed(:surveyor, state => state.pipes.put("p", pipe_with("note", several)))
   expect not is_allowed(:surveyor, state => state.pipes.put("p", pipe_with("other", note.form)))
+}
+
+test "the log only grows" {
+  expect not is_allowed(:administrator, state => state.log.remove(("p", 1)))
+  expect not is_allowed(:administrator, state => state.log.put(("p", 1), LogEntry {
+    ..entry,
+    by: "bo",
+  }))
+}
+
+test "a pipe's length and revision change only with an entry in its log" {
+  (revision, is_logged) = (each(1, 2), each(false, true))
+  allowed = is_allowed(:surveyor, state => {
+    state.pipes.put("p", Pipe { name: "High Street", survey: Survey(99), revision })
+    if is_logged { state.log.put(("p", 2), entry) }
+  })
+
+  expect allowed == (revision == 2 and is_logged)
 }

@@ -1,6 +1,6 @@
 // A survey is all that's known along one pipe.
 import server/store
-import ./layer { Edit, Layer, spot_count }
+import ./layer { Edit, Layer, Splice, spot_count }
 import ./property { Form, Value }
 
 const longest_pipe = 1_000_000_000  // 10,000 km
@@ -63,5 +63,78 @@ pub fn Survey.apply(edit self, name: Text, form: Form, from: Size, to: Size, cha
 
   var edited = @layers.swap_remove(name) else layer.unknown(form, @length)
   edited.apply(from, to, change)
-  if not edited.is_blank() { @layers[name] = edited }
+  @put(name, edited)
+}
+
+pub spec fn Survey.has_points(self, name: Text) -> Bool {
+  @layers.get(name) is some(found) and found.form.shape is :point
+}
+
+// Replaces the section from `from` to `to` with `new_length` of new pipe.
+pub fn Survey.rerouted(self, from: Distance, to: Distance, new_length: Length) -> Survey {
+  require from < to <= @length, @length - (to - from) + new_length <= longest_pipe
+  spec joint = from + new_length
+  claim result.length == @length - (to - from) + new_length
+
+  // New pipe inherits nothing. Only a point at a joint with old pipe remains.
+  claim every name: Text {
+    every spot in from..joint {
+      result.at(name, spot).is_empty() or (@has_points(name) and 0 < from == spot)
+    }
+  }
+
+  claim if to == @length {
+    every name: Text { result.at(name, joint).is_empty() }
+  }
+
+  // The old pipe on each side keeps all that it had.
+  claim every name: Text {
+    (every spot in 0..from { result.at(name, spot) == @at(name, spot) })
+      and (if from > 0 and @has_points(name) { result.at(name, from) == @at(name, from) })
+  }
+
+  claim if to < @length {
+    every name: Text {
+      every spot in joint..=result.length { result.at(name, spot) == @at(name, spot - joint + to) }
+    }
+  }
+
+  @spliced(Splice { pipe_length: @length, from, to, added: new_length })
+}
+
+spec fn Survey.at_after(self, splice: Splice, name: Text, spot: Int) -> [Value] {
+  if @layers.get(name) is some(found) { found.at_after(splice, spot) } else { [] }
+}
+
+fn Survey.spliced(self, splice: Splice) -> Survey {
+  require splice.pipe_length == @length
+  claim result.length == @length - (splice.to - splice.from) + splice.added
+  claim every name: Text {
+    every spot: Int { result.at(name, spot) == @at_after(splice, name, spot) }
+  }
+
+  var made = Survey(@length - (splice.to - splice.from) + splice.added)
+  for name, each in @layers {
+    invariant made.length == @length - (splice.to - splice.from) + splice.added
+    invariant every other: Text {
+      every spot: Int {
+        made.at(other, spot) == if _rest.has(other) { [] } else { @at_after(splice, other, spot) }
+      }
+    }
+
+    made.put(name, each.spliced(splice))
+  }
+
+  made
+}
+
+fn Survey.put(edit self, name: Text, take saved: Layer) {
+  require saved.track.length == spot_count(saved.form.shape, @length)
+  claim @length == old @length and @agrees_on(name, (old saved).form)
+  claim every spot: Int { @at(name, spot) == (old saved).at(spot) }
+  claim every other: Text {
+    other == name or @layers.get(other) == (old @layers).get(other)
+  }
+
+  if saved.is_blank() { _ = @layers.swap_remove(name) } else { @layers[name] = saved }
 }

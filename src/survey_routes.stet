@@ -37,7 +37,7 @@ fn measure(_: SignedIn<Text>, request: Request, id: Str, name: Str) -> Lengths {
   })
 }
 
-data Findings is Json { records: Batch }
+data Findings is Json { revision: Int, records: Batch }
 
 fn record(caller: SignedIn<Text>, request: Request, id: Str, findings: Findings) -> Response {
   save(caller, request, id, findings, :record)
@@ -57,6 +57,7 @@ fn save(
   database.write(request, caller, (state, tx) => {
     access.permit(tx, :survey)
     var surveyed = error.found(state.pipes.get(id))
+    surveyed.check_revision(findings.revision)
     records.apply(edit surveyed.survey, findings.records, purpose, state)
     state.save_pipe(id, surveyed)
     http.json_of(200, summary(id, surveyed))
