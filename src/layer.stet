@@ -94,8 +94,14 @@ pub fn Layer.apply(edit self, from: Size, to: Size, change: Edit) {
 }
 
 // Takes the section from `from` to `to` out of a pipe, and puts `added` centimeters in its place.
-pub data Splice { pipe_length: Size, from: Size, to: Size, added: Size }
-  where from < to <= pipe_length and added > 0
+// With nothing added, the section is at one end, so that two marks never become one.
+pub data Splice {
+  pipe_length: Size,
+  from: Size,
+  to: Size,
+  added: Size = 0,
+  drops_mark_at_to: Bool = false,
+} where from < to <= pipe_length and (added > 0 or (from == 0) != (to == pipe_length))
 
 // The spots before this one stay where they are. That includes the mark at `from`, unless there's
 // no old pipe left for it to be on.
@@ -105,7 +111,7 @@ pub fn Splice.head_end(self, shape: Shape) -> Size {
 
 // The spots from this one on move along with the end of the pipe.
 pub fn Splice.tail_start(self, shape: Shape) -> Size {
-  if @to == @pipe_length { spot_count(shape, @to) } else { @to }
+  if shape is :point and (@to == @pipe_length or @drops_mark_at_to) { @to + 1 } else { @to }
 }
 
 pub spec fn Layer.at_after(self, splice: Splice, spot: Int) -> [Value] {

@@ -2,7 +2,7 @@
 import tasks
 import server/scenarios { anonymous, kill, start }
 import ./scenes {
-  add_person, add_pipe, first_administrator, hire, log_in, material, erase, record, recorded,
+  add_person, add_pipe, first_administrator, hire, log_in, material, cut, erase, record, recorded,
   records_json, reroute, set_up_network,
 }
 
@@ -235,5 +235,49 @@ test "distances that were measured before a reroute aren't applied after it" {
       == records_json(if statuses[0] == 200 { "material 300-1200 iron" } else { "" })
     expect erase(sam, pipe, "material 0-1000").text_at("error") == "stale_revision"
     expect record(sam, pipe, "material 0-300 plastic", revision: 1).status() == 200
+  })
+}
+
+test "a cut in the middle leaves two pipes, which share out the records" {
+  with_server(() => {
+    sam = set_up_network(log_in("ada"))
+    pipe = add_pipe(sam, "High Street", 1_000)
+    _ = record(sam, pipe, "material 0-600 iron, valve 400 gate, valve 401 ball, valve 1000 gate")
+    new_id = cut(sam, pipe, 400, 400, "East").text_at("new_pipe.id")
+    east = "/pipes/{new_id}"
+    expect recorded(sam, pipe) == records_json("material 0-400 iron, valve 400 gate")
+    expect recorded(sam, east) == records_json("material 0-200 iron, valve 1 ball, valve 600 gate")
+
+    expect sam.get("{pipe}/log").text_at("log.0.work.new_pipe") == new_id
+    expect "/pipes/{sam.get("{east}/log").text_at("log.0.work.pipe")}" == pipe
+    expect record(sam, pipe, "material 0-10 steel").text_at("error") == "stale_revision"
+  })
+}
+
+test "a cut at an end shortens the pipe" {
+  with_server(() => {
+    sam = set_up_network(log_in("ada"))
+    pipe = add_pipe(sam, "High Street", 1_000)
+    _ = record(sam, pipe, "material 0-600 iron, valve 0 gate, valve 100 ball, valve 1000 gate")
+    expect cut(sam, pipe, 0, 100).int_at("pipe.length_cm") == 900
+    expect cut(sam, pipe, 800, 900, revision: 1).int_at("pipe.length_cm") == 800
+    expect recorded(sam, pipe) == records_json("material 0-500 iron, valve 0 ball")
+  })
+}
+
+test "a cut that's refused changes nothing" {
+  with_server(() => {
+    sam = set_up_network(log_in("ada"))
+    pipe = add_pipe(sam, "High Street", 1_000)
+    for (from, to) in [(0, 0), (1_000, 1_000), (0, 1_000), (6, 5), (5, 1_001)] {
+      expect cut(sam, pipe, from, to).text_at("error") == "bad_place"
+    }
+
+    expect cut(sam, pipe, 5, 6).text_at("error") == "bad_pieces"
+    expect cut(sam, pipe, 0, 6, "East").text_at("error") == "bad_pieces"
+    expect cut(sam, pipe, 5, 6, "High Street").text_at("error") == "taken"
+    expect cut(sam, pipe, 5, 6, "East", revision: 1).text_at("error") == "stale_revision"
+    pipes = sam.get("/pipes")
+    expect pipes.int_at("pipes.size") == 1 and pipes.int_at("pipes.0.length_cm") == 1_000
   })
 }

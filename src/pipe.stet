@@ -19,8 +19,12 @@ pub fn Pipe.check_revision(self, measured_on: Int) {
 
 // Distances in the log are as they were just before the work.
 pub data Reroute { from_cm: Int, to_cm: Int, new_length_cm: Int }
+pub data Cut { from_cm: Int, to_cm: Int, new_pipe: Text? = none }
 
-pub type Work = reroute(Reroute)
+// This begins the log of a pipe that used to be the part of `pipe` from `from_cm` on.
+pub data SplitOff { pipe: Text, from_cm: Int }
+
+pub type Work = reroute(Reroute) | cut(Cut) | split_off(SplitOff)
 pub Work is Json { tag = :member("type") }
 
 pub type Note = Text where it.size <= 2_000, "must be at most 2,000 bytes"

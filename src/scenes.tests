@@ -92,6 +92,18 @@ pub fn reroute(
   surveyor.post("{pipe}/reroutes", place.put("new_length_cm", new_length).finish())
 }
 
+pub fn cut(
+  surveyor: TestClient,
+  pipe: Str,
+  from: Int,
+  to: Int,
+  new_name: Text? = none,
+  revision: Int = 0,
+) -> Reply {
+  place = json.object().put("revision", revision).put("from_cm", from).put("to_cm", to)
+  surveyor.post("{pipe}/cuts", place.put("new_pipe_name", new_name).finish())
+}
+
 pub fn recorded(reader: TestClient, pipe: Str) -> Text {
   reader.get("{pipe}/records").json_at("records")
 }

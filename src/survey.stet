@@ -102,6 +102,40 @@ pub fn Survey.rerouted(self, from: Distance, to: Distance, new_length: Length) -
   @spliced(Splice { pipe_length: @length, from, to, added: new_length })
 }
 
+// What's left when the section from `from` to `to` is cut out. A side with no length has no piece.
+pub data Pieces { upstream: Survey?, downstream: Survey? }
+
+// The section may have no length. A point that's exactly at such a cut stays upstream.
+pub fn Survey.cut(self, from: Distance, to: Distance) -> Pieces {
+  require from <= to <= @length, from < @length, to > 0
+  claim (result.upstream is none) == (from == 0) and (result.downstream is none) == (to == @length)
+  claim if result.upstream is some(piece) {
+    piece.length == from and every name: Text {
+      (every spot in 0..from { piece.at(name, spot) == @at(name, spot) })
+        and (if @has_points(name) { piece.at(name, from) == @at(name, from) })
+    }
+  }
+
+  claim if result.downstream is some(piece) {
+    piece.length == @length - to and every name: Text {
+      (every spot in 1..=piece.length { piece.at(name, spot) == @at(name, to + spot) })
+        and piece.at(name, 0) == if from == to and @has_points(name) { [] } else { @at(name, to) }
+    }
+  }
+
+  var pieces = Pieces { upstream: none, downstream: none }
+  if from > 0 {
+    pieces.upstream = @spliced(Splice { pipe_length: @length, from, to: @length })
+  }
+
+  if to < @length {
+    pieces.downstream =
+      @spliced(Splice { pipe_length: @length, from: 0, to, drops_mark_at_to: from == to })
+  }
+
+  pieces
+}
+
 spec fn Survey.at_after(self, splice: Splice, name: Text, spot: Int) -> [Value] {
   if @layers.get(name) is some(found) { found.at_after(splice, spot) } else { [] }
 }

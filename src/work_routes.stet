@@ -5,14 +5,16 @@ import server/http { Created, Reply, Request, Response, SignedIn }
 import server/saved_state { Tx }
 import server/verbs { Verbs }
 import ./access
-import ./pipe { LogEntry, Note, Pipe, Reroute, Work }
-import ./pipe_routes { Paging, summary }
+import ./pipe { Cut, LogEntry, Note, Pipe, Reroute, SplitOff, Work }
+import ./pipe_routes { Paging, Summary, summary }
+import ./property { Label }
 import ./records
 import ./state { database, State }
-import ./survey { Distance, Length }
+import ./survey { Distance, Length, Pieces, Survey }
 
 pub fn add_routes(edit router: http.Router<Text>) {
   router.write("POST /pipes/:id/reroutes", reroute)
+  router.write("POST /pipes/:id/cuts", cut)
   router.read("GET /pipes/:id/log", list_log)
 }
 
@@ -51,6 +53,74 @@ fn reroute(caller: SignedIn<Text>, request: Request, id: Str, new: NewReroute) -
     )
     Created(summary(id, changed)).respond()
   })
+}
+
+data NewCut is Json {
+  revision: Int,
+  from_cm: Distance,
+  to_cm: Distance,
+  new_pipe_name: Label? = none,
+  note: Note = "",
+}
+
+data AfterCut is Json { pipe: Summary, new_pipe: Summary? }
+
+fn cut(caller: SignedIn<Text>, request: Request, id: Str, new: NewCut) -> Response {
+  NewCut { revision, from_cm, to_cm, new_pipe_name, note } = new
+  database.write(request, caller, (state, tx) => {
+    access.permit(tx, :survey)
+    var changed = error.found(state.pipes.get(id))
+    changed.check_revision(revision)
+    (kept, rest) = cut_survey(changed.survey, from_cm, to_cm)
+
+    // The name also shows that the surveyor expects two pipes, so a mistyped distance is caught.
+    new_pipe = match (rest, new_pipe_name) {
+      (none, none) => none
+      (some(beyond), some(name)) => {
+        new_id = tx.new_id()
+        var added = Pipe { name, survey: beyond }
+        save_work(
+          edit state,
+          tx,
+          new_id,
+          edit added,
+          :split_off(SplitOff { pipe: id, from_cm: to_cm }),
+          note,
+        )
+        some(summary(new_id, added))
+      }
+      else => fail error.bad_request(
+        "give new_pipe_name if the cut leaves two pipes, and only then",
+        code: "bad_pieces",
+      )
+    }
+
+    changed.survey = kept
+    save_work(
+      edit state,
+      tx,
+      id,
+      edit changed,
+      :cut(Cut { from_cm, to_cm, new_pipe: new_pipe?.id }),
+      note,
+    )
+    Created(AfterCut { pipe: summary(id, changed), new_pipe }).respond()
+  })
+}
+
+// Returns the first piece that's left, which keeps the pipe's id, and the second if there is one.
+fn cut_survey(whole: Survey, from: Distance, to: Distance) -> (Survey, Survey?) {
+  length = whole.length
+  if not (from <= to <= length and from < length and to > 0) {
+    fail error.bad_request(
+      "a cut needs from_cm <= to_cm <= {length}, and has to change the pipe",
+      code: "bad_place",
+    )
+  }
+
+  Pieces { upstream, downstream } = whole.cut(from, to)
+  if upstream is some(first) { return (first, downstream) }
+  (downstream else fail error.bad_request("a cut has to leave some pipe", code: "bad_place"), none)
 }
 
 // Saves a pipe as its next revision, along with the log entry that explains it.
