@@ -281,3 +281,22 @@ test "a cut that's refused changes nothing" {
     expect pipes.int_at("pipes.size") == 1 and pipes.int_at("pipes.0.length_cm") == 1_000
   })
 }
+
+test "a pipe is incomplete wherever a property that must cover it is unknown" {
+  with_server(() => {
+    sam = set_up_network(log_in("ada"))
+    (high, mill) = (add_pipe(sam, "High Street", 1_000), add_pipe(sam, "Mill Lane", 50))
+    _ = record(sam, high, "material 0-1000 iron")
+    expect sam.get("{high}/gaps").json_at("complete") == "true"
+    expect sam.get("{mill}/gaps").json_at("complete") == "false"
+
+    first = sam.get("/gaps?limit=1")
+    second = sam.get("/gaps?limit=1&from={first.text_at("next")}")
+    expect first.json_at("pipes") == "[]" and second.json_at("next") == "null"
+    expect second.text_at("pipes.0.pipe.name") == "Mill Lane"
+
+    _ = reroute(sam, high, 200, 300, 150)
+    expect sam.get("/gaps").json_at("pipes.0.gaps")
+      == `[{"property":"material","stretches":[{"from_cm":200,"to_cm":350,"length_cm":150}]}]`
+  })
+}

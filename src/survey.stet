@@ -2,6 +2,8 @@
 import server/store
 import ./layer { Edit, Layer, Splice, spot_count }
 import ./property { Form, Value }
+import ./region { Region }
+import ./track
 
 const longest_pipe = 1_000_000_000  // 10,000 km
 
@@ -66,8 +68,18 @@ pub fn Survey.apply(edit self, name: Text, form: Form, from: Size, to: Size, cha
   @put(name, edited)
 }
 
-pub spec fn Survey.has_points(self, name: Text) -> Bool {
+pub fn Survey.has_points(self, name: Text) -> Bool {
   @layers.get(name) is some(found) and found.form.shape is :point
+}
+
+// Returns where a property of stretches has no value.
+pub fn Survey.unknown(self, name: Text) -> Region {
+  require not @has_points(name)
+  claim result.length == @length
+  claim every spot in 0..@length { result.at(spot) == @at(name, spot).is_empty() }
+
+  found = @layers.get(name) else return track.filled(@length, true)
+  found.track.map(values => values.is_empty())
 }
 
 // Replaces the section from `from` to `to` with `new_length` of new pipe.

@@ -1,0 +1,46 @@
+// A region says of each centimeter of a pipe whether it's in or out.
+import json { Json }
+import ./track { Track }
+
+pub type Region = Track<Bool>
+
+pub data Span { from_cm: Int, to_cm: Int, length_cm: Int }
+pub Span is Json
+
+// Lists the parts of the pipe that are in a region.
+pub fn spans(region: Region) -> List<Span> {
+  claim every span in result {
+    0 <= span.from_cm < span.to_cm <= region.length and span.length_cm == span.to_cm - span.from_cm
+  }
+
+  claim every spot in 0..region.length {
+    region.at(spot) == any span in result { span.from_cm <= spot < span.to_cm }
+  }
+
+  // They're in order, and no two touch.
+  claim every i in 1..result.size { result[i - 1].to_cm < result[i].from_cm }
+
+  proof track.runs_are_apart(region)
+  var found = List<Span>()
+  for i, run in region.runs {
+    spec done = if i == 0 { 0 } else { region.runs[i - 1].to }
+
+    invariant every span in found {
+      0 <= span.from_cm < span.to_cm <= done
+        and span.length_cm == span.to_cm - span.from_cm
+        and (span.to_cm < done or region.runs[i - 1].value)
+    }
+
+    invariant every spot in 0..done {
+      region.at(spot) == any span in found { span.from_cm <= spot < span.to_cm }
+    }
+
+    invariant every k in 1..found.size { found[k - 1].to_cm < found[k].from_cm }
+
+    if run.value {
+      found.push(Span { from_cm: run.from, to_cm: run.to, length_cm: run.to - run.from })
+    }
+  }
+
+  found
+}
