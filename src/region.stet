@@ -44,3 +44,41 @@ pub fn spans(region: Region) -> List<Span> {
 
   found
 }
+
+pub spec fn is_reached(marked: Track<Bool>, before: Int, after: Int, spot: Int) -> Bool {
+  any start in 0..marked.length { marked.at(start) and start - before <= spot < start + after }
+}
+
+// Returns the region of a pipe that reaches from `before` each marked spot's start to `after` it.
+pub fn around(marked: Track<Bool>, before: Size, after: Size, length: Size) -> Region {
+  require after > 0, marked.length <= length + 1
+  claim result.length == length
+  claim every spot in 0..length { result.at(spot) == is_reached(marked, before, after, spot) }
+
+  proof track.runs_are_apart(marked)
+  var found = track.empty<Bool>()
+  for i, run in marked.runs {
+    spec done = if i == 0 { 0 } else { marked.runs[i - 1].to }
+
+    invariant found.length <= length and found.length <= done - 1 + after
+    invariant every start in 0..done {
+      if marked.at(start) { min(start + after, length) <= found.length }
+    }
+
+    invariant every spot in 0..found.length {
+      found.at(spot) == is_reached(marked, before, after, spot)
+    }
+
+    if not run.value { continue }
+    (from, to) = (max(run.from - before, found.length), min(run.to - 1 + after, length))
+    prove every spot in from..to { is_reached(marked, before, after, spot) } by {
+      prove marked.at(max(run.from, spot - after + 1))
+    }
+
+    found.extend_to(from, false)
+    found.extend_to(to, true)
+  }
+
+  found.extend_to(length, false)
+  found
+}
