@@ -19,12 +19,19 @@ pub fn role_with_rank(rank: Int) -> Role {
   }
 }
 
-pub type Action = manage_people | define_properties | survey | delete_pipes
+pub type Action =
+  | manage_people
+  | define_properties
+  | survey
+  | delete_pipes
+  | save_views
+  | change_any_view
 
 table role_may(role: Role, action: Action) -> Bool {
-  :administrator | _       => true
-  :surveyor      | :survey => true
-  _              | _       => false
+  :administrator | _           => true
+  :surveyor      | :survey     => true
+  :planner       | :save_views => true
+  _              | _           => false
 }
 
 // A change that's made for nobody, such as a failed login, has rank 0 but no role.
@@ -35,6 +42,19 @@ pub fn may(tx: Tx, action: Action) -> Bool {
 pub fn permit(tx: Tx, action: Action) {
   if not may(tx, action) {
     fail error.forbidden("your role can't do that", code: "not_allowed")
+  }
+}
+
+pub fn may_change_view(tx: Tx, author: Str) -> Bool {
+  may(tx, if author == tx.user_id { :save_views } else { :change_any_view })
+}
+
+pub fn permit_view_change(tx: Tx, author: Str) {
+  if not may_change_view(tx, author) {
+    fail error.forbidden(
+      "only its planner or an administrator can change a view",
+      code: "not_allowed",
+    )
   }
 }
 

@@ -16,6 +16,7 @@ import ./pipe_routes
 import ./property_routes
 import ./state { database }
 import ./survey_routes
+import ./view_routes
 import ./work_routes
 
 fn add_routes(edit router: http.Router<Text>) {
@@ -25,6 +26,7 @@ fn add_routes(edit router: http.Router<Text>) {
   survey_routes.add_routes(edit router)
   work_routes.add_routes(edit router)
   gap_routes.add_routes(edit router)
+  view_routes.add_routes(edit router)
   router.health("/healthz", () => true)
 }
 

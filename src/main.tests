@@ -2,8 +2,9 @@
 import tasks
 import server/scenarios { anonymous, kill, start }
 import ./scenes {
-  add_person, add_pipe, first_administrator, hire, log_in, material, cut, erase, record, recorded,
-  records_json, reroute, set_up_network,
+  add_person, add_pipe, first_administrator, hire, log_in, material, cut, erase, add_view,
+  view_json, old_iron_under_pavement_near_a_valve, record, recorded, records_json, reroute,
+  set_up_network,
 }
 
 with scenarios
@@ -298,5 +299,91 @@ test "a pipe is incomplete wherever a property that must cover it is unknown" {
     _ = reroute(sam, high, 200, 300, 150)
     expect sam.get("/gaps").json_at("pipes.0.gaps")
       == `[{"property":"material","stretches":[{"from_cm":200,"to_cm":350,"length_cm":150}]}]`
+  })
+}
+
+test "a view finds old iron under pavement near a valve, as the network is now" {
+  with_server(() => {
+    ada = log_in("ada")
+    (sam, pat) = (set_up_network(ada), hire(ada, "pat", "planner"))
+    saved = add_view(pat, old_iron_under_pavement_near_a_valve)
+    (high, mill) = (add_pipe(sam, "High Street", 5_000), add_pipe(sam, "Mill Lane", 100))
+    _ = add_pipe(sam, "Unsurveyed", 100)
+    _ = record(sam, high, "material 0-5000 iron, laid 0-2200 1931, laid 2200-5000 1960")
+    _ = record(sam, high, "surface 0-5000 pavement, surface 1700-1800 grass, valve 2000 gate")
+    _ = record(
+      sam,
+      mill,
+      "material 0-99 iron, laid 0-100 1900, surface 0-100 pavement, valve 0 ball",
+    )
+
+    found = pat.get("{saved}/matches")
+    expect found.json_at("pipes.0.stretches")
+      == `[{"from_cm":1500,"to_cm":1700,"length_cm":200},{"from_cm":1800,"to_cm":2200,"length_cm":400}]`
+    expect found.int_at("pipes.size") == 2 and found.int_at("pipes.0.length_cm") == 600
+    expect found.int_at("page_length_cm") == 699 and found.json_at("next") == "null"
+
+    // The valve goes with the section that it was on.
+    _ = reroute(sam, high, 1_990, 2_010, 20)
+    expect pat.get("{saved}/matches").int_at("page_length_cm") == 99
+  })
+}
+
+test "a view is changed or deleted only by its planner or an administrator" {
+  with_server(() => {
+    ada = log_in("ada")
+    (sam, pat, pia) =
+      (set_up_network(ada), hire(ada, "pat", "planner"), hire(ada, "pia", "planner"))
+    saved = add_view(pat, `{"unknown":"material"}`)
+    draft = view_json(`{"unknown":"laid"}`)
+    expect sam.post("/views", draft).status() == 403
+    expect pia.put(saved, draft).status() == 403 and pia.delete(saved).status() == 403
+    expect ada.put(saved, draft).status() == 200
+    expect sam.get("/views").json_at("views.0.condition") == `{"unknown":"laid"}`
+    expect pat.delete(saved).status() == 204 and pat.get(saved).status() == 404
+  })
+}
+
+test "a condition that could only be a mistake is refused" {
+  with_server(() => {
+    ada = log_in("ada")
+    _ = set_up_network(ada)
+    for mistake in [
+      `{"unknown":"color"}`,
+      `{"unknown":"valve"}`,
+      `{"not":{"has":{"property":"valve"}}}`,
+      `{"has":{"property":"material","one_of":["Iron"]}}`,
+      `{"has":{"property":"material","one_of":[]}}`,
+      `{"has":{"property":"material","max":5}}`,
+      `{"has":{"property":"laid","min":1950,"max":1940}}`,
+      `{"any":[]}`,
+    ] {
+      expect ada.post("/views", view_json(mistake)).text_at("error") == "bad_condition"
+    }
+  })
+}
+
+fn nested(levels: Size, inner: Str) -> Text {
+  `{"all":[`.repeat(levels) + inner + "]}".repeat(levels)
+}
+
+test "the largest condition can be read after a restart, and a larger one is refused" {
+  with_server(() => {
+    ada = log_in("ada")
+    _ = set_up_network(ada)
+    leaf = `{"near":{"within_cm":1,"of":{"property":"valve","one_of":["gate"]}}}`
+    for too_large in [
+      nested(20, leaf),
+      nested(9_000, leaf),
+      nested(1, List.filled(100, leaf).join(",")),
+    ] {
+      expect ada.post("/views", view_json(too_large)).status() == 400
+    }
+
+    largest = nested(19, List.filled(81, leaf).join(","))
+    _ = add_view(ada, largest)
+    kill()
+    start([])
+    expect ada.get("/views").json_at("views.0.condition") == largest
   })
 }

@@ -107,3 +107,18 @@ pub fn cut(
 pub fn recorded(reader: TestClient, pipe: Str) -> Text {
   reader.get("{pipe}/records").json_at("records")
 }
+
+pub fn view_json(condition: Str) -> Text { "\{\"name\":\"A view\",\"condition\":{condition}}" }
+
+// Returns the new view's path.
+pub fn add_view(planner: TestClient, condition: Str) -> Text {
+  "/views/{planner.post("/views", view_json(condition)).text_at("id")}"
+}
+
+pub const old_iron_under_pavement_near_a_valve = `
+  {"all":[
+    {"has":{"property":"material","one_of":["iron"]}},
+    {"has":{"property":"laid","max":1959}},
+    {"has":{"property":"surface","one_of":["pavement"]}},
+    {"near":{"within_cm":500,"of":{"property":"valve"}}}]}
+  `

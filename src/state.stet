@@ -5,6 +5,7 @@ import server/store
 import ./access
 import ./pipe { LogEntry, Pipe }
 import ./property { Property }
+import ./view { View }
 
 pub data PipeIndexes { name: store.Index<Text>, property: store.Index<Text> }
 
@@ -15,10 +16,22 @@ pub PipeIndexes is store.Indexes<Text, Pipe> {
   }
 }
 
+pub data ViewIndexes { author: store.Index<Text>, property: store.Index<Text> }
+
+pub ViewIndexes is store.Indexes<Text, View> {
+  fn add_keys(edit self, _id: Text, row: View) {
+    @author.add(row.author)
+    for name in Set.of(view.uses_in(row.condition).map(use => use.tested.property)) {
+      @property.add(name)
+    }
+  }
+}
+
 pub type State {
   pub properties: store.Table<Text, Property> = store.Table(),  // by name
   pub pipes: store.Table<Text, Pipe, store.InMemory, PipeIndexes> = store.Table(),  // by id
   pub log: store.Table<(Text, Int), LogEntry> = store.Table(),  // by pipe and revision
+  pub views: store.Table<Text, View, store.InMemory, ViewIndexes> = store.Table(),  // by id
 }
 
 pub State is store.Tables
@@ -38,10 +51,11 @@ pub State is saved_state.Stored {
 
   fn rules(before: State, after: State, edit tx: Tx) {
     // A new table won't compile until it's listed here.
-    State { properties: _, pipes: _, log: _ } = after
+    State { properties: _, pipes: _, log: _, views: _ } = after
     property_rules(before, after, edit tx)
     pipe_rules(before, after, edit tx)
     log_rules(before, after, edit tx)
+    view_rules(before, after, edit tx)
   }
 }
 
@@ -89,4 +103,23 @@ fn log_rules(before: State, after: State, edit tx: Tx) {
   })
 
   tx.guard_rule("a pipe's length and revision change only with an entry in its log", is_logged)
+}
+
+fn view_rules(before: State, after: State, edit tx: Tx) {
+  by_planner = after.views.all_old_rows(before.views, row => access.may_change_view(tx, row.author))
+    and after.views.all_new_values(
+      before.views,
+      row => row.author,
+      author => author == tx.user_id and access.may(tx, :save_views),
+    )
+  tx.guard_rule(
+    "planners save their own views, and only administrators change another's",
+    by_planner,
+  )
+
+  tx.guard_rule(
+    "a person has at most 1,000 views",
+    after.views.count_by(it => it.author, tx.user_id) <= 1_000,
+    message: "You have too many views.",
+  )
 }

@@ -25,11 +25,16 @@ const entry = LogEntry {
   work: :reroute(Reroute { from_cm: 0, to_cm: 1, new_length_cm: 1 }),
 }
 
+fn view_by(author: Str) -> View {
+  View { name: "No notes", author, condition: :unknown("note") }
+}
+
 fn sample() -> State {
   var state = State {}
   state.properties.put("note", note)
   state.pipes.put("p", pipe_with("note", note.form))
   state.log.put(("p", 1), entry)
+  state.views.put("v", view_by("bo"))
   state
 }
 
@@ -84,4 +89,18 @@ test "a pipe's length and revision change only with an entry in its log" {
   })
 
   expect allowed == (revision == 2 and is_logged)
+}
+
+test "planners save their own views, and only administrators change another's" {
+  role = each(Role.all)
+  expect is_allowed(role, state => state.views.put("w", view_by("ann"))) == (role is not :surveyor)
+  expect not is_allowed(role, state => state.views.put("w", view_by("bo")))
+  expect is_allowed(role, state => state.views.remove("v")) == (role is :administrator)
+}
+
+test "a person has at most 1,000 views" {
+  count = each(1_000, 1_001)
+  allowed =
+    is_allowed(:planner, state => for i in 0..count { state.views.put("{i}", view_by("ann")) })
+  expect allowed == (count == 1_000)
 }

@@ -1,0 +1,96 @@
+// The routes by which planners save views, and everyone gets the stretches that match them.
+import error
+import json { Json }
+import server/http { Created, Reply, Request, Response, SignedIn }
+import server/verbs { Verbs }
+import ./access
+import ./condition { Condition }
+import ./network { Scan }
+import ./pipe_routes { Paging, Summary, summary }
+import ./property { Label }
+import ./region { Span }
+import ./state { database }
+import ./view { View }
+
+pub fn add_routes(edit router: http.Router<Text>) {
+  router.write("POST /views", create)
+  router.read("GET /views", list)
+  router.read("GET /views/:id", show)
+  router.write("PUT /views/:id", change)
+  router.write("DELETE /views/:id", delete)
+  router.read("GET /views/:id/matches", find_matches)
+}
+
+data Draft is Json { name: Label, condition: Condition }
+data ShownView is Json { id: Text, name: Text, author: Text, condition: json.RawJson }
+
+// A reply can't hold a recursive type, so the condition is encoded first.
+fn shown(id: Str, saved: View) -> ShownView {
+  written = json.encode_deep(saved.condition) catch _ { panic("a saved condition has few levels") }
+  raw = json.RawJson.read_json(written) else panic("the encoder writes JSON")
+  ShownView { id, name: saved.name, author: saved.author, condition: raw }
+}
+
+fn create(caller: SignedIn<Text>, request: Request, draft: Draft) -> Response {
+  database.write(request, caller, (state, tx) => {
+    access.permit(tx, :save_views)
+    view.check_condition(draft.condition, state.properties)
+    id = tx.new_id()
+    saved = View { name: draft.name, author: tx.user_id, condition: draft.condition }
+    state.views.insert(id, saved)
+    Created(shown(id, saved)).respond()
+  })
+}
+
+data Views { views: List<ShownView>, next: Text? }
+Views is Json { writes_null = true }
+
+fn list(_: SignedIn<Text>, request: Request, paging: Paging) -> Views {
+  database.read(request, state => {
+    page = state.views.all().page(paging.from, paging.limit, (id, each) => shown(id, each))
+    Views { views: page.items, next: page.next }
+  })
+}
+
+fn show(_: SignedIn<Text>, request: Request, id: Str) -> ShownView {
+  database.read(request, state => shown(id, error.found(state.views.get(id))))
+}
+
+fn change(caller: SignedIn<Text>, request: Request, id: Str, draft: Draft) -> Response {
+  database.write(request, caller, (state, tx) => {
+    author = error.found(state.views.get(id)).author
+    access.permit_view_change(tx, author)
+    view.check_condition(draft.condition, state.properties)
+    saved = View { name: draft.name, author, condition: draft.condition }
+    state.views.put(id, saved)
+    http.json_of(200, shown(id, saved))
+  })
+}
+
+fn delete(caller: SignedIn<Text>, request: Request, id: Str) -> Response {
+  database.write(request, caller, (state, tx) => {
+    access.permit_view_change(tx, error.found(state.views.get(id)).author)
+    state.views.remove(id)
+    http.empty(204)
+  })
+}
+
+data PipeMatches { pipe: Summary, stretches: List<Span>, length_cm: Int }
+
+data Matches { pipes: List<PipeMatches>, page_length_cm: Int, next: Text? }
+Matches is Json { writes_null = true }
+
+fn find_matches(_: SignedIn<Text>, request: Request, id: Str, scan: Scan) -> Matches {
+  database.read(request, state => {
+    wanted = error.found(state.views.get(id)).condition
+    var pipes = List<PipeMatches>()
+    next = network.visit(state, scan, work_per_pipe: 1, (pipe_id, each) => {
+      stretches = region.spans(wanted.region(each.survey))
+      if stretches.is_empty() { return }
+      length_cm = stretches.sum(span => span.length_cm)
+      pipes.push(PipeMatches { pipe: summary(pipe_id, each), stretches, length_cm })
+    })
+
+    Matches { pipes, page_length_cm: pipes.sum(each => each.length_cm), next }
+  })
+}
