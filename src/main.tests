@@ -387,3 +387,40 @@ test "the largest condition can be read after a restart, and a larger one is ref
     expect ada.get("/views").json_at("views.0.condition") == largest
   })
 }
+
+test "a property can gain choices, and begin to cover the whole pipe" {
+  with_server(() => {
+    ada = log_in("ada")
+    sam = set_up_network(ada)
+    pipe = add_pipe(sam, "High Street", 100)
+    expect ada.patch("/properties/surface", `{"add_choices":["gravel"],"must_cover":true}`).status()
+      == 200
+    expect record(sam, pipe, "material 0-100 iron, surface 0-99 gravel").status() == 200
+    expect sam.get("{pipe}/gaps").text_at("gaps.0.property") == "surface"
+    expect sam.get("/properties/surface").json_at("values.choices")
+      == `["pavement","grass","gravel"]`
+    expect sam.get("/properties").int_at("properties.size") == 5
+
+    expect ada.patch("/properties/surface", `{"add_choices":["grass"]}`).status() == 400
+    expect ada.patch("/properties/laid", `{"add_choices":["long ago"]}`).status() == 400
+    expect ada.patch("/properties/valve", `{"must_cover":true}`).status() == 400
+  })
+}
+
+test "a property is deleted only once no pipe or view uses it" {
+  with_server(() => {
+    ada = log_in("ada")
+    sam = set_up_network(ada)
+    pipe = add_pipe(sam, "High Street", 100)
+    _ = record(sam, pipe, "laid 10-20 1931")
+    expect ada.delete("/properties/laid").text_at("error") == "in_use"
+
+    _ = reroute(sam, pipe, 10, 20, 10)
+    saved = add_view(ada, `{"not":{"unknown":"laid"}}`)
+    expect ada.delete("/properties/laid").text_at("error") == "in_use"
+
+    _ = ada.delete(saved)
+    expect ada.delete("/properties/laid").status() == 204
+    expect ada.get("/properties/laid").status() == 404
+  })
+}

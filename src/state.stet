@@ -46,6 +46,10 @@ pub fn State.save_pipe(edit self, id: Text, take saved: Pipe) {
   @pipes.put(id, saved)
 }
 
+pub fn State.uses_property(self, name: Text) -> Bool {
+  @pipes.count_by(it => it.property, name) > 0 or @views.count_by(it => it.property, name) > 0
+}
+
 pub State is saved_state.Stored {
   keeps_members = true
 
@@ -63,6 +67,12 @@ fn property_rules(before: State, after: State, edit tx: Tx) {
   may_define = access.may(tx, :define_properties)
   by_administrator = after.properties.all_changes(before.properties, (_, _, _) => may_define)
   tx.guard_rule("only administrators define properties", by_administrator)
+
+  still_fits = after.properties.all_changes(before.properties, (name, was, now) => {
+    was is none or was?.form == now?.form or not after.uses_property(name)
+  })
+
+  tx.guard_rule("a property that's in use stays, and keeps its form", still_fits)
 
   tx.guard_rule(
     "there are at most 1,000 properties",

@@ -52,6 +52,20 @@ test "only administrators define properties" {
   expect is_allowed(role, state => state.properties.put("a", note)) == (role is :administrator)
 }
 
+test "a property that's in use stays, and keeps its form" {
+  points = Property { ..note, form: Form { ..note.form, shape: :point } }
+  expect not is_allowed(:administrator, state => state.properties.put("note", points))
+
+  (drops_pipe, drops_view) = (each(false, true), each(false, true))
+  allowed = is_allowed(:administrator, state => {
+    if drops_pipe { state.pipes.remove("p") }
+    if drops_view { state.views.remove("v") }
+    state.properties.remove("note")
+  })
+
+  expect allowed == (drops_pipe and drops_view)
+}
+
 test "there are at most 1,000 properties" {
   count = each(999, 1_000)
   expect is_allowed(
