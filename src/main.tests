@@ -1,5 +1,7 @@
 // These tests run the real server on a simulated network, disk and clock.
 import tasks
+import server/access_test { Customer }
+import server/request_search
 import server/scenarios { anonymous, kill, start }
 import ./scenes {
   add_person, add_pipe, first_administrator, hire, log_in, material, cut, erase, add_view,
@@ -423,4 +425,76 @@ test "a property is deleted only once no pipe or view uses it" {
     expect ada.delete("/properties/laid").status() == 204
     expect ada.get("/properties/laid").status() == 404
   })
+}
+
+// This runs many times, each with a crash, a power loss, a full disk or a failed sync somewhere.
+test "whatever fails, a cut is made whole or not at all, and a retry doesn't make it twice" {
+  with_server(() => {
+    sam = set_up_network(log_in("ada"))
+    pipe = add_pipe(sam, "High Street", 1_000)
+    _ = record(sam, pipe, "material 0-1000 iron")
+    retrying = sam.with_header("idempotency-key", "k")
+    reply = simulate(() => cut(retrying, pipe, 400, 400, "Low Street"))
+
+    is_cut = sam.get("/pipes").int_at("pipes.size") == 2
+    if reply.end is :status(201) { expect is_cut }
+    expect recorded(sam, pipe) == records_json("material 0-{if is_cut { 400 } else { 1_000 }} iron")
+    expect sam.get("{pipe}/log").int_at("log.size") == if is_cut { 1 } else { 0 }
+
+    new_id = cut(retrying, pipe, 400, 400, "Low Street").text_at("new_pipe.id")
+    expect sam.get("/pipes").int_at("pipes.size") == 2
+    expect recorded(sam, "/pipes/{new_id}") == records_json("material 0-600 iron")
+  })
+}
+
+fn with_network(scenario: fn()) {
+  with_server(() => {
+    _ = set_up_network(log_in("ada"))
+    scenario()
+  })
+}
+
+// Both of the test's customers work on the one network. This sends each write once, so that the
+// next two tests have a working request to start from.
+fn set_up_staff(name: Str) -> Customer {
+  ada = log_in("ada")
+  _ = ada.post("/properties", material.replace("material", "{name}_lining"))
+  _ = ada.patch("/properties/{name}_lining", `{"add_choices":["resin"]}`)
+  _ = ada.patch("/properties/{name}_lining", `{"must_cover":false}`)
+  _ = ada.post(
+    "/properties",
+    `{"name":"NAME_tap","shape":"point","values":{"type":"text"}}`.replace("NAME", name),
+  )
+  surveyor = hire(ada, "{name}_surveyor", "surveyor")
+  planner = hire(ada, "{name}_planner", "planner")
+  pipe = add_pipe(surveyor, "{name} Street", 10)
+  _ = record(surveyor, pipe, "material 0-8 iron, laid 0-9 1931, surface 0-9 pavement, valve 2 gate")
+  _ = erase(surveyor, pipe, "laid 8-9")
+  _ = reroute(surveyor, pipe, 3, 4, 2)
+  _ = cut(surveyor, pipe, 6, 7, "{name} Lane", revision: 1)
+  _ = planner.put(
+    add_view(planner, `{"unknown":"laid"}`),
+    view_json(old_iron_under_pavement_near_a_valve),
+  )
+  _ = add_view(planner, old_iron_under_pavement_near_a_valve)
+  Customer {
+    people: [ada, surveyor, planner],
+    refused: [
+      (surveyor, "POST PUT PATCH DELETE /* except /pipes/* /login /logout /me/*"),
+      (surveyor, "DELETE /pipes/:id"),
+      (planner, "POST PUT PATCH DELETE /* except /views/* /login /logout /me/*"),
+    ],
+  }
+}
+
+test "each route refuses strangers, and the roles that it isn't for" {
+  set_time_limit(5m)
+  access_test.run(with_network, set_up_staff, [:shared("/*")])
+}
+
+// This sends thousands of generated requests, and fails if one breaks a rule in state.stet, causes
+// a panic or gets a 500.
+test "no sequence of requests breaks a rule" (seed: request_search.Seed) {
+  set_time_limit(5m)
+  request_search.run(with_network, seed, set_up_staff)
 }

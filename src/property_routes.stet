@@ -80,7 +80,7 @@ fn change(caller: SignedIn<Text>, request: Request, name: Str, changes: Changes)
   })
 }
 
-fn with_choices(values: Domain, added: Choices) -> Domain {
+fn with_choices(take values: Domain, added: Choices) -> Domain {
   :choice(one_of) =
     values else fail error.bad_request("this property has no choices", code: "bad_definition")
   choices = Choices.of(one_of.choices + added)
