@@ -3,6 +3,7 @@ import tasks
 import server/access_test { Customer }
 import server/request_search
 import server/scenarios { anonymous, kill, start }
+import ./model
 import ./scenes {
   add_person, add_pipe, first_administrator, hire, log_in, material, cut, erase, add_view,
   view_json, old_iron_under_pavement_near_a_valve, record, recorded, records_json, reroute,
@@ -497,4 +498,11 @@ test "each route refuses strangers, and the roles that it isn't for" {
 test "no sequence of requests breaks a rule" (seed: request_search.Seed) {
   set_time_limit(5m)
   request_search.run(with_network, seed, set_up_staff)
+}
+
+test "records, lengths and views agree with a plain model" (steps: [model.Step; 40]) {
+  with_server(() => {
+    ada = log_in("ada")
+    model.follow_and_compare(steps, set_up_network(ada), ada)
+  })
 }
