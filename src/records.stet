@@ -77,7 +77,8 @@ fn refusal(position: Int, take reason: error.Error) -> error.Error {
   error.with_field(reason, "records[{position}]")
 }
 
-const max_values_on_a_pipe = 20_000
+// A pipe is saved as one row, and other writers wait while it's changed. These keep that short.
+const max_values_on_a_pipe = 10_000
 const max_values_at_a_spot = 100
 
 pub fn check_quotas(known: Survey) {

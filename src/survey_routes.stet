@@ -11,9 +11,13 @@ import ./state { database }
 
 pub fn add_routes(edit router: http.Router<Text>) {
   router.read("GET /pipes/:id/records", list)
-  router.write("POST /pipes/:id/records", record)
-  router.write("POST /pipes/:id/erasures", erase)
   router.read("GET /pipes/:id/lengths/:name", measure)
+
+  // Each record of a batch goes over the whole of its layer.
+  router.with(http.Options { cpu: 1s }, group => {
+    group.write("POST /pipes/:id/records", record)
+    group.write("POST /pipes/:id/erasures", erase)
+  })
 }
 
 data Listing is Json { pipe: Summary, records: List<Record> }

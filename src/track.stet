@@ -112,15 +112,25 @@ pub fn filled<V: Key + Copy + Owned>(length: Size, take value: V) -> Track<V> {
 pub fn Track.change(edit self, from: Size, to: Size, f: pure fn(V) -> V) {
   require from <= to <= @length
   claim @length == old @length
-  claim every spot in 0..@length {
-    @at(spot) == if from <= spot < to { f((old self).at(spot)) } else { (old self).at(spot) }
+  claim every spot in from..to { @at(spot) == f((old self).at(spot)) }
+  claim every spot in 0..@length { from <= spot < to or @at(spot) == (old self).at(spot) }
+
+  proof runs_are_apart(self)
+  var changed = empty<V>()
+  for i, run in @runs {
+    invariant changed.length == if i == 0 { 0 } else { @runs[i - 1].to }
+    invariant every spot in from..min(to, changed.length) { changed.at(spot) == f(@at(spot)) }
+    invariant every spot in 0..changed.length { from <= spot < to or changed.at(spot) == @at(spot) }
+
+    (start, end) = (max(from, run.from), min(to, run.to))
+    if start < end {
+      if run.from < start { changed.extend_to(start, run.value) }
+      changed.extend_to(end, f(run.value))
+    }
+
+    if changed.length < run.to { changed.extend_to(run.to, run.value) }
   }
 
-  var part = empty<V>(), changed = empty<V>()
-  part.append(self, from, to)
-  changed.append(self, 0, from)
-  changed.append(part.map(f), 0, part.length)
-  changed.append(self, to, @length)
   self = changed
 }
 

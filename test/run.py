@@ -1,16 +1,21 @@
 #!/usr/bin/env python3
-"""Checks the built server for what a simulation can't show: real sockets, files and speed.
+"""Checks the built server for what a simulation can't show: real sockets and files, and the
+largest input that the limits allow.
 
 It runs in an empty folder, with the program's path in PROGRAM and its address in URL.
 """
 import json
 import os
+import re
 import subprocess
+import time
 import urllib.error
 import urllib.request
 
 ADMIN = {"name": "ada", "password": "a long password"}
+LONGEST = 1_000_000_000
 token = None
+slowest = {}
 
 
 def start():
@@ -26,28 +31,109 @@ def call(method, path, body=None, status=200):
         headers["authorization"] = f"Bearer {token}"
     data = None if body is None else json.dumps(body).encode()
     request = urllib.request.Request(os.environ["URL"] + path, data, headers, method=method)
+    began = time.monotonic()
     try:
         reply = urllib.request.urlopen(request, timeout=60)
     except urllib.error.HTTPError as refusal:
         reply = refusal
     text = reply.read()
+    route = method + " " + re.sub("[0-9a-f]{32}", ":id", path)
+    slowest[route] = max(slowest.get(route, 0), time.monotonic() - began)
     assert reply.status == status, (method, path, reply.status, text[:300])
     return json.loads(text) if text else None
+
+
+def pages(path):
+    found = [call("GET", path)]
+    while found[-1]["next"]:
+        found.append(call("GET", f"{path}?from={found[-1]['next']}"))
+    return found
+
+
+def define(name, **more):
+    definition = {"name": name, "shape": "stretch", "values": {"type": "text"}}
+    call("POST", "/properties", definition | more, 201)
+
+
+def add_pipe(name):
+    return "/pipes/" + call("POST", "/pipes", {"name": name, "length_cm": LONGEST}, 201)["id"]
+
+
+def record(pipe, records, status=200):
+    for first in range(0, len(records), 100):
+        batch = {"revision": 0, "records": records[first : first + 100]}
+        reply = call("POST", pipe + "/records", batch, status)
+    return reply
+
+
+def stretch(name, start, end, value):
+    return {"property": name, "from_cm": start, "to_cm": end, "value": f"{value:0200}"}
+
+
+def fill_pipe():
+    """Makes the longest pipe, with as many values as it may have, each as long as it may be."""
+    define("note", must_cover=True)
+    pipe = add_pipe("Dense")
+    notes = [stretch("note", i * 100_000, i * 100_000 + 10, i) for i in range(10_000)]
+    record(pipe, notes)
+    assert record(pipe, [stretch("note", 20, 30, 0)], 409)["error"] == "pipe_full"
+    absent = [stretch("note", 0, LONGEST, -1)] * 100
+    call("POST", pipe + "/erasures", {"revision": 0, "records": absent})
+    return pipe, notes
+
+
+def fill_network():
+    """Adds as many properties as there may be, and pipes that have as many values at one spot."""
+    define("defect", single_valued=False)
+    for i in range(998):
+        define(f"p{i}", must_cover=True)
+    record(add_pipe("Wide"), [stretch(f"p{i}", 5, 10, i) for i in range(998)])
+    for name in range(10):
+        pipe = add_pipe(f"Deep {name}")
+        record(pipe, [stretch("defect", i * 10, i * 10 + 5, 0) for i in range(50)])
+        record(pipe, [stretch("defect", 0, 1_000, i) for i in range(1, 100)])
+    assert record(pipe, [stretch("defect", 0, 5, 100)], 409)["error"] == "spot_full"
+    for name in range(200):
+        add_pipe(f"Empty {name}")
+
+
+def search(pipe):
+    lengths = call("GET", pipe + "/lengths/note")
+    assert len(lengths["known"]) == 10_000 and lengths["unknown_cm"] == LONGEST - 100_000
+
+    parts = [{"near": {"within_cm": 1, "of": {"property": name}}} for name in ["note", "defect"] * 50]
+    view = call("POST", "/views", {"name": "Largest", "condition": {"any": parts[:99]}}, 201)
+    matches = pages(f"/views/{view['id']}/matches")
+    assert len(matches) == 2, "a page ends once it has done enough work"
+    assert sum(page["page_length_cm"] for page in matches) == 10_000 * 12 - 1 + 10 * 1_001
+    assert sum(len(page["pipes"]) for page in pages("/gaps")) == 212
+
+
+def change_course(pipe):
+    section = {"revision": 0, "from_cm": 20, "to_cm": 30, "new_length_cm": 10}
+    call("POST", pipe + "/reroutes", section, 201)
+    middle = {"revision": 1, "from_cm": LONGEST // 2, "to_cm": LONGEST // 2, "new_pipe_name": "Half"}
+    half = call("POST", pipe + "/cuts", middle, 201)["new_pipe"]["id"]
+    assert len(call("GET", f"/pipes/{half}/records")["records"]) == 5_000
 
 
 server = start()
 try:
     token = call("POST", "/login", ADMIN)["token"]
-    note = {"name": "note", "shape": "stretch", "values": {"type": "text"}}
-    call("POST", "/properties", note, 201)
+    dense, notes = fill_pipe()
+    fill_network()
 
-    # It's really on the disk.
+    # It's all really on the disk.
     server.kill()
     server.wait()
     server = start()
-    call("POST", "/properties", note, 409)
+    assert call("GET", dense + "/records")["records"] == notes
 
+    search(dense)
+    change_course(dense)
     server.terminate()
     assert server.wait(10) == 0, "the server didn't stop cleanly"
 finally:
     server.kill()
+    for route, seconds in slowest.items():
+        print(f"{seconds:6.2f} s at most for {route}")
