@@ -152,6 +152,17 @@ test "one bad record refuses its whole batch" {
   })
 }
 
+test "an erasure whose value is null erases nothing" {
+  with_server(() => {
+    sam = set_up_network(log_in("ada"))
+    pipe = add_pipe(sam, "High Street", 100)
+    _ = record(sam, pipe, "valve 5 gate")
+    erasure = `{"revision":0,"records":[{"property":"valve","at_cm":5,"value":null}]}`
+    expect sam.post("{pipe}/erasures", erasure).status() == 400
+    expect recorded(sam, pipe) == records_json("valve 5 gate")
+  })
+}
+
 test "surveyors who record at the same time lose nothing" {
   with_server(() => {
     sam = set_up_network(log_in("ada"))

@@ -15,7 +15,8 @@ pub data Record {
   value: Value? = none,
 }
 
-pub Record is Json
+// A null is refused, so that a client's missing value doesn't erase every value.
+pub Record is Json { null_is_none = false }
 
 pub type Batch = List<Record> where it.size <= 100, "must have at most 100 records"
 
