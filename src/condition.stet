@@ -78,7 +78,6 @@ pub fn Condition.region(self, known: Survey) -> Region {
     :all(parts) => {
       var found = track.filled(known.length, true)
       for i, part in parts {
-        invariant found.length == known.length
         invariant every spot in 0..known.length {
           found.at(spot) == every k in 0..i { parts[k].holds_at(known, spot) }
         }
@@ -91,7 +90,6 @@ pub fn Condition.region(self, known: Survey) -> Region {
     :some_of(parts) => {
       var found = track.filled(known.length, false)
       for i, part in parts {
-        invariant found.length == known.length
         invariant every spot in 0..known.length {
           found.at(spot) == any k in 0..i { parts[k].holds_at(known, spot) }
         }

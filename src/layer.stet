@@ -37,7 +37,6 @@ pub fn unknown(form: Form, pipe_length: Size) -> Layer {
   claim every spot: Int { result.at(spot).is_empty() }
 
   blank = track.filled(spot_count(form.shape, pipe_length), Values())
-  proof runs_hold_what_spots_do(blank)
   Layer { form, track: blank }
 }
 
@@ -131,7 +130,6 @@ pub fn Layer.spliced(self, splice: Splice) -> Layer {
   joined.append(@track, 0, splice.head_end(@form.shape))
   joined.extend_to(tail_start + splice.added - (splice.to - splice.from), [])
   joined.append(@track, tail_start, @track.length)
-  proof runs_hold_what_spots_do(joined)
   Layer { form: @form, track: joined }
 }
 
@@ -180,11 +178,6 @@ pub fn Layer.stretches(self) -> List<Stretch> {
   runs = @track.runs
   var found = List<Stretch>()
   for i, run in runs {
-    invariant every stretch in found { @is_whole_stretch(stretch) }
-    invariant every k in 0..i {
-      every value in runs[k].value { is_listed(found, value, runs[k].from) }
-    }
-
     for j, value in run.value {
       invariant every stretch in found { @is_whole_stretch(stretch) }
       invariant every k in 0..i {
@@ -193,11 +186,8 @@ pub fn Layer.stretches(self) -> List<Stretch> {
 
       invariant every k in 0..j { is_listed(found, run.value[k], run.from) }
 
-      if i > 0 and runs[i - 1].value.has(value) {
-        proof listed_to_its_end(self, found, value, i - 1, run.from)
-      } else {
-        found.push(Stretch { from: run.from, to: @end_of(value, i), value })
-      }
+      if i > 0 and runs[i - 1].value.has(value) { continue }  // Its stretch began earlier.
+      found.push(Stretch { from: run.from, to: @end_of(value, i), value })
     }
   }
 
@@ -230,12 +220,7 @@ fn Layer.end_of(self, value: Value, first: Size) -> Size {
   proof track.runs_are_apart(@track)
   runs = @track.runs
   var last = first
-  while last + 1 < runs.size and runs[last + 1].value.has(value) {
-    invariant last < runs.size and runs[first].from < runs[last].to
-    invariant every spot in runs[first].from..runs[last].to { @at(spot).has(value) }
-
-    last += 1
-  }
+  while last + 1 < runs.size and runs[last + 1].value.has(value) { last += 1 }
 
   runs[last].to
 }

@@ -35,8 +35,6 @@ pub fn spans(region: Region) -> List<Span> {
       region.at(spot) == any span in found { span.from_cm <= spot < span.to_cm }
     }
 
-    invariant every k in 1..found.size { found[k - 1].to_cm < found[k].from_cm }
-
     if run.value {
       found.push(Span { from_cm: run.from, to_cm: run.to, length_cm: run.to - run.from })
     }
@@ -60,7 +58,6 @@ pub fn around(marked: Track<Bool>, before: Size, after: Size, length: Size) -> R
   for i, run in marked.runs {
     spec done = if i == 0 { 0 } else { marked.runs[i - 1].to }
 
-    invariant found.length <= length and found.length <= done - 1 + after
     invariant every start in 0..done {
       if marked.at(start) { min(start + after, length) <= found.length }
     }

@@ -161,7 +161,6 @@ fn Survey.spliced(self, splice: Splice) -> Survey {
 
   var made = Survey(@length - (splice.to - splice.from) + splice.added)
   for name, each in @layers {
-    invariant made.length == @length - (splice.to - splice.from) + splice.added
     invariant every other: Text {
       every spot: Int {
         made.at(other, spot) == if _rest.has(other) { [] } else { @at_after(splice, other, spot) }

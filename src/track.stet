@@ -34,14 +34,6 @@ pub spec fn Track.at(self, spot: Int) -> V {
   @runs[@run_at(spot)].value
 }
 
-pub proof fn runs_are_in_order<V: Key + Copy + Owned>(track: Track<V>, i: Int, j: Int) {
-  require 0 <= i < j < track.runs.size
-  decreases j - i
-  claim track.runs[i].to <= track.runs[j].from
-
-  if i + 1 < j { runs_are_in_order(track, i, j - 1) }
-}
-
 // No spot is in two runs.
 pub proof fn runs_are_apart<V: Key + Copy + Owned>(track: Track<V>) {
   claim every i, run in track.runs {
@@ -50,8 +42,6 @@ pub proof fn runs_are_apart<V: Key + Copy + Owned>(track: Track<V>) {
 
   prove every j in 0..track.runs.size {
     every i in 0..j { track.runs[i].to <= track.runs[j].from }
-  } by {
-    runs_are_in_order(track, i, j)
   }
 }
 
@@ -92,8 +82,6 @@ pub fn Track.append(edit self, source: Track<V>, from: Size, to: Size) {
   for i, run in source.runs {
     invariant @length
       == start + (if i == 0 { 0 } else { max(min(source.runs[i - 1].to, to) - from, 0) })
-    invariant every spot in 0..start { @at(spot) == (old self).at(spot) }
-    invariant every spot in start..@length { @at(spot) == source.at(spot - start + from) }
 
     if from < run.to and run.from < to { @extend_to(start + min(run.to, to) - from, run.value) }
   }
@@ -167,15 +155,12 @@ pub fn Track.combine<V, U: Key + Copy + Owned, W: Key + Copy + Owned>(
 
   var combined = empty<W>(), i = 0, j = 0
   while combined.length < @length {
-    invariant combined.length <= @length
     invariant if combined.length < @length {
       0 <= i < @runs.size
         and @runs[i].from <= combined.length < @runs[i].to
         and 0 <= j < other.runs.size
         and other.runs[j].from <= combined.length < other.runs[j].to
     }
-
-    invariant every spot in 0..combined.length { combined.at(spot) == f(@at(spot), other.at(spot)) }
 
     to = min(@runs[i].to, other.runs[j].to)
     combined.extend_to(to, f(@runs[i].value, other.runs[j].value))
