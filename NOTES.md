@@ -22,3 +22,28 @@
 6. A view returns every centimeter that meets its condition, and no other.
 7. Only administrators define properties, only surveyors change pipes, and only planners save views.
    An administrator may do all three.
+
+## Other rules
+- A record of a single-valued property replaces what was there, and the old value isn't kept. One of
+  any other property is added to what's there.
+- A batch of records is applied in order, and is saved whole or not at all.
+- Points are never joined. They may be anywhere from 0 to the pipe's length, and can't be required to
+  cover a pipe. They have no lengths, and a view can test them only with `near`.
+- A point at either end of a section that's cut out or rerouted stays if old pipe remains beside it.
+  One that's exactly at a cut of no length stays with the upstream pipe.
+- After a cut, the first piece keeps the pipe's id and name, and each piece is measured from its own
+  start. `near` doesn't reach from one pipe to another, even if they used to be one.
+- A cut can't take the whole pipe. An administrator deletes it instead, and its log can still be read.
+- Cuts and reroutes can't be undone, and the records on the section that's removed are lost.
+- No two pipes have the same name. Names, choices and texts are compared exactly, including their case.
+- A property's name, shape, unit, kind of values and number of values never change, and its choices
+  only grow. It can be deleted once no pipe or view uses it.
+- A view is worked out each time that it's read. Each page shows one moment, but pipes can change
+  between pages.
+- A view is refused if it names a property or a value that can't exist.
+- An administrator can't change their own role or disable themselves. Accounts are disabled, and never
+  deleted, so the log can always name who made an entry.
+- Limits: a pipe is at most 10,000 km long and holds 10,000 values, of which a property may have 100 at
+  one spot. A batch has 100 records. There are 1,000 properties, each with 1,000 choices. A name or a
+  text has 200 bytes, a note 2,000, and a number 15 digits. A person has 1,000 views, and a condition
+  100 parts on 20 levels. A request's body is at most 256 KiB.

@@ -1,4 +1,105 @@
 # Attributes Along A Pipe
 
 An HTTP service where a gas network defines properties that vary along its mains, and saved views
-return the exact stretches that meet their conditions.
+return the exact stretches that meet their conditions. One server holds one network. Every distance
+is a whole number of centimeters from the start of a pipe.
+
+## Run it
+Build it with `stet build`, and start it with the first administrator's name and password. It listens
+on `HOST` and `PORT` (127.0.0.1:8080), and keeps its data in the folder `DATA` (data/).
+
+```sh
+ADMIN_NAME=ada ADMIN_PASSWORD='a long password' tmp/main
+```
+
+In another shell, define two properties, survey a pipe, and find the iron within 5 m of a valve:
+
+```sh
+field() { python3 -c "import json, sys; print(json.load(sys.stdin)['$1'])"; }
+token=$(curl -s 127.0.0.1:8080/login --json '{"name":"ada","password":"a long password"}' | field token)
+api() { curl -s -w '\n' -H "Authorization: Bearer $token" "127.0.0.1:8080$1" ${2:+--json "$2"}; }
+
+api /properties '{"name":"material","shape":"stretch","must_cover":true,
+  "values":{"type":"choice","choices":["iron","steel","plastic"]}}'
+api /properties '{"name":"valve","shape":"point","values":{"type":"text"}}'
+
+pipe=$(api /pipes '{"name":"High Street","length_cm":5000}' | field id)
+api /pipes/$pipe/records '{"revision":0,"records":[
+  {"property":"material","from_cm":0,"to_cm":5000,"value":"iron"},
+  {"property":"valve","at_cm":2000,"value":"V17"}]}'
+api /pipes/$pipe/reroutes '{"revision":0,"from_cm":2200,"to_cm":2300,"new_length_cm":150}'
+api /pipes/$pipe/lengths/material   # 4900 cm of iron, and 150 cm unknown
+
+view=$(api /views '{"name":"Iron near a valve","condition":{"all":[
+  {"has":{"property":"material","one_of":["iron"]}},
+  {"near":{"within_cm":500,"of":{"property":"valve"}}}]}}' | field id)
+api /views/$view/matches            # 1500 to 2200, and 2350 to 2500
+```
+
+## Routes
+Everyone who's signed in may read everything, and an administrator may do everything. A `?` marks a
+field that can be left out.
+
+| Route | Who writes | Body or reply |
+|-|-|-|
+| `POST /login`, `POST /logout` | anyone | `name`, `password` |
+| `PUT /me/password` | anyone | `old_password`, `new_password` |
+| `GET`, `POST /people` | administrator | `name`, `password`, `role` (administrator, surveyor or planner) |
+| `PATCH /people/:id` | administrator | `role?`, `disabled?` |
+| `GET`, `POST /properties` | administrator | `name`, `shape` (stretch or point), `values`, `unit?`, `single_valued?` (true), `must_cover?` (false) |
+| `GET`, `PATCH`, `DELETE /properties/:name` | administrator | `must_cover?`, `add_choices?` |
+| `GET`, `POST /pipes` | surveyor | `name`, `length_cm` |
+| `GET`, `PATCH`, `DELETE /pipes/:id` | surveyor; administrator to delete | `name` |
+| `GET`, `POST /pipes/:id/records` | surveyor | `revision`, `records` |
+| `POST /pipes/:id/erasures` | surveyor | The same. A record with no `value` erases every value there |
+| `POST /pipes/:id/reroutes` | surveyor | `revision`, `from_cm`, `to_cm`, `new_length_cm`, `note?` |
+| `POST /pipes/:id/cuts` | surveyor | `revision`, `from_cm`, `to_cm`, `new_pipe_name` if two pipes are left, `note?` |
+| `GET /pipes/:id/log` | | Its cuts and reroutes |
+| `GET /pipes/:id/lengths/:name` | | A property's `known` lengths by value, and `unknown_cm` |
+| `GET /pipes/:id/gaps`, `GET /gaps` | | Where a property that must cover the pipe is unknown |
+| `GET`, `POST /views` | planner | `name`, `condition` |
+| `GET`, `PUT`, `DELETE /views/:id` | its planner | The same |
+| `GET /views/:id/matches` | | Each pipe's matching `stretches`, with their lengths |
+
+- **Values** are `{"type":"choice","choices":[…]}`, `{"type":"text"}`, or `{"type":"number"}` for whole
+  numbers, which may have a `min` and a `max`.
+- **A record** has a `property`, a `value`, and either `from_cm` and `to_cm`, or `at_cm` for a point.
+- **A pipe's `revision`** starts at 0, and goes up with each cut or reroute. Send the one that you
+  measured on. Any other gets 409, since the distances may have moved.
+- **Lists** come in pages: pass `next` as `?from=` until it's null. `?limit=` sets a page's size. A page of
+  matches or gaps may be empty and still have a `next`. A view's whole length is the sum of its
+  pages' `page_length_cm`.
+- **A refusal** is `{"error": code, "message": …}`. A write that repeats an `Idempotency-Key` header
+  isn't made twice.
+
+| Condition | Holds where |
+|-|-|
+| `{"has": TEST}` | a stretch has a value that passes the test |
+| `{"near": {"within_cm": N, "of": TEST}}` | a point or a stretch that passes is within N cm along the same pipe |
+| `{"unknown": "material"}` | the property has no value |
+| `{"all": […]}`, `{"any": […]}`, `{"not": …}` | all of them hold, any does, or it doesn't. So "not plastic" includes unknown material |
+
+A test is `{"property": NAME}`, narrowed by `one_of` (a list of values), or by `min` and `max`, which
+are included. Old pipe might be `{"has":{"property":"laid","max":1959}}`.
+
+## What's proved
+These are about the functions that work on one pipe's survey, for every call that returns.
+- A single-valued property never has two values at a spot. Recording or erasing changes just that
+  property, at just that place.
+- A listed stretch has its value all the way and can't be made longer, so equal stretches that touch
+  are joined. No value of a stretch is left out of the list.
+- Each length by value, and the unknown length, is the exact count of such centimeters, and they add
+  up to the pipe's length.
+- New pipe has no values. After a reroute or a cut, the old pipe that's left has all that it had, at
+  the right distances.
+- The stretches for a condition cover every centimeter that meets it and no other. They're in order,
+  don't touch, and have the right lengths. The same goes for where a property is unknown.
+
+**Checked at every write:** who may change properties, pipes and views; that a pipe keeps each property
+in the shape and with the number of values that its definition allows; that a property in use stays;
+and that the log only grows, and has an entry for every change of a pipe's length.
+
+**Only tested:** all that joins those functions to HTTP and to the disk. That includes reading a record's
+place and value, listing points, listing each stretch only once, refusing an old revision, accounts,
+paging, a view's totals, and surviving a crash. Generated surveys, cuts and reroutes are compared over
+HTTP with a model that keeps each centimeter, and test/run.py fills a pipe to its limits.
