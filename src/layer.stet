@@ -9,11 +9,19 @@ import ./track { Track }
 // The values at one spot, in ascending order. There are none where the property is unknown.
 pub type Values = List<Value>
 
+// Each value comes before the next, so none is repeated.
+pub fn is_ascending(values: [Value]) -> Bool {
+  every i in 1..values.size { values[i - 1].sort_key() < values[i].sort_key() }
+}
+
 pub type Layer { pub readonly form: Form, pub readonly track: Track<Values> }
   // A single-valued property never has two values at the same spot.
   claim if @form.single_valued {
     every run in @track.runs { run.value.size <= 1 }
   }
+
+  // So a combination of values has only one spelling, and `==` on two lists compares them as sets.
+  claim every run in @track.runs { is_ascending(run.value) }
 
 pub Layer is store.Row
 
@@ -23,6 +31,24 @@ pub fn spot_count(shape: Shape, pipe_length: Size) -> Size {
 
 pub spec fn Layer.at(self, spot: Int) -> [Value] {
   if 0 <= spot < @track.length { @track.at(spot) } else { [] }
+}
+
+// The values at a spot are in order, and none is there twice.
+pub proof fn values_are_in_order(known: Layer, spot: Int) {
+  spec values = known.at(spot)
+  claim every j in 0..values.size {
+    every i in 0..j {
+      values[i].sort_key() < values[j].sort_key() and values[i] != values[j]
+    }
+  }
+}
+
+// Two spots that have the same values have the same list, in whatever order they were recorded.
+pub proof fn same_values_are_equal(known: Layer, a: Int, b: Int) {
+  require every value: Value { known.at(a).has(value) == known.at(b).has(value) }
+  claim known.at(a) == known.at(b)
+
+  same_members_sorted(known.at(a), known.at(b), (x, y) => x.sort_key() < y.sort_key())
 }
 
 // Carries a fact about every spot over to every run.
@@ -66,6 +92,7 @@ fn edited(values: Values, change: Edit, form: Form) -> Values {
   }
 
   claim if form.single_valued and values.size <= 1 { result.size <= 1 }
+  claim if is_ascending(values) { is_ascending(result) }
 
   match change {
     :record(value) if form.single_valued => [value]

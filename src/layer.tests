@@ -29,3 +29,12 @@ test "several values overlap, and each is joined by itself" {
   defects.apply(0, 100, :erase_all)
   expect defects.is_blank()
 }
+
+test "the values at a spot are in order, and one that's recorded again isn't repeated" {
+  var depths = unknown(multiple, 1), defects = unknown(multiple, 1)
+  for depth in [10, -3, 9, 10, 0] { depths.apply(0, 1, :record(:number(depth))) }
+  expect depths.track.runs[0].value == [:number(-3), :number(0), :number(9), :number(10)]
+
+  for defect in ["rust", "dent", "Rust", "dent"] { defects.apply(0, 1, :record(:text(defect))) }
+  expect defects.track.runs[0].value == [:text("Rust"), :text("dent"), :text("rust")]
+}

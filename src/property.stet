@@ -16,7 +16,7 @@ pub type Number = Int where -999_999_999_999_999 <= it <= 999_999_999_999_999
 pub type Value = number(Number) | text(Label)
 pub Value is Json { tag = :untagged }
 
-pub fn Value.sort_key(self) -> (Int, Text) {
+pub fn Value.sort_key(self) -> (Int, Str) {
   match self {
     :number(number) => (number, "")
     :text(label) => (0, label)
