@@ -18,6 +18,16 @@ pub fn of(measured: Layer) -> Lengths {
     share.length_cm == measured.track.spots_with(share.values, whole)
   }
 
+  // Each combination on the pipe is listed once, and nothing else is.
+  claim every spot in 0..whole {
+    measured.at(spot).is_empty() or any share in result.known { share.values == measured.at(spot) }
+  }
+
+  claim every share in result.known { share.length_cm > 0 and not share.values.is_empty() }
+  claim every j in 0..result.known.size {
+    every i in 0..j { result.known[i].values != result.known[j].values }
+  }
+
   var totals = measured.track.totals()
   unknown_cm = totals.get(Values()) else 0
   totals.retain((values, _) => not values.is_empty())

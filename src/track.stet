@@ -197,13 +197,18 @@ proof fn count_within_run<V: Key + Copy + Owned>(track: Track<V>, i: Int, end: I
 pub fn Track.totals(self) -> Map<V, Int> {
   claim result.values().sum() == @length
   claim every value: V { (result.get(value) else 0) == @spots_with(value, @length) }
+  claim every spot in 0..@length { result.has(@at(spot)) }
+  claim every _, count in result { count > 0 }
 
+  proof runs_are_apart(self)
   var totals = Map<V, Int>()
   for i, run in @runs {
     spec done = if i == 0 { 0 } else { @runs[i - 1].to }
 
     invariant totals.values().sum() == done
     invariant every value: V { (totals.get(value) else 0) == @spots_with(value, done) }
+    invariant every k in 0..i { totals.has(@runs[k].value) }
+    invariant every _, count in totals { count > 0 }
 
     proof count_within_run(self, i, run.to)
     totals.get_or_insert(run.value, 0) += run.to - run.from
