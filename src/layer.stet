@@ -160,13 +160,62 @@ pub fn Layer.spliced(self, splice: Splice) -> Layer {
   Layer { form: @form, track: joined }
 }
 
+// Points and stretches are listed by where they start, and then by value.
+pub spec fn comes_before(start: Int, value: Value, other_start: Int, other_value: Value) -> Bool {
+  start < other_start or (start == other_start and value.sort_key() < other_value.sort_key())
+}
+
+// The points are real and in order, and include all of those before `end`.
+spec fn Layer.are_points_before(self, points: [(Size, Value)], end: Int) -> Bool {
+  (every (mark, value) in points { @at(mark).has(value) })
+    and (every mark in 0..end {
+      every value in @at(mark) { points.has((mark, value)) }
+    })
+    and every j in 0..points.size {
+      every i in 0..j {
+        comes_before(points[i].0, points[i].1, points[j].0, points[j].1)
+      }
+    }
+}
+
 // Lists each value at each mark, for a property of points. Points are never joined.
 pub fn Layer.points(self) -> List<(Size, Value)> {
+  claim every (mark, value) in result { @at(mark).has(value) }
+  claim every mark in 0..@track.length {
+    every value in @at(mark) { result.has((mark, value)) }
+  }
+
+  // They're in order, so none is listed twice.
+  claim every j in 0..result.size {
+    every i in 0..j {
+      comes_before(result[i].0, result[i].1, result[j].0, result[j].1)
+    }
+  }
+
+  proof track.runs_are_apart(@track)
   var found = List<(Size, Value)>()
-  for run in @track.runs {
+  for i, run in @track.runs {
+    spec done = if i == 0 { 0 } else { @track.runs[i - 1].to }
+
+    invariant @are_points_before(found, done)
+    invariant every point in found { point.0 < done }
+
     if run.value.is_empty() { continue }
     for mark in run.from..run.to {
-      for value in run.value { found.push((mark, value)) }
+      invariant @are_points_before(found, mark)
+      invariant every point in found { point.0 < mark }
+
+      proof values_are_in_order(self, mark)
+      for j, value in run.value {
+        invariant @are_points_before(found, mark)
+        invariant every k in 0..j { found.has((mark, run.value[k])) }
+        invariant every point in found {
+          point.0 < mark
+            or (point.0 == mark and j > 0 and point.1.sort_key() <= run.value[j - 1].sort_key())
+        }
+
+        found.push((mark, value))
+      }
     }
   }
 
@@ -189,6 +238,14 @@ pub spec fn Layer.is_whole_stretch(self, stretch: Stretch) -> Bool {
     and not @at(to).has(value)
 }
 
+pub spec fn are_in_order(stretches: [Stretch]) -> Bool {
+  every j in 0..stretches.size {
+    every i in 0..j {
+      comes_before(stretches[i].from, stretches[i].value, stretches[j].from, stretches[j].value)
+    }
+  }
+}
+
 pub spec fn is_listed(stretches: [Stretch], value: Value, spot: Int) -> Bool {
   any stretch in stretches { stretch.value == value and stretch.from <= spot < stretch.to }
 }
@@ -201,11 +258,34 @@ pub fn Layer.stretches(self) -> List<Stretch> {
     every value in @at(spot) { is_listed(result, value, spot) }
   }
 
+  claim are_in_order(result)
+
+  // No centimeter is listed twice with one value, and no two stretches of a value touch.
+  claim every j in 0..result.size {
+    every i in 0..j {
+      result[i].value != result[j].value or result[i].to < result[j].from
+    }
+  }
+
   proof track.runs_are_apart(@track)
   runs = @track.runs
   var found = List<Stretch>()
   for i, run in runs {
+    spec done = if i == 0 { 0 } else { runs[i - 1].to }
+
+    invariant are_in_order(found)
+    invariant every stretch in found { stretch.from < done }
+
+    proof values_are_in_order(self, run.from)
     for j, value in run.value {
+      invariant are_in_order(found)
+      invariant every stretch in found {
+        stretch.from < run.from
+          or (stretch.from == run.from
+            and j > 0
+            and stretch.value.sort_key() <= run.value[j - 1].sort_key())
+      }
+
       invariant every stretch in found { @is_whole_stretch(stretch) }
       invariant every k in 0..i {
         every earlier in runs[k].value { is_listed(found, earlier, runs[k].from) }
