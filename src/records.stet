@@ -1,7 +1,7 @@
 // Records are how a survey is written and read from outside: a property, a place and a value.
 import error
 import json { Json }
-import ./layer { Edit }
+import ./layer { Edit, Layer, Stretch }
 import ./property { Property, PropertyName, Shape, Value }
 import ./state { State }
 import ./survey { Distance, Length, Survey }
@@ -19,6 +19,15 @@ pub data Record {
 pub Record is Json { null_is_none = false }
 
 pub type Batch = List<Record> where it.size <= 100, "must have at most 100 records"
+
+// Whether a record names this property and this spot.
+pub spec fn Record.is_about(self, name: Text, spot: Int) -> Bool {
+  @property == name and match (@from_cm, @to_cm, @at_cm) {
+    (some(from), some(to), none) => from <= spot < to
+    (none, none, some(at)) => spot == at
+    else => false
+  }
+}
 
 // Returns the range of spots that a record is about, or none if it isn't a place on the pipe.
 fn Record.spots(self, shape: Shape, length: Length) -> (Size, Size)? {
@@ -97,21 +106,85 @@ pub fn check_quotas(known: Survey) {
   }
 }
 
-// Lists all that's known, by property and then by distance.
+// The record has a value, and is a point that's there or a whole stretch, as its property's shape
+// is.
+pub spec fn Record.is_true_of(self, each: Layer) -> Bool {
+  match (each.form.shape, @from_cm, @to_cm, @at_cm, @value) {
+    (:stretch, some(from), some(to), none, some(value)) =>
+      each.is_whole_stretch(Stretch { from, to, value })
+    (:point, none, none, some(at), some(value)) => each.at(at).has(value)
+    else => false
+  }
+}
+
+// Records are listed by property, then by where they start, and then by value.
+pub spec fn Record.comes_before(self, other: Record) -> Bool {
+  if @property != other.property { return @property < other.property }
+  (@from_cm else @at_cm) is some(start)
+    and (other.from_cm else other.at_cm) is some(other_start)
+    and @value is some(value)
+    and other.value is some(other_value)
+    and layer.comes_before(start, value, other_start, other_value)
+}
+
+pub spec fn are_in_order(records: [Record]) -> Bool {
+  every j in 0..records.size {
+    every i in 0..j { records[i].comes_before(records[j]) }
+  }
+}
+
+pub spec fn is_listed(records: [Record], name: Text, spot: Int, value: Value) -> Bool {
+  any record in records { record.is_about(name, spot) and record.value == value }
+}
+
+// Lists all that's known, and nothing else. The order means that nothing is listed twice.
 pub fn list(known: Survey) -> List<Record> {
-  var found = List<Record>()
-  for name in known.layers.keys().sorted() {
-    each = known.layers[name]
-    match each.form.shape {
-      :stretch => for stretch in each.stretches() {
-        layer.Stretch { from, to, value } = stretch
-        found.push(Record { property: name, from_cm: from, to_cm: to, value })
-      }
-      :point => for (at, value) in each.points() {
-        found.push(Record { property: name, at_cm: at, value })
-      }
+  claim every record in result {
+    known.layers.get(record.property) is some(each) and record.is_true_of(each)
+  }
+
+  claim every name: Text {
+    every spot: Int {
+      every value in known.at(name, spot) { is_listed(result, name, spot, value) }
     }
   }
 
+  claim are_in_order(result)
+
+  names = known.layers.keys().sorted()
+  var found = List<Record>()
+  for i, name in names {
+    invariant every record in found {
+      known.layers.get(record.property) is some(each) and record.is_true_of(each)
+    }
+
+    invariant every k in 0..i {
+      every spot: Int {
+        every value in known.at(names[k], spot) { is_listed(found, names[k], spot, value) }
+      }
+    }
+
+    invariant are_in_order(found)
+    invariant every record in found { i > 0 and record.property <= names[i - 1] }
+
+    found.append(list_layer(name, known.layers[name]))
+  }
+
   found
+}
+
+fn list_layer(name: PropertyName, each: Layer) -> List<Record> {
+  claim every record in result { record.property == name and record.is_true_of(each) }
+  claim every spot: Int {
+    every value in each.at(spot) { is_listed(result, name, spot, value) }
+  }
+
+  claim are_in_order(result)
+
+  match each.form.shape {
+    :stretch => each.stretches().map(stretch => {
+      Record { property: name, from_cm: stretch.from, to_cm: stretch.to, value: stretch.value }
+    })
+    :point => each.points().map(((at, value)) => Record { property: name, at_cm: at, value })
+  }
 }
