@@ -1,9 +1,9 @@
 // Records are how a survey is written and read from outside: a property, a place and a value.
 import error
 import json { Json }
+import server/store
 import ./layer { Edit, Layer, Stretch }
 import ./property { Property, PropertyName, Shape, Value }
-import ./state { State }
 import ./survey { Distance, Length, Survey }
 
 // A stretch has `from_cm` and `to_cm`, and a point has `at_cm`. Only an erasure may have no value.
@@ -40,10 +40,87 @@ fn Record.spots(self, shape: Shape, length: Length) -> (Size, Size)? {
 
 pub type Purpose = record | erase
 
+pub type Properties = store.Table<Text, Property>
+
+// The record names a property, a place of that shape on the pipe, and a value that it allows.
+pub spec fn Record.is_valid(self, purpose: Purpose, length: Int, properties: Properties) -> Bool {
+  defined = properties.row(@property) else return false
+  is_on_pipe = match (@from_cm, @to_cm, @at_cm) {
+    (some(from), some(to), none) => defined.form.shape is :stretch and from < to <= length
+    (none, none, some(at)) => defined.form.shape is :point and at <= length
+    else => false
+  }
+
+  is_on_pipe and if @value is some(given) { defined.values.has(given) } else { purpose is :erase }
+}
+
+// Whether a property has `value` at a spot after a batch, given whether it had it before.
+pub spec fn has_after(
+  batch: [Record],
+  purpose: Purpose,
+  properties: Properties,
+  name: Text,
+  spot: Int,
+  value: Value,
+  had_it: Bool,
+) -> Bool {
+  last = batch.last() else return had_it
+  has_it = has_after(batch[..batch.size - 1], purpose, properties, name, spot, value, had_it)
+  if not last.is_about(name, spot) { return has_it }
+  match purpose {
+    :record => last.value == value or (has_it and properties.row(name)?.form.single_valued == false)
+    :erase => has_it and last.value is some(erased) and erased != value
+  }
+}
+
+// `after` is `before` with the batch applied, and nothing else changed.
+pub spec fn is_applied(
+  batch: [Record],
+  purpose: Purpose,
+  properties: Properties,
+  before: Survey,
+  after: Survey,
+) -> Bool {
+  after.length == before.length and every name: Text {
+    every spot: Int {
+      every value: Value {
+        had_it = before.at(name, spot).has(value)
+        after.at(name, spot).has(value)
+          == has_after(batch, purpose, properties, name, spot, value, had_it)
+      }
+    }
+  }
+}
+
 // Applies the records in order. If one is refused, the survey may have the ones before it.
-pub fn apply(edit known: Survey, batch: [Record], purpose: Purpose, state: State) {
+pub fn apply(edit known: Survey, batch: [Record], purpose: Purpose, properties: Properties) {
+  spec is_valid = every record in batch { record.is_valid(purpose, old known.length, properties) }
+  claim if succeeds {
+    is_valid and is_applied(batch, purpose, properties, old known, known)
+  }
+
+  // A valid batch is only refused if it would overfill the pipe.
+  claim if is_valid { succeeds or check_quotas failed _ }
+
+  // A spot that no record names is left alone.
+  claim every name: Text {
+    every spot: Int {
+      known.at(name, spot) == (old known).at(name, spot)
+        or any record in batch { record.is_about(name, spot) }
+    }
+  }
+
   for i, record in batch {
-    defined = state.properties.get(record.property)
+    invariant every k in 0..i { batch[k].is_valid(purpose, old known.length, properties) }
+    invariant is_applied(batch[..i], purpose, properties, old known, known)
+    invariant every name: Text {
+      every spot: Int {
+        known.at(name, spot) == (old known).at(name, spot)
+          or any earlier in batch { earlier.is_about(name, spot) }
+      }
+    }
+
+    defined = properties.get(record.property)
       else fail refusal(i, error.bad_request("there's no such property", code: "no_such_property"))
 
     shape = defined.form.shape

@@ -62,7 +62,7 @@ fn save(
     access.permit(tx, :survey)
     var surveyed = error.found(state.pipes.get(id))
     surveyed.check_revision(findings.revision)
-    records.apply(edit surveyed.survey, findings.records, purpose, state)
+    records.apply(edit surveyed.survey, findings.records, purpose, state.properties)
     state.save_pipe(id, surveyed)
     http.json_of(200, summary(id, surveyed))
   })
