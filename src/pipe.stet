@@ -1,5 +1,4 @@
 // A pipe is one gas main, and its log has the works that have changed its course.
-import error
 import json { Json }
 import ./property { Label }
 import ./survey { Survey }
@@ -7,15 +6,9 @@ import ./survey { Survey }
 // `revision` counts the entries in the log. Each of them changes what a distance means.
 pub data Pipe { name: Label, survey: Survey, revision: Int = 0 }
 
-// Refuses distances that were measured on another revision, since they may now be somewhere else.
-pub fn Pipe.check_revision(self, measured_on: Int) {
-  if measured_on != @revision {
-    fail error.conflict(
-      "the pipe is at revision {@revision}, so check your distances against its log",
-      code: "stale_revision",
-    )
-  }
-}
+// The revision that a surveyor says they measured on. It has a type of its own so that a route
+// can't pass the pipe's current revision in its place by mistake.
+pub type MeasuredOn = distinct Int
 
 // Distances in the log are as they were just before the work.
 pub data Reroute { from_cm: Int, to_cm: Int, new_length_cm: Int }

@@ -31,7 +31,7 @@ fn register(caller: SignedIn<Text>, request: Request, new: NewPipe) -> Response 
     access.permit(tx, :survey)
     id = tx.new_id()
     added = Pipe { name: new.name, survey: Survey(new.length_cm) }
-    state.save_pipe(id, added)
+    state.add_pipe(id, added)
     Created(summary(id, added)).respond()
   })
 }
@@ -60,8 +60,7 @@ data NewName is Json { name: Label }
 fn rename(caller: SignedIn<Text>, request: Request, id: Str, new: NewName) -> Response {
   database.write(request, caller, (state, tx) => {
     access.permit(tx, :survey)
-    renamed = Pipe { ..error.found(state.pipes.get(id)), name: new.name }
-    state.save_pipe(id, renamed)
+    renamed = state.rename_pipe(id, new.name)
     http.json_of(200, summary(id, renamed))
   })
 }
@@ -69,8 +68,7 @@ fn rename(caller: SignedIn<Text>, request: Request, id: Str, new: NewName) -> Re
 fn delete(caller: SignedIn<Text>, request: Request, id: Str) -> Response {
   database.write(request, caller, (state, tx) => {
     access.permit(tx, :delete_pipes)
-    if not state.pipes.has(id) { fail error.not_found() }
-    state.pipes.remove(id)
+    state.delete_pipe(id)
     http.empty(204)
   })
 }

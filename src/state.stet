@@ -3,8 +3,8 @@ import error
 import server/saved_state { Tx }
 import server/store
 import ./access
-import ./pipe { LogEntry, Pipe }
-import ./property { Property }
+import ./pipe { LogEntry, MeasuredOn, Pipe }
+import ./property { Label, Property }
 import ./view { View }
 
 pub data PipeIndexes { name: store.Index<Text>, property: store.Index<Text> }
@@ -27,9 +27,10 @@ pub ViewIndexes is store.Indexes<Text, View> {
   }
 }
 
+// Other modules change the pipes through the methods below. The pipes are by id.
 pub type State {
   pub properties: store.Table<Text, Property> = store.Table(),  // by name
-  pub pipes: store.Table<Text, Pipe, store.InMemory, PipeIndexes> = store.Table(),  // by id
+  pub readonly pipes: store.Table<Text, Pipe, store.InMemory, PipeIndexes> = store.Table(),
   pub log: store.Table<(Text, Int), LogEntry> = store.Table(),  // by pipe and revision
   pub views: store.Table<Text, View, store.InMemory, ViewIndexes> = store.Table(),  // by id
 }
@@ -38,12 +39,60 @@ pub State is store.Tables
 
 pub const database = saved_state.Database<State>.new()
 
-pub fn State.save_pipe(edit self, id: Text, take saved: Pipe) {
+// Returns a pipe, unless distances were measured on another revision, since they may now be
+// somewhere else.
+pub fn State.pipe_as_measured(self, id: Text, measured_on: MeasuredOn) -> Pipe {
+  claim succeeds == (@pipes.row(id)?.revision == Int(measured_on))
+
+  found = @pipes.get(id) else fail error.not_found()
+  if Int(measured_on) != found.revision {
+    fail error.conflict(
+      "the pipe is at revision {found.revision}, so check your distances against its log",
+      code: "stale_revision",
+    )
+  }
+
+  found
+}
+
+// This is the only way to change a saved pipe's survey or revision, so no route can do that without
+// saying which revision it measured on.
+pub fn State.save_pipe(edit self, id: Text, take saved: Pipe, measured_on: MeasuredOn) {
+  claim identical(self, old self) or (old @pipes).row(id)?.revision == Int(measured_on)
+
+  _ = @pipe_as_measured(id, measured_on)
+  @check_name(id, saved)
+  @pipes.put(id, saved)
+}
+
+pub fn State.add_pipe(edit self, id: Text, take added: Pipe) {
+  claim if succeeds { (old @pipes).row(id) is none }
+
+  @check_name(id, added)
+  @pipes.insert(id, added)
+}
+
+pub fn State.rename_pipe(edit self, id: Text, name: Label) -> Pipe {
+  claim if succeeds {
+    (old @pipes).row(id) is some(was) and @pipes.row(id) == Pipe { ..was, name }
+  }
+
+  var renamed = @pipes.get(id) else fail error.not_found()
+  renamed.name = name
+  @check_name(id, renamed)
+  @pipes.put(id, renamed)
+  renamed
+}
+
+pub fn State.delete_pipe(edit self, id: Text) {
+  if not @pipes.has(id) { fail error.not_found() }
+  @pipes.remove(id)
+}
+
+fn State.check_name(self, id: Text, saved: Pipe) {
   if @pipes.has_conflict(id, saved) {
     fail error.conflict("another pipe has that name", code: "taken")
   }
-
-  @pipes.put(id, saved)
 }
 
 pub fn State.uses_property(self, name: Text) -> Bool {

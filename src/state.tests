@@ -118,3 +118,11 @@ test "a person has at most 1,000 views" {
     is_allowed(:planner, state => for i in 0..count { state.views.put("{i}", view_by("ann")) })
   expect allowed == (count == 1_000)
 }
+
+test "a pipe isn't saved by a route that measured on another revision, even if it never checked" {
+  revision = each(0, 1, 2)
+  var state = sample()
+  emptied = Pipe { ..pipe_with("note", note.form), survey: Survey(100) }
+  state.save_pipe("p", emptied, MeasuredOn(revision)) catch error.Error { status: 409, .. } {}
+  expect (state.pipes.get("p") == emptied) == (revision == 1)
+}

@@ -13,8 +13,11 @@ pub type Length = Int where 1 <= it <= longest_pipe
 
 // The layers are by property name. A property that's unknown all the way has none.
 pub type Survey { pub readonly length: Length, pub readonly layers: Map<Text, Layer> }
-  // Every layer is as long as the pipe.
-  claim every _, each in @layers { each.track.length == spot_count(each.form.shape, @length) }
+  // Every layer is as long as the pipe. If this called `spot_count`, which could overflow, no proof
+  // could follow a survey into the store and out again.
+  claim every _, each in @layers {
+    each.track.length == @length + if each.form.shape is :point { 1 } else { 0 }
+  }
 
 pub Survey is store.Row
 

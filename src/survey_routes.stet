@@ -5,6 +5,7 @@ import server/http { Request, Response, SignedIn }
 import server/verbs { Verbs }
 import ./access
 import ./lengths { Lengths }
+import ./pipe { MeasuredOn }
 import ./pipe_routes { Summary, summary }
 import ./records { Batch, Purpose, Record }
 import ./state { database }
@@ -41,7 +42,7 @@ fn measure(_: SignedIn<Text>, request: Request, id: Str, name: Str) -> Lengths {
   })
 }
 
-data Findings is Json { revision: Int, records: Batch }
+data Findings is Json { revision: MeasuredOn, records: Batch }
 
 fn record(caller: SignedIn<Text>, request: Request, id: Str, findings: Findings) -> Response {
   save(caller, request, id, findings, :record)
@@ -60,10 +61,9 @@ fn save(
 ) -> Response {
   database.write(request, caller, (state, tx) => {
     access.permit(tx, :survey)
-    var surveyed = error.found(state.pipes.get(id))
-    surveyed.check_revision(findings.revision)
+    var surveyed = state.pipe_as_measured(id, findings.revision)
     records.apply(edit surveyed.survey, findings.records, purpose, state.properties)
-    state.save_pipe(id, surveyed)
+    state.save_pipe(id, surveyed, findings.revision)
     http.json_of(200, summary(id, surveyed))
   })
 }

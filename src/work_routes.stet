@@ -5,7 +5,7 @@ import server/http { Created, Reply, Request, Response, SignedIn }
 import server/saved_state { Tx }
 import server/verbs { Verbs }
 import ./access
-import ./pipe { Cut, LogEntry, Note, Pipe, Reroute, SplitOff, Work }
+import ./pipe { Cut, LogEntry, MeasuredOn, Note, Pipe, Reroute, SplitOff, Work }
 import ./pipe_routes { Paging, Summary, summary }
 import ./property { Label }
 import ./records
@@ -19,7 +19,7 @@ pub fn add_routes(edit router: http.Router<Text>) {
 }
 
 data NewReroute is Json {
-  revision: Int,
+  revision: MeasuredOn,
   from_cm: Distance,
   to_cm: Distance,
   new_length_cm: Length,
@@ -30,8 +30,7 @@ fn reroute(caller: SignedIn<Text>, request: Request, id: Str, new: NewReroute) -
   NewReroute { revision, from_cm, to_cm, new_length_cm, note } = new
   database.write(request, caller, (state, tx) => {
     access.permit(tx, :survey)
-    var changed = error.found(state.pipes.get(id))
-    changed.check_revision(revision)
+    var changed = state.pipe_as_measured(id, revision)
     length = changed.survey.length
     if not (from_cm < to_cm <= length) {
       fail error.bad_request("a reroute needs from_cm < to_cm <= {length}", code: "bad_place")
@@ -43,7 +42,7 @@ fn reroute(caller: SignedIn<Text>, request: Request, id: Str, new: NewReroute) -
 
     changed.survey = changed.survey.rerouted(from_cm, to_cm, new_length_cm)
     records.check_quotas(changed.survey)
-    save_work(
+    log_work(
       edit state,
       tx,
       id,
@@ -51,12 +50,13 @@ fn reroute(caller: SignedIn<Text>, request: Request, id: Str, new: NewReroute) -
       :reroute(Reroute { from_cm, to_cm, new_length_cm }),
       note,
     )
+    state.save_pipe(id, changed, revision)
     Created(summary(id, changed)).respond()
   })
 }
 
 data NewCut is Json {
-  revision: Int,
+  revision: MeasuredOn,
   from_cm: Distance,
   to_cm: Distance,
   new_pipe_name: Label? = none,
@@ -69,8 +69,7 @@ fn cut(caller: SignedIn<Text>, request: Request, id: Str, new: NewCut) -> Respon
   NewCut { revision, from_cm, to_cm, new_pipe_name, note } = new
   database.write(request, caller, (state, tx) => {
     access.permit(tx, :survey)
-    var changed = error.found(state.pipes.get(id))
-    changed.check_revision(revision)
+    var changed = state.pipe_as_measured(id, revision)
     (kept, rest) = cut_survey(changed.survey, from_cm, to_cm)
 
     // The name also shows that the surveyor expects two pipes, so a mistyped distance is caught.
@@ -79,7 +78,7 @@ fn cut(caller: SignedIn<Text>, request: Request, id: Str, new: NewCut) -> Respon
       (some(beyond), some(name)) => {
         new_id = tx.new_id()
         var added = Pipe { name, survey: beyond }
-        save_work(
+        log_work(
           edit state,
           tx,
           new_id,
@@ -87,6 +86,7 @@ fn cut(caller: SignedIn<Text>, request: Request, id: Str, new: NewCut) -> Respon
           :split_off(SplitOff { pipe: id, from_cm: to_cm }),
           note,
         )
+        state.add_pipe(new_id, added)
         some(summary(new_id, added))
       }
       else => fail error.bad_request(
@@ -96,7 +96,7 @@ fn cut(caller: SignedIn<Text>, request: Request, id: Str, new: NewCut) -> Respon
     }
 
     changed.survey = kept
-    save_work(
+    log_work(
       edit state,
       tx,
       id,
@@ -104,6 +104,7 @@ fn cut(caller: SignedIn<Text>, request: Request, id: Str, new: NewCut) -> Respon
       :cut(Cut { from_cm, to_cm, new_pipe: new_pipe?.id }),
       note,
     )
+    state.save_pipe(id, changed, revision)
     Created(AfterCut { pipe: summary(id, changed), new_pipe }).respond()
   })
 }
@@ -123,10 +124,9 @@ fn cut_survey(whole: Survey, from: Distance, to: Distance) -> (Survey, Survey?) 
   (downstream else fail error.bad_request("a cut has to leave some pipe", code: "bad_place"), none)
 }
 
-// Saves a pipe as its next revision, along with the log entry that explains it.
-fn save_work(edit state: State, tx: Tx, id: Str, edit changed: Pipe, take work: Work, note: Note) {
+// Moves a pipe on to its next revision, and saves the log entry that explains it.
+fn log_work(edit state: State, tx: Tx, id: Str, edit changed: Pipe, take work: Work, note: Note) {
   changed.revision += 1
-  state.save_pipe(id, changed)
   state.log.insert((id, changed.revision), LogEntry { at: tx.now, by: tx.user_id, note, work })
 }
 
