@@ -5,10 +5,10 @@ import server/http { Request, Response, SignedIn }
 import server/verbs { Verbs }
 import ./access
 import ./lengths { Lengths }
-import ./pipe { MeasuredOn }
 import ./pipe_routes { Summary, summary }
-import ./records { Batch, Purpose, Record }
+import ./records { Purpose, Record }
 import ./state { database }
+import ./works { Findings }
 
 pub fn add_routes(edit router: http.Router<Text>) {
   router.read("GET /pipes/:id/records", list)
@@ -42,8 +42,6 @@ fn measure(_: SignedIn<Text>, request: Request, id: Str, name: Str) -> Lengths {
   })
 }
 
-data Findings is Json { revision: MeasuredOn, records: Batch }
-
 fn record(caller: SignedIn<Text>, request: Request, id: Str, findings: Findings) -> Response {
   save(caller, request, id, findings, :record)
 }
@@ -61,9 +59,6 @@ fn save(
 ) -> Response {
   database.write(request, caller, (state, tx) => {
     access.permit(tx, :survey)
-    var surveyed = state.pipe_as_measured(id, findings.revision)
-    records.apply(edit surveyed.survey, findings.records, purpose, state.properties)
-    state.save_pipe(id, surveyed, findings.revision)
-    http.json_of(200, summary(id, surveyed))
+    http.json_of(200, summary(id, works.save_findings(edit state, id, findings, purpose)))
   })
 }
