@@ -3,8 +3,9 @@ import error
 import server/saved_state { Tx }
 import server/store
 import ./access
-import ./pipe { LogEntry, MeasuredOn, Pipe }
+import ./pipe { Cut, LogEntry, MeasuredOn, Pipe, Reroute, SplitOff, Work }
 import ./property { Label, Property }
+import ./survey { Pieces }
 import ./view { View }
 
 pub data PipeIndexes { name: store.Index<Text>, property: store.Index<Text> }
@@ -109,6 +110,19 @@ pub State is saved_state.Stored {
     pipe_rules(before, after, edit tx)
     log_rules(before, after, edit tx)
     view_rules(before, after, edit tx)
+
+    // These are also proved for every route, which only works in this function.
+    kept_revisions = tx.keeps_rule(
+      "each cut or reroute takes a pipe to its next revision",
+      revisions_move_on(before, after),
+    )
+    proved require kept_revisions
+
+    kept_works = tx.keeps_rule(
+      "a logged work leaves just the pipes that it says",
+      works_are_carried_out(before, after),
+    )
+    proved require kept_works
   }
 }
 
@@ -162,6 +176,54 @@ fn log_rules(before: State, after: State, edit tx: Tx) {
   })
 
   tx.guard_rule("a pipe's length and revision change only with an entry in its log", is_logged)
+}
+
+// Surveyors' old distances would fit again if a revision came back.
+fn revisions_move_on(before: State, after: State) -> Bool {
+  after.pipes.all_changes(before.pipes, (id, was, now) => {
+    (earlier, saved) = (was else return true, now else return true)
+    if saved.revision == earlier.revision { return saved.survey.length == earlier.survey.length }
+    saved.revision == earlier.revision + 1 and is_new_entry(before, after, id, saved.revision)
+  })
+}
+
+fn works_are_carried_out(before: State, after: State) -> Bool {
+  after.log.all_changes(before.log, ((id, revision), _, added) => {
+    is_carried_out(before, after, id, revision, (added else return true).work)
+  })
+}
+
+fn is_new_entry(before: State, after: State, id: Text, revision: Int) -> Bool {
+  after.log.has((id, revision)) and not before.log.has((id, revision))
+}
+
+// Does the work again from its log entry, and compares that with what's being saved. So a change
+// can't also record on the new pipe, which would look just like inheriting.
+fn is_carried_out(before: State, after: State, id: Text, revision: Int, work: Work) -> Bool {
+  saved = after.pipes.get(id) else return false
+  saved.revision == revision and match (before.pipes.get(id), work) {
+    (some(was), :reroute(Reroute { from_cm, to_cm, new_length_cm })) =>
+      saved.survey == was.survey.rerouted(from_cm, to_cm, new_length_cm)
+    (some(was), :cut(Cut { from_cm, to_cm, new_pipe })) => {
+      Pieces { upstream, downstream } = was.survey.cut(from_cm, to_cm)
+      match (upstream, downstream, new_pipe) {
+        (some(only), none, none) | (none, some(only), none) => saved.survey == only
+        (some(first), some(second), some(new_id)) => saved.survey == first
+          and after.pipes.get(new_id)?.survey == second
+          and is_new_entry(before, after, new_id, 1)
+          and after.log.get((new_id, 1))?.work
+            == Work.split_off(SplitOff { pipe: id, from_cm: to_cm })
+        else => false
+      }
+    }
+
+    // The cut's own entry checks what's on this pipe.
+    (none, :split_off(SplitOff { pipe: source, .. })) => after.pipes.get(source) is some(rest)
+      and is_new_entry(before, after, source, rest.revision)
+      and after.log.get((source, rest.revision))?.work is some(:cut(cut))
+      and cut.new_pipe == id
+    else => false
+  }
 }
 
 fn view_rules(before: State, after: State, edit tx: Tx) {

@@ -3,7 +3,7 @@
 import ./access { Role }
 import ./pipe { Reroute }
 import ./property { Form }
-import ./survey { Survey }
+import ./survey { Length, Survey }
 
 const note = Property {
   form: Form { shape: :stretch, single_valued: true },
@@ -38,13 +38,33 @@ fn sample() -> State {
   state
 }
 
-// Returns whether the rules let Ann make this edit to the sample, if she has this role.
-fn is_allowed(role: Role, make_edit: fn(edit State)) -> Bool {
+// Returns the first rule that Ann breaks by this edit to the sample, if she has this role.
+fn broken_rule(role: Role, make_edit: fn(edit State)) -> Text? {
   before = sample()
   var after = copy before, tx = saved_state.fake_tx("ann", Moment.epoch(), role.rank)
   make_edit(edit after)
   saved_state.run_rules(before, after, edit tx)
-  tx.broken_rule is none
+  tx.broken_rule.map(broken => "{broken.text()}")
+}
+
+fn is_allowed(role: Role, make_edit: fn(edit State)) -> Bool {
+  broken_rule(role, make_edit) is none
+}
+
+// Saves a revision of a pipe, and a log entry for it.
+fn State.put_work(edit self, id: Text, revision: Int, known: Survey, work: Work) {
+  @pipes.put(id, Pipe { name: "Pipe {id}", survey: known, revision })
+  @log.put((id, revision), LogEntry { ..entry, work })
+}
+
+// A survey that has the sample's note on these stretches.
+fn noted(length: Length, stretches: [(Size, Size)]) -> Survey {
+  var known = Survey(length)
+  for (from, to) in stretches {
+    known.apply("note", note.form, from, to, :record(:text("old")))
+  }
+
+  known
 }
 
 test "only administrators define properties" {
@@ -98,11 +118,78 @@ test "the log only grows" {
 test "a pipe's length and revision change only with an entry in its log" {
   (revision, is_logged) = (each(1, 2), each(false, true))
   allowed = is_allowed(:surveyor, state => {
-    state.pipes.put("p", Pipe { name: "High Street", survey: Survey(99), revision })
-    if is_logged { state.log.put(("p", 2), entry) }
+    state.pipes.put("p", Pipe { name: "High Street", survey: noted(99, [(0, 50)]), revision })
+    shortened = LogEntry { ..entry, work: :cut(Cut { from_cm: 99, to_cm: 100 }) }
+    if is_logged { state.log.put(("p", 2), shortened) }
   })
 
   expect allowed == (revision == 2 and is_logged)
+
+  unexplained = Pipe { name: "Mill Lane", survey: Survey(1), revision: 1 }
+  expect not is_allowed(:surveyor, state => state.pipes.put("q", unexplained))
+}
+
+test "each cut or reroute takes a pipe to its next revision" {
+  broken = broken_rule(:surveyor, state => {
+    for revision in [2, 3] {
+      state.put_work("p", revision, noted(100, [(1, 50)]), entry.work)
+    }
+  })
+
+  expect broken == "each cut or reroute takes a pipe to its next revision"
+}
+
+const not_as_logged = "a logged work leaves just the pipes that it says"
+
+fn rerouting_to(known: Survey) -> Text? {
+  work = Work.reroute(Reroute { from_cm: 10, to_cm: 20, new_length_cm: 15 })
+  broken_rule(:surveyor, state => state.put_work("p", 2, known, work))
+}
+
+test "a logged reroute can't keep the old material, or lose or misplace the rest" {
+  expect rerouting_to(noted(105, [(0, 10), (25, 55)])) is none
+  for wrong in [
+    noted(105, [(0, 55)]),
+    noted(105, [(0, 11), (25, 55)]),
+    noted(105, [(0, 10), (25, 50)]),
+    noted(105, [(0, 10)]),
+    noted(100, [(0, 10), (25, 55)]),
+  ] {
+    expect rerouting_to(wrong) == not_as_logged
+  }
+}
+
+// The log says that 20 to 30 was cut out of "p", and that the rest became "q".
+fn cutting_into(first: Survey, second: Survey?, source: Text = "p") -> Text? {
+  broken_rule(:surveyor, state => {
+    state.put_work("p", 2, first, :cut(Cut { from_cm: 20, to_cm: 30, new_pipe: "q" }))
+    split = Work.split_off(SplitOff { pipe: source, from_cm: 30 })
+    if second is some(known) { state.put_work("q", 1, known, split) }
+  })
+}
+
+test "a logged cut saves each piece under the right pipe" {
+  (first, second) = (noted(20, [(0, 20)]), noted(70, [(0, 20)]))
+  expect cutting_into(first, second) is none
+  expect cutting_into(second, first) == not_as_logged
+  expect cutting_into(Survey(20), second) == not_as_logged
+  expect cutting_into(first, noted(70, [(0, 30)])) == not_as_logged
+  expect cutting_into(first, none) == not_as_logged
+  expect cutting_into(first, second, source: "r") == not_as_logged
+}
+
+test "a cut isn't logged without its pieces, or a piece without its cut" {
+  for (id, revision, known, work) in [
+    ("p", 2, noted(20, [(0, 20)]), Work.cut(Cut { from_cm: 20, to_cm: 30 })),
+    ("p", 2, noted(70, [(0, 50)]), Work.cut(Cut { from_cm: 0, to_cm: 30 })),
+    ("q", 1, noted(70, [(0, 20)]), Work.split_off(SplitOff { pipe: "p", from_cm: 30 })),
+    ("q", 1, Survey(1), entry.work),
+  ] {
+    expect broken_rule(:surveyor, state => state.put_work(id, revision, known, work))
+      == not_as_logged
+  }
+
+  expect broken_rule(:surveyor, state => state.log.put(("p", 2), entry)) == not_as_logged
 }
 
 test "planners save their own views, and only administrators change another's" {
