@@ -109,9 +109,36 @@ pub State is saved_state.Stored {
     property_rules(before, after, edit tx)
     pipe_rules(before, after, edit tx)
     log_rules(before, after, edit tx)
-    view_rules(before, after, edit tx)
+    view_rules(after, edit tx)
 
     // These are also proved for every route, which only works in this function.
+    kept_definers = tx.keeps_rule(
+      "only administrators define properties",
+      is_defined_by_administrator(before, after, tx),
+    )
+    proved require kept_definers
+
+    kept_surveyors = tx.keeps_rule(
+      "only surveyors change pipes, and only administrators delete them",
+      is_surveyed_by_surveyor(before, after, tx),
+    )
+    proved require kept_surveyors
+
+    kept_planners = tx.keeps_rule(
+      "planners save their own views, and only administrators change another's",
+      is_saved_by_planner(before, after, tx),
+    )
+    proved require kept_planners
+
+    kept_definitions = tx.keeps_rule(
+      "a definition only gains choices, or changes whether it must cover a pipe",
+      definitions_only_grow(before, after),
+    )
+    proved require kept_definitions
+
+    kept_log = tx.keeps_rule("the log only grows", after.log.all_old_rows(before.log, _ => false))
+    proved require kept_log
+
     kept_revisions = tx.keeps_rule(
       "each cut or reroute takes a pipe to its next revision",
       revisions_move_on(before, after),
@@ -127,10 +154,6 @@ pub State is saved_state.Stored {
 }
 
 fn property_rules(before: State, after: State, edit tx: Tx) {
-  may_define = access.may(tx, :define_properties)
-  by_administrator = after.properties.all_changes(before.properties, (_, _, _) => may_define)
-  tx.guard_rule("only administrators define properties", by_administrator)
-
   still_fits = after.properties.all_changes(before.properties, (name, was, now) => {
     was is none or was?.form == now?.form or not after.uses_property(name)
   })
@@ -145,12 +168,6 @@ fn property_rules(before: State, after: State, edit tx: Tx) {
 }
 
 fn pipe_rules(before: State, after: State, edit tx: Tx) {
-  by_surveyor = after.pipes.all_changes(before.pipes, (_, _, saved) => {
-    access.may(tx, if saved is none { :delete_pipes } else { :survey })
-  })
-
-  tx.guard_rule("only surveyors change pipes, and only administrators delete them", by_surveyor)
-
   // With the claim on Layer, this keeps a single-valued property from having two values.
   as_defined = after.pipes.all_changes(before.pipes, (_, _, saved) => {
     layers = (saved else return true).survey.layers
@@ -161,8 +178,6 @@ fn pipe_rules(before: State, after: State, edit tx: Tx) {
 }
 
 fn log_rules(before: State, after: State, edit tx: Tx) {
-  tx.guard_rule("the log only grows", after.log.all_old_rows(before.log, _ => false))
-
   is_logged = after.pipes.all_changes(before.pipes, (id, was, now) => {
     saved = now else return true
     keeps_length = if was is some(earlier) {
@@ -176,6 +191,48 @@ fn log_rules(before: State, after: State, edit tx: Tx) {
   })
 
   tx.guard_rule("a pipe's length and revision change only with an entry in its log", is_logged)
+}
+
+fn view_rules(after: State, edit tx: Tx) {
+  tx.guard_rule(
+    "a person has at most 1,000 views",
+    after.views.count_by(it => it.author, tx.user_id) <= 1_000,
+    message: "You have too many views.",
+  )
+}
+
+fn is_defined_by_administrator(before: State, after: State, tx: Tx) -> Bool {
+  may_define = access.may(tx, :define_properties)
+  after.properties.all_changes(before.properties, (_, _, _) => may_define)
+}
+
+fn is_surveyed_by_surveyor(before: State, after: State, tx: Tx) -> Bool {
+  after.pipes.all_changes(before.pipes, (_, _, saved) => {
+    access.may(tx, if saved is none { :delete_pipes } else { :survey })
+  })
+}
+
+fn is_saved_by_planner(before: State, after: State, tx: Tx) -> Bool {
+  after.views.all_old_rows(before.views, row => access.may_change_view(tx, row.author))
+    and after.views.all_new_values(
+      before.views,
+      row => row.author,
+      author => author == tx.user_id and access.may(tx, :save_views),
+    )
+}
+
+// Any other change could alter what a saved record or view means, or make it invalid.
+fn definitions_only_grow(before: State, after: State) -> Bool {
+  after.properties.all_changes(before.properties, (_, was, now) => {
+    (earlier, saved) = (was else return true, now else return true)
+    keeps_values = match (earlier.values, saved.values) {
+      (:choice(fewer), :choice(more)) =>
+        more.choices.first_items(fewer.choices.size) == fewer.choices
+      else => saved.values == earlier.values
+    }
+
+    keeps_values and saved.form == earlier.form and saved.unit == earlier.unit
+  })
 }
 
 // Surveyors' old distances would fit again if a revision came back.
@@ -224,23 +281,4 @@ fn is_carried_out(before: State, after: State, id: Text, revision: Int, work: Wo
       and cut.new_pipe == id
     else => false
   }
-}
-
-fn view_rules(before: State, after: State, edit tx: Tx) {
-  by_planner = after.views.all_old_rows(before.views, row => access.may_change_view(tx, row.author))
-    and after.views.all_new_values(
-      before.views,
-      row => row.author,
-      author => author == tx.user_id and access.may(tx, :save_views),
-    )
-  tx.guard_rule(
-    "planners save their own views, and only administrators change another's",
-    by_planner,
-  )
-
-  tx.guard_rule(
-    "a person has at most 1,000 views",
-    after.views.count_by(it => it.author, tx.user_id) <= 1_000,
-    message: "You have too many views.",
-  )
 }

@@ -2,7 +2,7 @@
 // would notice if a rule were weakened or removed.
 import ./access { Role }
 import ./pipe { Reroute }
-import ./property { Form }
+import ./property { Choices, Form, OneOf, Range }
 import ./survey { Length, Survey }
 
 const note = Property {
@@ -84,6 +84,32 @@ test "a property that's in use stays, and keeps its form" {
   })
 
   expect allowed == (drops_pipe and drops_view)
+}
+
+fn choice_of(choices: Choices) -> Property {
+  Property { ..note, values: :choice(OneOf { choices }) }
+}
+
+test "a definition only gains choices, or changes whether it must cover a pipe" {
+  (iron, both) = (choice_of(["iron"]), choice_of(["iron", "steel"]))
+  from_year = Property { ..note, values: :number(Range { min: 1800 }) }
+  for (was, now, is_fair) in [
+    (iron, both, true),
+    (iron, Property { ..iron, must_cover: true }, true),
+    (both, iron, false),
+    (iron, choice_of(["steel"]), false),
+    (iron, note, false),
+    (from_year, Property { ..note, values: :number(Range { min: 1900 }) }, false),
+    (from_year, Property { ..from_year, unit: "day" }, false),
+    (note, Property { ..note, form: Form { ..note.form, single_valued: false } }, false),
+  ] {
+    var before = State {}, tx = saved_state.fake_tx("ann", Moment.epoch(), Role.administrator.rank)
+    before.properties.put("a", was)
+    var after = copy before
+    after.properties.put("a", now)
+    saved_state.run_rules(before, after, edit tx)
+    expect (tx.broken_rule is none) == is_fair
+  }
 }
 
 test "there are at most 1,000 properties" {
