@@ -8,6 +8,7 @@ import ./pipe { Pipe }
 import ./pipe_routes { Summary, summary }
 import ./region { Span }
 import ./state { database, State }
+import ./survey { Survey }
 
 pub fn add_routes(edit router: http.Router<Text>) {
   router.read("GET /gaps", list)
@@ -18,15 +19,51 @@ data Gap { property: Text, stretches: List<Span> }
 data Coverage is Json { pipe: Summary, complete: Bool, gaps: List<Gap> }
 
 fn must_cover(state: State) -> List<Text> {
+  claim every name: Text {
+    result.has(name) == (state.properties.row(name)?.must_cover == true)
+  }
+
   state.properties.all()
     .to_list()
     .filter_map(((name, each)) => if each.must_cover { name } else { none })
 }
 
+spec fn is_covered(known: Survey, name: Text) -> Bool {
+  every spot in 0..known.length { not known.at(name, spot).is_empty() }
+}
+
+// The gap has each centimeter where its property is unknown, and no other.
+spec fn Gap.is_exact(self, known: Survey) -> Bool {
+  every spot in 0..known.length {
+    region.covers(@stretches, spot) == known.at(@property, spot).is_empty()
+  }
+}
+
+fn gap_in(known: Survey, name: Text) -> Gap? {
+  claim (result is none) == is_covered(known, name)
+  claim if result is some(gap) { gap.property == name and gap.is_exact(known) }
+
+  stretches = region.spans(known.unknown(name))
+  prove if stretches.first() is some(first) { known.at(name, first.from_cm).is_empty() }
+  if stretches.is_empty() { none } else { Gap { property: name, stretches } }
+}
+
 fn coverage(id: Str, checked: Pipe, required: [Text]) -> Coverage {
-  gaps = required
-    .map(name => Gap { property: name, stretches: region.spans(checked.survey.unknown(name)) })
-    .filter(gap => not gap.stretches.is_empty())
+  spec known = checked.survey
+  claim result.complete == every name in required { is_covered(known, name) }
+  claim every gap in result.gaps { gap.is_exact(known) }
+  claim result.gaps.map(gap => gap.property) == required.filter(name => not is_covered(known, name))
+
+  var gaps = List<Gap>()
+  for i, name in required {
+    invariant gaps.is_empty() == every k in 0..i { is_covered(known, required[k]) }
+    invariant every gap in gaps { gap.is_exact(known) }
+    invariant gaps.map(gap => gap.property)
+      == required[..i].filter(each => not is_covered(known, each))
+
+    if gap_in(checked.survey, name) is some(gap) { gaps.push(gap) }
+  }
+
   Coverage { pipe: summary(id, checked), complete: gaps.is_empty(), gaps }
 }
 

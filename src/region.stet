@@ -7,6 +7,10 @@ pub type Region = Track<Bool>
 pub data Span { from_cm: Int, to_cm: Int, length_cm: Int }
 pub Span is Json
 
+pub spec fn covers(listed: [Span], spot: Int) -> Bool {
+  any span in listed { span.from_cm <= spot < span.to_cm }
+}
+
 // Lists the parts of the pipe that are in a region.
 pub fn spans(region: Region) -> List<Span> {
   claim every span in result {
@@ -19,6 +23,7 @@ pub fn spans(region: Region) -> List<Span> {
 
   // They're in order, and no two touch.
   claim every i in 1..result.size { result[i - 1].to_cm < result[i].from_cm }
+  claim result.sum(span => span.length_cm) == region.spots_with(true, region.length)
 
   proof track.runs_are_apart(region)
   var found = List<Span>()
@@ -35,6 +40,9 @@ pub fn spans(region: Region) -> List<Span> {
       region.at(spot) == any span in found { span.from_cm <= spot < span.to_cm }
     }
 
+    invariant found.sum(span => span.length_cm) == region.spots_with(true, done)
+
+    proof track.count_within_run(region, i, run.to)
     if run.value {
       found.push(Span { from_cm: run.from, to_cm: run.to, length_cm: run.to - run.from })
     }

@@ -179,7 +179,7 @@ pub spec fn Track.spots_with(self, value: V, end: Int) -> Int {
   @spots_with(value, end - 1) + if @at(end - 1) == value { 1 } else { 0 }
 }
 
-proof fn count_within_run<V: Key + Copy + Owned>(track: Track<V>, i: Int, end: Int) {
+pub proof fn count_within_run<V: Key + Copy + Owned>(track: Track<V>, i: Int, end: Int) {
   require 0 <= i < track.runs.size and track.runs[i].from <= end <= track.runs[i].to
   decreases end
 

@@ -6,6 +6,7 @@ import server/verbs { Verbs }
 import ./access
 import ./condition { Condition }
 import ./network { Scan }
+import ./pipe { Pipe }
 import ./pipe_routes { Paging, Summary, summary }
 import ./property { Label }
 import ./region { Span }
@@ -77,6 +78,30 @@ fn delete(caller: SignedIn<Text>, request: Request, id: Str) -> Response {
 
 data PipeMatches { pipe: Summary, stretches: List<Span>, length_cm: Int }
 
+// Returns none if no part of the pipe meets the condition.
+fn matches_on(id: Str, searched: Pipe, wanted: Condition) -> PipeMatches? {
+  spec known = searched.survey
+  claim every spot in 0..known.length {
+    wanted.holds_at(known, spot) == (result is some(found) and region.covers(found.stretches, spot))
+  }
+
+  claim if result is some(found) {
+    found.pipe.id == id
+      and not found.stretches.is_empty()
+      and found.length_cm == range_list(0, known.length).count(spot => wanted.holds_at(known, spot))
+  }
+
+  matching = wanted.region(searched.survey)
+  prove every end in 0..=known.length {
+    matching.spots_with(true, end) == range_list(0, end).count(spot => wanted.holds_at(known, spot))
+  }
+
+  stretches = region.spans(matching)
+  if stretches.is_empty() { return none }
+  length_cm = stretches.sum(span => span.length_cm)
+  PipeMatches { pipe: summary(id, searched), stretches, length_cm }
+}
+
 data Matches { pipes: List<PipeMatches>, page_length_cm: Int, next: Text? }
 Matches is Json { writes_null = true }
 
@@ -85,10 +110,7 @@ fn find_matches(_: SignedIn<Text>, request: Request, id: Str, scan: Scan) -> Mat
     wanted = error.found(state.views.get(id)).condition
     var pipes = List<PipeMatches>()
     next = network.visit(state, scan, work_per_pipe: 1, (pipe_id, each) => {
-      stretches = region.spans(wanted.region(each.survey))
-      if stretches.is_empty() { return }
-      length_cm = stretches.sum(span => span.length_cm)
-      pipes.push(PipeMatches { pipe: summary(pipe_id, each), stretches, length_cm })
+      if matches_on(pipe_id, each, wanted) is some(found) { pipes.push(found) }
     })
 
     Matches { pipes, page_length_cm: pipes.sum(each => each.length_cm), next }
