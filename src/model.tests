@@ -1,131 +1,215 @@
-// A slow, plain model of one pipe, to compare the server's replies with. It keeps each centimeter
-// by itself, and uses none of the server's code.
-import server/scenarios { TestClient }
+// A slow, plain model of a network, to compare the server's replies with. It keeps each value on
+// each centimeter by itself, and uses none of the server's code.
+import server/scenarios { Reply, TestClient }
 import ./scenes { add_pipe, add_view, cut, erase, record, recorded, records_json, reroute }
 
 // Distances are taken modulo the pipe's length, and are small so that steps often touch.
 pub type Small = Int where 0 <= it <= 12
-pub type Material = iron | steel
-pub type Defect = dent | rust
 
-pub type Step =
-  | lay(Small, Small, Material)
-  | forget(Small, Small)
-  | find(Small, Small, Defect)
-  | mend(Small, Small, Defect)
-  | fit_valve(Small)
-  | remove_valve(Small)
+// These are in order of their names, as the server lists them.
+pub table Property | is_point: Bool | is_single: Bool | must_cover: Bool {
+  defect           | false          | false           | false
+  laid             | false          | true            | true
+  material         | false          | true            | true
+  reading          | true           | false           | false
+  valve            | true           | true            | false
+}
+
+// One of a property's three values. They're in ascending order.
+pub type Pick = Int where 0 <= it <= 2
+
+fn Property.word(self, pick: Pick) -> Str {
+  words: [Str; 3] = match self {
+    :defect => ["crack", "dent", "rust"]
+    :laid => ["1900", "1931", "1960"]
+    :material => ["iron", "plastic", "steel"]
+    :reading => ["-5", "9", "10"]
+    :valve => ["ball", "gate", "plug"]
+  }
+
+  words[pick]
+}
+
+fn Property.json(self, pick: Pick) -> Text {
+  if self is :laid | :reading { @word(pick) } else { "\"{@word(pick)}\"" }
+}
+
+// Adds what the model needs to the sample properties.
+fn set_up_properties(administrator: TestClient) {
+  reading = `{"name":"reading","shape":"point","single_valued":false,"values":{"type":"number"}}`
+  expect administrator.post("/properties", reading).status() == 201
+  expect administrator.patch("/properties/laid", `{"must_cover":true}`).status() == 200
+  expect administrator.patch("/properties/valve", `{"add_choices":["plug"]}`).status() == 200
+}
+
+// An erasure with `is_any_value` leaves out the value.
+pub data Finding { property: Property, a: Small, b: Small, pick: Pick, is_any_value: Bool }
+
+pub type Change =
+  | survey([Finding; 6])
+  | survey_one(Finding)
+  | wipe([Finding; 2])
   | divert(Small, Small, Small)
   | sever(Small, Small)
 
-data Centimeter { material: Text = "", has_dent: Bool = false, has_rust: Bool = false }
-data Model { path: Text, revision: Int, centimeters: List<Centimeter>, valves: List<Int> }
+// The first number picks a pipe.
+pub type Step = change(Small, Change) | change_stale(Small, Change) | delete(Small)
 
-fn Model.place(self, a: Int, b: Int) -> (Int, Int) {
-  from = a % @centimeters.size
-  (from, from + 1 + b % (@centimeters.size - from))
+// A property has a value on the centimeter that starts at `spot`, or at that distance for a point.
+data Fact { property: Property, spot: Int, pick: Pick }
+
+data Pipe { id: Text, name: Text, revision: Int, length: Int, facts: List<Fact> = [] }
+
+fn Pipe.path(self) -> Text { "/pipes/{@id}" }
+
+fn Pipe.picks(self, property: Property, spot: Int) -> List<Pick> {
+  picks: List<Pick> = [0, 1, 2]
+  picks.filter(pick => @facts.has(Fact { property, spot, pick }))
 }
 
-fn Model.mark(edit self, from: Int, to: Int, defect: Defect, has_it: Bool) {
-  for edit each in @centimeters[from..to] {
-    if defect is :dent { each.has_dent = has_it } else { each.has_rust = has_it }
+fn Pipe.section(self, a: Int, b: Int) -> (Int, Int) {
+  from = a % @length
+  (from, from + 1 + b % (@length - from))
+}
+
+// Applies a batch, and returns it as it's written for the server.
+fn Pipe.apply(edit self, findings: [Finding], is_erasure: Bool) -> Text {
+  var written = List<Text>()
+  for Finding { property, a, b, pick, is_any_value } in findings {
+    at = a % (@length + 1)
+    (from, to) = if property.is_point { (at, at + 1) } else { @section(a, b) }
+    clears = if is_erasure { is_any_value } else { property.is_single }
+    @facts.retain(fact => {
+      not (fact.property == property and from <= fact.spot < to and (clears or fact.pick == pick))
+    })
+
+    if not is_erasure {
+      for spot in from..to { @facts.push(Fact { property, spot, pick }) }
+    }
+
+    place = if property.is_point { "{at}" } else { "{from}-{to}" }
+    value = if is_erasure and is_any_value { "" } else { property.word(pick) }
+    written.push("{property.name} {place} {value}")
   }
+
+  written.join(",")
 }
 
-// Takes the step on both the model and the server.
-fn Model.follow(edit self, step: Step, sam: TestClient, saved_view: Str) {
-  length = @centimeters.size
-  match step {
-    :lay(a, b, material) => {
-      (from, to) = @place(a, b)
-      for edit each in @centimeters[from..to] { each.material = material.name }
-      expect record(sam, @path, "material {from}-{to} {material.name}", @revision).status() == 200
-    }
-    :forget(a, b) => {
-      (from, to) = @place(a, b)
-      for edit each in @centimeters[from..to] { each.material = "" }
-      expect erase(sam, @path, "material {from}-{to}", @revision).status() == 200
-    }
-    :find(a, b, defect) => {
-      (from, to) = @place(a, b)
-      @mark(from, to, defect, true)
-      expect record(sam, @path, "defect {from}-{to} {defect.name}", @revision).status() == 200
-    }
-    :mend(a, b, defect) => {
-      (from, to) = @place(a, b)
-      @mark(from, to, defect, false)
-      expect erase(sam, @path, "defect {from}-{to} {defect.name}", @revision).status() == 200
-    }
-    :fit_valve(a) => {
-      _ = @valves.push_unique(a % (length + 1))
-      expect record(sam, @path, "valve {a % (length + 1)} gate", @revision).status() == 200
-    }
-    :remove_valve(a) => {
-      @valves.retain(at => at != a % (length + 1))
-      expect erase(sam, @path, "valve {a % (length + 1)}", @revision).status() == 200
-    }
+// The facts on the old pipe from `from` to `to`, moved so that it starts at `start`.
+fn Pipe.facts_on(self, from: Int, to: Int, start: Int) -> List<Fact> {
+  if from == to { return [] }
+  @facts
+    .filter(fact => from <= fact.spot < to or (fact.property.is_point and fact.spot == to))
+    .map(fact => Fact { ..fact, spot: fact.spot - from + start })
+}
+
+// Sends a change as if it was measured on `revision`. Returns the reply, and the pipes that the
+// change should leave, of which there are none if it should be refused.
+fn Pipe.send(self, change: Change, revision: Int, sam: TestClient) -> (Reply, List<Pipe>) {
+  var next = copy self
+  reply = match change {
+    :survey(findings) => record(sam, @path(), next.apply(findings, false), revision)
+    :survey_one(finding) => record(sam, @path(), next.apply([finding], false), revision)
+    :wipe(findings) => erase(sam, @path(), next.apply(findings, true), revision)
     :divert(a, b, c) => {
-      (from, to) = @place(a, b)
-      expect reroute(sam, @path, from, to, c + 1, @revision).status() == 201
-      @revision += 1
-      @centimeters = @centimeters[..from] + List.filled(c + 1, Centimeter {}) + @centimeters[to..]
-      @valves = @valves.filter(at => at <= from and from > 0)
-        + @valves.filter(at => at >= to and to < length).map(at => at - to + from + c + 1)
+      (from, to) = @section(a, b)
+      next.revision += 1
+      next.length += c + 1 - (to - from)
+      next.facts = @facts_on(0, from, 0) + @facts_on(to, @length, from + c + 1)
+      reroute(sam, @path(), from, to, c + 1, revision)
     }
     :sever(a, b) => {
-      from = a % length
-      @sever(from, from + b % min(3, length - from + 1), sam, saved_view)
+      from = a % @length
+      return @sever(from, from + b % min(3, @length - from + 1), revision, sam)
     }
   }
+
+  (reply, [next])
 }
 
-// If that leaves two pipes, this checks the first and goes on with the second.
-fn Model.sever(edit self, from: Int, to: Int, sam: TestClient, saved_view: Str) {
-  (has_first, has_second) = (from > 0, to < @centimeters.size)
-  name: Text? = if has_first and has_second { "Beyond" } else { none }
-  reply = cut(sam, @path, from, to, name, @revision)
-  if to == 0 or not (has_first or has_second) {
-    expect reply.status() == 400
-    return
+fn Pipe.sever(self, from: Int, to: Int, revision: Int, sam: TestClient) -> (Reply, List<Pipe>) {
+  (has_first, has_second) = (from > 0, to < @length)
+  name = "{@name}.{@revision}"
+  reply = cut(sam, @path(), from, to, if has_first and has_second { name } else { none }, revision)
+  if to == 0 or not (has_first or has_second) { return (reply, []) }
+
+  first = Pipe { ..self, revision: @revision + 1, length: from, facts: @facts_on(0, from, 0) }
+  var second = Pipe { ..first, length: @length - to, facts: @facts_on(to, @length, 0) }
+  if from == to {
+    second.facts.retain(fact => not (fact.property.is_point and fact.spot == 0))
   }
 
-  expect reply.status() == 201
-  @revision += 1
-  first = Model {
-    ..self,
-    centimeters: @centimeters[..from],
-    valves: @valves.filter(at => at <= from),
-  }
-
-  second = Model {
-    ..self,
-    centimeters: @centimeters[to..],
-    valves: @valves.filter(at => at >= to and not (has_first and at == from)).map(at => at - to),
-  }
-
-  if name is none {
-    self = if has_first { first } else { second }
-    return
-  }
-
-  first.compare(sam, saved_view)
-  self = Model { ..second, path: "/pipes/{reply.text_at("new_pipe.id")}", revision: 1 }
-  expect sam.patch(@path, "\{\"name\":\"{@path}\"}").status() == 200
+  if not has_second { return (reply, [first]) }
+  if not has_first { return (reply, [second]) }
+  id = if reply.status() == 201 { reply.text_at("new_pipe.id") } else { "" }
+  (reply, [first, Pipe { ..second, id, name, revision: 1 }])
 }
 
 // Returns the longest stretches whose centimeters all pass.
-fn Model.stretches(self, passes: fn(Int, Centimeter) -> Bool) -> List<(Int, Int)> {
+fn Pipe.stretches(self, passes: fn(Int) -> Bool) -> List<(Int, Int)> {
   var found = List<(Int, Int)>()
-  for x, each in @centimeters {
-    if not passes(x, each) { continue }
-    if edit found.last() is some(last) and last.1 == x {
+  for spot in 0..@length {
+    if not passes(spot) { continue }
+    if edit found.last() is some(last) and last.1 == spot {
       last.1 += 1
     } else {
-      found.push((x, x + 1))
+      found.push((spot, spot + 1))
     }
   }
 
   found
+}
+
+// The functions from here on give the JSON that the server should reply with.
+fn array(items: [Text]) -> Text { "[{items.join(",")}]" }
+
+fn spans(stretches: [(Int, Int)]) -> Text {
+  array(
+    stretches.map(((from, to)) => "\{\"from_cm\":{from},\"to_cm\":{to},\"length_cm\":{to - from}}")
+  )
+}
+
+fn Pipe.summary(self) -> Text {
+  "\{\"id\":\"{@id}\",\"name\":\"{@name}\",\"length_cm\":{@length},\"revision\":{@revision}}"
+}
+
+fn Pipe.records(self) -> Text {
+  var found = List<(Int, Int, Int, Text)>()
+  for Fact { property, spot, pick } in @facts {
+    var place = "{spot}"
+    if not property.is_point {
+      stretches = @stretches(each => @facts.has(Fact { property, spot: each, pick }))
+      (_, to) = stretches.first_where(((from, _)) => from == spot) else continue
+      place = "{spot}-{to}"
+    }
+
+    found.push((Int(property), spot, pick, "{property.name} {place} {property.word(pick)}"))
+  }
+
+  records_json(found.sorted().map(each => each.3).join(","))
+}
+
+fn Pipe.lengths(self, property: Property) -> Text {
+  var counts = Map<Text, Int>(), unknown = 0
+  for spot in 0..@length {
+    values = @picks(property, spot).map(pick => property.json(pick))
+    if values.is_empty() { unknown += 1 } else { counts.increment(array(values)) }
+  }
+
+  known = array(counts.map((values, count) => "\{\"values\":{values},\"length_cm\":{count}}"))
+  "\{\"length_cm\":{@length},\"known\":{known},\"unknown_cm\":{unknown}}"
+}
+
+fn Pipe.gaps(self) -> List<Text> {
+  Property.all.filter_map(property => {
+    unknown = @stretches(spot => @picks(property, spot).is_empty())
+    if unknown.is_empty() or not property.must_cover { return none }
+    "\{\"property\":\"{property.name}\",\"stretches\":{spans(unknown)}}"
+  })
+}
+
+fn Pipe.coverage(self) -> Text {
+  "\{\"pipe\":{@summary()},\"complete\":{@gaps().is_empty()},\"gaps\":{array(@gaps())}}"
 }
 
 const condition = `
@@ -136,74 +220,73 @@ const condition = `
       {"near":{"within_cm":1,"of":{"property":"defect","one_of":["rust"]}}}]}]}
   `
 
-fn Model.meets_condition(self, x: Int) -> Bool {
-  is_near_valve = @valves.any(at => (x - at).abs() <= 2 and (x + 1 - at).abs() <= 2)
-  is_near_rust =
-    @centimeters[max(x - 1, 0)..min(x + 2, @centimeters.size)].any(each => each.has_rust)
-  @centimeters[x].material != "steel" and (is_near_valve or is_near_rust)
+fn Pipe.meets_condition(self, spot: Int) -> Bool {
+  not @picks(:material, spot).has(2) and @facts.any(fact => match fact.property {
+    :valve => (spot - fact.spot).abs() <= 2 and (spot + 1 - fact.spot).abs() <= 2
+    :defect => fact.pick == 2 and (spot - fact.spot).abs() <= 1
+    else => false
+  })
 }
 
-fn Model.records(self) -> Text {
-  var found = List<(Text, Int, Text, Text)>()
-  for (property, value) in [
-    ("defect", "dent"),
-    ("defect", "rust"),
-    ("material", "iron"),
-    ("material", "steel"),
-  ] {
-    for (from, to) in @stretches(
-      (_, each) => each.material == value
-        or (value == "dent" and each.has_dent)
-        or (value == "rust" and each.has_rust)
-    ) {
-      found.push((property, from, value, "{from}-{to}"))
+fn Pipe.compare(self, sam: TestClient) {
+  expect recorded(sam, @path()) == @records()
+  expect sam.get("{@path()}/gaps").body == @coverage()
+  for property in Property.all.filter(each => not each.is_point) {
+    expect sam.get("{@path()}/lengths/{property.name}").body == @lengths(property)
+  }
+}
+
+// The pipes are oldest first.
+data Network { pipes: List<Pipe>, view: Text }
+
+// Takes the step on both the model and the server.
+fn Network.follow(edit self, step: Step, sam: TestClient, administrator: TestClient) {
+  match step {
+    :change(which, change) => {
+      i = which % @pipes.size
+      (reply, left) = @pipes[i].send(change, @pipes[i].revision, sam)
+      works = change is :divert(_, _, _) | :sever(_, _)
+      expect reply.status() == if left.is_empty() { 400 } else if works { 201 } else { 200 }
+      for k, each in left {
+        each.compare(sam)
+        if k == 0 { @pipes[i] = each } else { @pipes.push(each) }
+      }
+    }
+    :change_stale(which, change) => {
+      pipe = @pipes[which % @pipes.size]
+      (reply, _) = pipe.send(change, pipe.revision + if which < 10 { -1 } else { 1 }, sam)
+      expect reply.status() == 409 and reply.text_at("error") == "stale_revision"
+      expect recorded(sam, pipe.path()) == pipe.records()
+    }
+    :delete(which) => if @pipes.size > 3 {
+      expect administrator.delete(@pipes.remove(which % @pipes.size).path()).status() == 204
     }
   }
-
-  for at in @valves { found.push(("valve", at, "gate", "{at}")) }
-  records_json(
-    found.sorted().map(((property, _, value, place)) => "{property} {place} {value}").join(",")
-  )
 }
 
-fn Model.compare(self, sam: TestClient, saved_view: Str) {
-  expect recorded(sam, @path) == @records()
+fn Network.compare(self, sam: TestClient) {
+  matches = @pipes.filter_map(pipe => {
+    found = pipe.stretches(spot => pipe.meets_condition(spot))
+    if found.is_empty() { return none }
+    length = found.sum(((from, to)) => to - from)
+    "\{\"pipe\":{pipe.summary()},\"stretches\":{spans(found)},\"length_cm\":{length}}"
+  })
 
-  lengths = sam.get("{@path}/lengths/material")
-  var total = lengths.int_at("unknown_cm")
-  expect total == @centimeters.count(each => each.material.is_empty())
-  for i in 0..lengths.int_at("known.size") {
-    (value, length) = (lengths.text_at("known.{i}.values.0"), lengths.int_at("known.{i}.length_cm"))
-    expect length == @centimeters.count(each => each.material == value)
-    total += length
-  }
-
-  expect total == @centimeters.size and sam.get(@path).int_at("length_cm") == total
-
-  matches = sam.get("{saved_view}/matches")
-  var listed = List<(Int, Int)>()
-  for i in 0..matches.int_at("pipes.size") {
-    if "/pipes/{matches.text_at("pipes.{i}.pipe.id")}" != @path { continue }
-    for k in 0..matches.int_at("pipes.{i}.stretches.size") {
-      stretch = "pipes.{i}.stretches.{k}"
-      listed.push((matches.int_at("{stretch}.from_cm"), matches.int_at("{stretch}.to_cm")))
-    }
-  }
-
-  expect listed == @stretches((x, _) => @meets_condition(x))
+  expect sam.get("{@view}/matches").json_at("pipes") == array(matches)
 }
 
-pub fn follow_and_compare(steps: [Step], sam: TestClient, planner: TestClient) {
-  saved_view = add_view(planner, condition)
-  var pipe = Model {
-    path: add_pipe(sam, "High Street", 12),
-    revision: 0,
-    centimeters: List.filled(12, Centimeter {}),
-    valves: [],
+pub fn follow_and_compare(steps: [Step], sam: TestClient, administrator: TestClient) {
+  set_up_properties(administrator)
+  var network = Network { pipes: [], view: add_view(administrator, condition) }
+  for (name, length) in [("Mill Lane", 12), ("High Street", 3)] {
+    id = add_pipe(sam, name, length).trim_prefix("/pipes/")
+    network.pipes.push(Pipe { id, name, revision: 0, length })
   }
 
   for step in steps {
-    pipe.follow(step, sam, saved_view)
-    pipe.compare(sam, saved_view)
+    network.follow(step, sam, administrator)
+    network.compare(sam)
   }
+
+  for pipe in network.pipes { pipe.compare(sam) }
 }
