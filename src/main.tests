@@ -511,9 +511,9 @@ test "no sequence of requests breaks a rule" (seed: request_search.Seed) {
   request_search.run(with_network, seed, set_up_staff)
 }
 
-test "records, lengths, gaps and views agree with a plain model" (steps: [model.Step; 40]) {
+test "records, lengths, gaps and views agree with a plain model" (turns: [model.Turn; 40]) {
   with_server(() => {
     ada = log_in("ada")
-    model.follow_and_compare(steps, set_up_network(ada), ada)
+    model.follow_and_compare(turns, set_up_network(ada), ada)
   })
 }

@@ -1,7 +1,9 @@
 // A slow, plain model of a network, to compare the server's replies with. It keeps each value on
 // each centimeter by itself, and uses none of the server's code.
 import server/scenarios { Reply, TestClient }
-import ./scenes { add_pipe, add_view, cut, erase, record, recorded, records_json, reroute }
+import ./scenes {
+  add_pipe, add_view, cut, erase, record, recorded, records_json, reroute, view_json,
+}
 
 // Distances are taken modulo the pipe's length, and are small so that steps often touch.
 pub type Small = Int where 0 <= it <= 12
@@ -30,8 +32,10 @@ fn Property.word(self, pick: Pick) -> Str {
   words[pick]
 }
 
+fn Property.has_numbers(self) -> Bool { self is :laid | :reading }
+
 fn Property.json(self, pick: Pick) -> Text {
-  if self is :laid | :reading { @word(pick) } else { "\"{@word(pick)}\"" }
+  if @has_numbers() { @word(pick) } else { "\"{@word(pick)}\"" }
 }
 
 // Adds what the model needs to the sample properties.
@@ -52,8 +56,21 @@ pub type Change =
   | divert(Small, Small, Small)
   | sever(Small, Small)
 
+// `min` and `max` are left out for a property that has no numbers.
+pub data Test { property: Property, one_of: (Pick, Pick)?, min: Pick?, max: Pick? }
+
+pub type Leaf = has(Test) | near(Small, Test) | unknown(Property)
+
+// `all` or `any` of some parts, with `not` around it or without.
+pub data Group<Part> { first: Part, second: Part?, needs_all: Bool, is_negated: Bool }
+pub type Condition = Group<Group<Leaf>>
+
 // The first number picks a pipe.
 pub type Step = change(Small, Change) | change_stale(Small, Change) | delete(Small)
+
+// After its step, each turn changes the view, and reads the network in pages of this many pipes.
+pub data Turn { step: Step, condition: Condition, page_size: PageSize }
+pub type PageSize = Int where 1 <= it <= 4
 
 // A property has a value on the centimeter that starts at `spot`, or at that distance for a point.
 data Fact { property: Property, spot: Int, pick: Pick }
@@ -160,7 +177,6 @@ fn Pipe.stretches(self, passes: fn(Int) -> Bool) -> List<(Int, Int)> {
   found
 }
 
-// The functions from here on give the JSON that the server should reply with.
 fn array(items: [Text]) -> Text { "[{items.join(",")}]" }
 
 fn spans(stretches: [(Int, Int)]) -> Text {
@@ -212,20 +228,76 @@ fn Pipe.coverage(self) -> Text {
   "\{\"pipe\":{@summary()},\"complete\":{@gaps().is_empty()},\"gaps\":{array(@gaps())}}"
 }
 
-const condition = `
-  {"all":[
-    {"not":{"has":{"property":"material","one_of":["steel"]}}},
-    {"any":[
-      {"near":{"within_cm":2,"of":{"property":"valve"}}},
-      {"near":{"within_cm":1,"of":{"property":"defect","one_of":["rust"]}}}]}]}
-  `
+// Returns the least and the greatest pick that the test allows, if it has those limits.
+fn Test.limits(self) -> (Pick?, Pick?) {
+  if not @property.has_numbers() { return (none, none) }
+  if @min is some(low) and @max is some(high) and low > high { (high, low) } else { (@min, @max) }
+}
 
-fn Pipe.meets_condition(self, spot: Int) -> Bool {
-  not @picks(:material, spot).has(2) and @facts.any(fact => match fact.property {
-    :valve => (spot - fact.spot).abs() <= 2 and (spot + 1 - fact.spot).abs() <= 2
-    :defect => fact.pick == 2 and (spot - fact.spot).abs() <= 1
-    else => false
-  })
+fn Test.accepts(self, fact: Fact) -> Bool {
+  (low, high) = @limits()
+  is_listed = if @one_of is some((a, b)) { fact.pick == a or fact.pick == b } else { true }
+  fact.property == @property and is_listed and (low else 0) <= fact.pick <= (high else 2)
+}
+
+fn Test.json(self) -> Text {
+  (low, high) = @limits()
+  var fields = "\"property\":\"{@property.name}\""
+  if @one_of is some((a, b)) {
+    fields += ",\"one_of\":{array(Set.of([a, b]).map(pick => @property.json(pick)))}"
+  }
+
+  if low is some(pick) { fields += ",\"min\":{@property.json(pick)}" }
+  if high is some(pick) { fields += ",\"max\":{@property.json(pick)}" }
+  "\{{fields}}"
+}
+
+// Only `near` can name points, so it stands in for the others.
+fn Leaf.allowed(self) -> Leaf {
+  match self {
+    :has(tested) if tested.property.is_point => :near(0, tested)
+    :unknown(property) if property.is_point =>
+      :near(1, Test { property, one_of: none, min: none, max: none })
+    else => self
+  }
+}
+
+fn Leaf.holds_at(self, pipe: Pipe, spot: Int) -> Bool {
+  match @allowed() {
+    :has(tested) => pipe.facts.any(fact => fact.spot == spot and tested.accepts(fact))
+    :unknown(property) => pipe.picks(property, spot).is_empty()
+    :near(reach, tested) => pipe.facts.any(fact => {
+      // Both ends of the centimeter have to be within reach.
+      end = if fact.property.is_point { fact.spot } else { fact.spot + 1 }
+      tested.accepts(fact)
+        and [spot, spot + 1].all(at => max(fact.spot - at, at - end) <= reach % 4 + 1)
+    })
+  }
+}
+
+fn Leaf.json(self) -> Text {
+  match @allowed() {
+    :has(tested) => "\{\"has\":{tested.json()}}"
+    :unknown(property) => "\{\"unknown\":\"{property.name}\"}"
+    :near(reach, tested) => "\{\"near\":\{\"within_cm\":{reach % 4 + 1},\"of\":{tested.json()}}}"
+  }
+}
+
+fn Group.holds(self, part_holds: fn(Part) -> Bool) -> Bool {
+  first = part_holds(@first)
+  second = if @second is some(part) { part_holds(part) } else { first }
+  @is_negated != if @needs_all { first and second } else { first or second }
+}
+
+fn Group.json(self, part_json: fn(Part) -> Text) -> Text {
+  var parts = part_json(@first)
+  if @second is some(part) { parts += ",{part_json(part)}" }
+  joined = "\{\"{if @needs_all { "all" } else { "any" }}\":[{parts}]}"
+  if @is_negated { "\{\"not\":{joined}}" } else { joined }
+}
+
+fn Pipe.matching(self, wanted: Condition) -> List<(Int, Int)> {
+  @stretches(spot => wanted.holds(group => group.holds(leaf => leaf.holds_at(self, spot))))
 }
 
 fn Pipe.compare(self, sam: TestClient) {
@@ -264,28 +336,63 @@ fn Network.follow(edit self, step: Step, sam: TestClient, administrator: TestCli
   }
 }
 
-fn Network.compare(self, sam: TestClient) {
-  matches = @pipes.filter_map(pipe => {
-    found = pipe.stretches(spot => pipe.meets_condition(spot))
-    if found.is_empty() { return none }
-    length = found.sum(((from, to)) => to - from)
-    "\{\"pipe\":{pipe.summary()},\"stretches\":{spans(found)},\"length_cm\":{length}}"
-  })
+// Follows `next` until it's null.
+fn pages(sam: TestClient, path: Str, size: PageSize) -> List<Reply> {
+  var found: List<Reply> = [sam.get("{path}?limit={size}")]
+  while found.last() is some(last) and last.json_at("next") != "null" {
+    expect found.size < 100
+    found.push(sam.get("{path}?limit={size}&from={last.text_at("next")}"))
+  }
 
-  expect sam.get("{@view}/matches").json_at("pipes") == array(matches)
+  found
 }
 
-pub fn follow_and_compare(steps: [Step], sam: TestClient, administrator: TestClient) {
+fn Network.compare_matches(self, wanted: Condition, size: PageSize, sam: TestClient) {
+  replies = pages(sam, "{@view}/matches", size)
+  expect replies.size == @pipes.size.ceil_div(size)
+  for i, page in @pipes.chunks(size).list() {
+    var listed = List<Text>(), total = 0
+    for pipe in page {
+      found = pipe.matching(wanted)
+      if found.is_empty() { continue }
+      length = found.sum(((from, to)) => to - from)
+      listed.push(
+        "\{\"pipe\":{pipe.summary()},\"stretches\":{spans(found)},\"length_cm\":{length}}"
+      )
+      total += length
+    }
+
+    expect replies[i].json_at("pipes") == array(listed)
+    expect replies[i].int_at("page_length_cm") == total
+  }
+}
+
+fn Network.compare_lists(self, size: PageSize, sam: TestClient) {
+  incomplete = @pipes.chunks(size).map(page => {
+    array(page.filter(pipe => not pipe.gaps().is_empty()).map(pipe => pipe.coverage()))
+  })
+
+  expect pages(sam, "/gaps", size).map(reply => reply.json_at("pipes")) == incomplete
+
+  by_name = @pipes.sorted_by(pipe => pipe.name).map(pipe => pipe.summary())
+  expect pages(sam, "/pipes", size).map(reply => reply.json_at("pipes"))
+    == by_name.chunks(size).map(page => array(page))
+}
+
+pub fn follow_and_compare(turns: [Turn], sam: TestClient, administrator: TestClient) {
   set_up_properties(administrator)
-  var network = Network { pipes: [], view: add_view(administrator, condition) }
+  var network = Network { pipes: [], view: add_view(administrator, `{"unknown":"material"}`) }
   for (name, length) in [("Mill Lane", 12), ("High Street", 3)] {
     id = add_pipe(sam, name, length).trim_prefix("/pipes/")
     network.pipes.push(Pipe { id, name, revision: 0, length })
   }
 
-  for step in steps {
+  for Turn { step, condition, page_size } in turns {
     network.follow(step, sam, administrator)
-    network.compare(sam)
+    written = condition.json(group => group.json(leaf => leaf.json()))
+    expect administrator.put(network.view, view_json(written)).status() == 200
+    network.compare_matches(condition, page_size, sam)
+    network.compare_lists(page_size, sam)
   }
 
   for pipe in network.pipes { pipe.compare(sam) }
