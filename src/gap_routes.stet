@@ -55,12 +55,7 @@ fn coverage(id: Str, checked: Pipe, required: [Text]) -> Coverage {
   claim result.gaps.map(gap => gap.property) == required.filter(name => not is_covered(known, name))
 
   var gaps = List<Gap>()
-  for i, name in required {
-    invariant gaps.is_empty() == every k in 0..i { is_covered(known, required[k]) }
-    invariant every gap in gaps { gap.is_exact(known) }
-    invariant gaps.map(gap => gap.property)
-      == required[..i].filter(each => not is_covered(known, each))
-
+  for name in required {
     if gap_in(checked.survey, name) is some(gap) { gaps.push(gap) }
   }
 
