@@ -34,7 +34,7 @@ spec fn is_covered(known: Survey, name: Text) -> Bool {
 
 // The gap has each centimeter where its property is unknown, and no other.
 spec fn Gap.is_exact(self, known: Survey) -> Bool {
-  every spot in 0..known.length {
+  region.are_well_formed(@stretches, known.length) and every spot in 0..known.length {
     region.covers(@stretches, spot) == known.at(@property, spot).is_empty()
   }
 }

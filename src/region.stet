@@ -11,18 +11,17 @@ pub spec fn covers(listed: [Span], spot: Int) -> Bool {
   any span in listed { span.from_cm <= spot < span.to_cm }
 }
 
+// The spans are on the pipe, in order and of the right lengths, and no two touch.
+pub spec fn are_well_formed(listed: [Span], length: Int) -> Bool {
+  (every span in listed {
+    0 <= span.from_cm < span.to_cm <= length and span.length_cm == span.to_cm - span.from_cm
+  }) and every i in 1..listed.size { listed[i - 1].to_cm < listed[i].from_cm }
+}
+
 // Lists the parts of the pipe that are in a region.
 pub fn spans(region: Region) -> List<Span> {
-  claim every span in result {
-    0 <= span.from_cm < span.to_cm <= region.length and span.length_cm == span.to_cm - span.from_cm
-  }
-
-  claim every spot in 0..region.length {
-    region.at(spot) == any span in result { span.from_cm <= spot < span.to_cm }
-  }
-
-  // They're in order, and no two touch.
-  claim every i in 1..result.size { result[i - 1].to_cm < result[i].from_cm }
+  claim are_well_formed(result, region.length)
+  claim every spot in 0..region.length { region.at(spot) == covers(result, spot) }
   claim result.sum(span => span.length_cm) == region.spots_with(true, region.length)
 
   proof track.runs_are_apart(region)

@@ -88,6 +88,7 @@ fn matches_on(id: Str, searched: Pipe, wanted: Condition) -> PipeMatches? {
   claim if result is some(found) {
     found.pipe.id == id
       and not found.stretches.is_empty()
+      and region.are_well_formed(found.stretches, known.length)
       and found.length_cm == range_list(0, known.length).count(spot => wanted.holds_at(known, spot))
   }
 
