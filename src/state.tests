@@ -134,11 +134,11 @@ test "a pipe keeps each property in the form that it's defined with" {
 }
 
 test "the log only grows" {
-  expect not is_allowed(:administrator, state => state.log.remove(("p", 1)))
-  expect not is_allowed(:administrator, state => state.log.put(("p", 1), LogEntry {
-    ..entry,
-    by: "bo",
-  }))
+  expect broken_rule(:administrator, state => state.log.remove(("p", 1))) == "the log only grows"
+
+  forged = LogEntry { ..entry, by: "bo" }
+  expect broken_rule(:administrator, state => state.log.put(("p", 1), forged))
+    == "the log only grows"
 }
 
 test "a pipe's length and revision change only with an entry in its log" {
