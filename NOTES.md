@@ -22,10 +22,14 @@
 6. A view returns every centimeter that meets its condition, and no other.
 7. Only administrators define properties, only surveyors change pipes, and only planners save views.
    An administrator may do all three.
+8. The values at a spot are in order and never repeated, so each combination is counted in one place.
+9. The log only grows, and each reroute or cut in it left exactly the pipes that its entry describes.
 
 ## Other rules
 - A record of a single-valued property replaces what was there, and the old value isn't kept. One of
   any other property is added to what's there.
+- Records are listed by property, then by where they start, and then by value. Numbers sort by size,
+  and texts by their bytes.
 - A batch of records is applied in order, and is saved whole or not at all.
 - Points are never joined. They may be anywhere from 0 to the pipe's length, and can't be required to
   cover a pipe. They have no lengths, and a view can test them only with `near`.

@@ -83,23 +83,56 @@ A test is `{"property": NAME}`, narrowed by `one_of` (a list of values), or by `
 are included. Old pipe might be `{"has":{"property":"laid","max":1959}}`.
 
 ## What's proved
-These are about the functions that work on one pipe's survey, for every call that returns.
-- A single-valued property never has two values at a spot. Recording or erasing changes just that
-  property, at just that place.
-- A listed stretch has its value all the way and can't be made longer, so equal stretches that touch
-  are joined. No value of a stretch is left out of the list.
-- Each length by value, and the unknown length, is the exact count of such centimeters, and they add
-  up to the pipe's length.
-- New pipe has no values. After a reroute or a cut, the old pipe that's left has all that it had, at
-  the right distances.
-- The stretches for a condition cover every centimeter that meets it and no other. They're in order,
-  don't touch, and have the right lengths. The same goes for where a property is unknown.
+The proofs are about calls that return, so they don't rule out a panic, which fails that request and
+saves nothing. They take the store's word that a row reads back as it was put.
 
-**Checked at every write:** who may change properties, pipes and views; that a pipe keeps each property
-in the shape and with the number of values that its definition allows; that a property in use stays;
-and that the log only grows, and has an entry for every change of a pipe's length.
+**Of every survey:**
+- A single-valued property never has two values at a spot. The values of any other are in order and
+  never repeated, so the same combination is always the same list.
 
-**Only tested:** all that joins those functions to HTTP and to the disk. That includes reading a record's
-place and value, listing points, listing each stretch only once, refusing an old revision, accounts,
-paging, a view's totals, and surviving a crash. Generated surveys, cuts and reroutes are compared over
-HTTP with a model that keeps each centimeter, and test/run.py fills a pipe to its limits.
+**Of what a surveyor's request saves** (src/works.stet):
+- A batch changes the spots that its records name, as if they were applied in order, and no other
+  spot or pipe. It's saved only if each record has a known property, a place on the pipe and an
+  allowed value.
+- After a reroute, new pipe has no values, except for a point at a joint with old pipe. After a
+  reroute or a cut, the old pipe that's left has all that it had, at the right distances.
+- A cut saves its first piece under the pipe's id, and a second as a new pipe that replaces none.
+- Each of those is saved only if it names the pipe's current revision.
+- These functions accept a valid request, unless the check of the quotas or of the pipe's name
+  refuses it.
+
+**Of every route, including any that's added later.** These are also checked at every write.
+- A logged reroute or cut leaves exactly the pipes that its entry describes.
+- A pipe's length changes only with its revision, which goes up by one with a new log entry. The log
+  only grows.
+- Only a role that the table in src/access.stet allows can change a property, a pipe or a view.
+- A definition only gains choices, or changes whether it must cover a pipe.
+
+The compiler also keeps other modules from editing the pipes except through src/state.stet, where the
+one method that replaces a survey refuses any revision but the current one. That a new route passes it
+the revision from its request is left to that route's tests.
+
+**Of what's read from one pipe:**
+- Its list of records has every point and every stretch once, in order, and nothing else. A stretch
+  has its value all the way and can't be made longer, so equal stretches that touch are joined.
+- Its lengths list each value or combination on the pipe once, and no other. Each of them, and the
+  unknown length, is the exact count of such centimeters, and they add up to the pipe's length.
+- Its matches for a view cover every centimeter that meets the condition and no other, and their
+  total is the count of those. They're in order, don't touch, and have the right lengths.
+- Its gaps are as exact, and it's complete just when no property that must cover it is unknown.
+
+**Only checked at every write:** that a pipe keeps each property in the shape and with the number of
+values that its definition allows; that a property in use stays; that a pipe's revision is the number
+of its log entries; that names of pipes are unique; and the limits on properties and views.
+
+**Only tested:**
+- The handlers, which read a request, pass its pipe and body to those functions, and write the reply.
+- What the claims take from the code: which values a property allows, the order in which values sort,
+  and the table of roles.
+- A pipe's quotas, refusing a bad definition or condition, and accounts.
+- Paging, and a page's total across pipes.
+- Surveyors who write at the same time, and surviving a crash.
+
+src/model.tests compares the replies with a model that keeps each centimeter of a small network. It
+generates batches, cuts, reroutes, stale writes, conditions and page sizes. test/run.py fills a pipe to
+its limits.
