@@ -377,6 +377,23 @@ test "a condition that could only be a mistake is refused" {
   })
 }
 
+test "a view is refused if its limits leave no value that the property allows" {
+  with_server(() => {
+    ada = log_in("ada")
+    _ = set_up_network(ada)
+    saved = add_view(ada, `{"has":{"property":"laid","min":0,"max":1800}}`)
+    for mistake in [
+      `{"has":{"property":"laid","max":59}}`,
+      `{"not":{"near":{"within_cm":1,"of":{"property":"laid","min":0,"max":1799}}}}`,
+      `{"has":{"property":"laid","one_of":[1931],"min":1950}}`,
+    ] {
+      for refused in [ada.post("/views", view_json(mistake)), ada.put(saved, view_json(mistake))] {
+        expect refused.status() == 400 and refused.text_at("error") == "bad_condition"
+      }
+    }
+  })
+}
+
 fn nested(levels: Size, inner: Str) -> Text {
   `{"all":[`.repeat(levels) + inner + "]}".repeat(levels)
 }
