@@ -36,12 +36,14 @@ fn Test.accepts(self, value: Value) -> Bool {
 }
 
 // The functions marked `spec` say what a condition means, one centimeter at a time.
+pub spec fn Test.is_passed_by(self, value: Value) -> Bool {
+  (if @one_of is some(values) { values.has(value) })
+    and (if @min is some(low) { value is :number(number) and number >= low })
+    and (if @max is some(high) { value is :number(number) and number <= high })
+}
+
 pub spec fn Test.is_passed_at(self, known: Survey, spot: Int) -> Bool {
-  any value in known.at(@property, spot) {
-    (if @one_of is some(values) { values.has(value) })
-      and (if @min is some(low) { value is :number(number) and number >= low })
-      and (if @max is some(high) { value is :number(number) and number <= high })
-  }
+  any value in known.at(@property, spot) { @is_passed_by(value) }
 }
 
 // All of the centimeter is within reach of a point, or of a centimeter of a stretch, that passes.

@@ -2,7 +2,7 @@
 import error
 import server/store
 import ./condition { Condition, Test }
-import ./property { Label, Property, Range }
+import ./property { Label, Property, Range, Value }
 
 pub data View { name: Label, author: Text, condition: Condition }
 
@@ -19,21 +19,42 @@ pub fn uses_in(whole: Condition) -> List<Use> {
   }
 }
 
+// The property exists and can be used here, the test lists only values that it allows, and some
+// value that it allows would pass.
+spec fn Use.makes_sense(self, found: Property?) -> Bool {
+  defined = found else return false
+  (@allows_points or defined.form.shape is :stretch)
+    and (if @tested.one_of is some(listed) {
+      every value in listed { defined.values.has(value) }
+    })
+    and any value: Value { defined.values.has(value) and @tested.is_passed_by(value) }
+}
+
 const max_parts = 100
 const max_levels = 20
 
 // Refuses a condition that's too large, or that could only be a mistake. A misspelled choice would
 // otherwise look like a network with nothing to find.
 pub fn check_condition(whole: Condition, properties: store.Table<Text, Property>) {
-  if count_parts(whole, level: 1) > max_parts {
-    fail error.bad_request("a condition has at most {max_parts} parts", code: "bad_condition")
+  spec makes_sense = every use in uses_in(whole) {
+    use.makes_sense(properties.row(use.tested.property))
   }
 
+  claim if succeeds { makes_sense }
+  claim if makes_sense { succeeds or check_size failed _ }
+
+  check_size(whole)
   for use in uses_in(whole) {
     if use.fault(properties.get(use.tested.property)) is some(fault) {
       reason = error.bad_request("{fault}", code: "bad_condition")
       fail error.with_field(reason, use.tested.property)
     }
+  }
+}
+
+fn check_size(whole: Condition) {
+  if count_parts(whole, level: 1) > max_parts {
+    fail error.bad_request("a condition has at most {max_parts} parts", code: "bad_condition")
   }
 }
 
@@ -58,6 +79,8 @@ fn count_parts(whole: Condition, level: Int) -> Int fails error.Error {
 }
 
 fn Use.fault(self, found: Property?) -> Literal? {
+  claim (result is none) == @makes_sense(found)
+
   defined = found else return "there's no such property"
   if defined.form.shape is :point and not @allows_points {
     return "points have no length, so test them with `near`"
