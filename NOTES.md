@@ -44,7 +44,8 @@
   only grow. It can be deleted once no pipe or view uses it.
 - A view is worked out each time that it's read. Each page shows one moment, but pipes can change
   between pages.
-- A view is refused if it names a property or a value that can't exist.
+- A view is refused if it names a property or lists a value that can't exist, or has a test that no
+  allowed value would pass. A `min` or a `max` may lie outside the property's own range.
 - An administrator can't change their own role or disable themselves. Accounts are disabled, and never
   deleted, so the log can always name who made an entry.
 - Limits: a pipe is at most 10,000 km long and holds 10,000 values, of which a property may have 100 at

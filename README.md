@@ -121,6 +121,10 @@ the revision from its request is left to that route's tests.
   total is the count of those. They're in order, don't touch, and have the right lengths.
 - Its gaps are as exact, and it's complete just when no property that must cover it is unknown.
 
+**Of a view's condition:** the check that it gets before it's saved passes it only if its properties
+exist, it lists only allowed values, and each test could be passed by an allowed value. Any other
+refusal is for its size, an empty `all` or `any`, or testing points without `near`.
+
 **Only checked at every write:** that a pipe keeps each property in the shape and with the number of
 values that its definition allows; that a property in use stays; that a pipe's revision is the number
 of its log entries; that names of pipes are unique; and the limits on properties and views.
@@ -129,7 +133,7 @@ of its log entries; that names of pipes are unique; and the limits on properties
 - The handlers, which read a request, pass its pipe and body to those functions, and write the reply.
 - What the claims take from the code: which values a property allows, the order in which values sort,
   and the table of roles.
-- A pipe's quotas, refusing a bad definition or condition, and accounts.
+- A pipe's quotas, a condition's size, refusing a bad definition, and accounts.
 - Paging, and a page's total across pipes.
 - Surveyors who write at the same time, and surviving a crash.
 

@@ -1,6 +1,6 @@
 // A condition picks out the centimeters of a pipe that a view is about.
 import json { Json }
-import ./property { Number, PropertyName, Range, Value }
+import ./property { Domain, Number, PropertyName, Range, Value, smallest_number }
 import ./region { Region }
 import ./survey { Length, Survey }
 import ./track
@@ -33,6 +33,24 @@ fn Test.accepts(self, value: Value) -> Bool {
   if @one_of is some(values) and not values.has(value) { return false }
   if @min is none and @max is none { return true }
   value is :number(number) and Range { min: @min, max: @max }.has(number)
+}
+
+// Whether any value that a property allows would pass.
+pub fn Test.can_pass(self, allowed: Domain) -> Bool {
+  claim result == any value: Value { allowed.has(value) and @is_passed_by(value) }
+
+  if @one_of is some(values) {
+    return values.any(value => allowed.has(value) and @accepts(value))
+  }
+
+  // If any value passes, this one does.
+  likeliest: Value = match allowed {
+    :number(range) => :number(max(range.min else smallest_number, @min else smallest_number))
+    :choice(one_of) => :text(one_of.choices[0])
+    :text => :text("any text")
+  }
+
+  allowed.has(likeliest) and @accepts(likeliest)
 }
 
 // The functions marked `spec` say what a condition means, one centimeter at a time.

@@ -12,6 +12,7 @@ pub type Label = Text
 
 // A whole number that any JSON reader keeps exactly.
 pub type Number = Int where -999_999_999_999_999 <= it <= 999_999_999_999_999
+pub const smallest_number: Number = -999_999_999_999_999
 
 pub type Value = number(Number) | text(Label)
 pub Value is Json { tag = :untagged }

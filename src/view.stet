@@ -96,5 +96,10 @@ fn Use.fault(self, found: Property?) -> Literal? {
     return "min and max are only for numbers"
   }
 
-  if (Range { min: low, max: high }).is_empty() { "min is greater than max" } else { none }
+  if (Range { min: low, max: high }).is_empty() { return "min is greater than max" }
+  if @tested.can_pass(defined.values) {
+    none
+  } else {
+    "no value that the property allows would pass"
+  }
 }
