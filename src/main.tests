@@ -343,6 +343,18 @@ test "a view finds old iron under pavement near a valve, as the network is now" 
   })
 }
 
+test "a cursor that was never given out doesn't make the network look free of gaps and matches" {
+  with_server(() => {
+    ada = log_in("ada")
+    _ = add_pipe(set_up_network(ada), "High Street", 100)
+    for path in ["/gaps", "{add_view(ada, `{"unknown":"material"}`)}/matches"] {
+      expect ada.get("{path}?from=").int_at("pipes.size") == 1
+      refused = ada.get("{path}?from=null")
+      expect refused.status() == 400 and refused.text_at("field") == "from"
+    }
+  })
+}
+
 test "a view is changed or deleted only by its planner or an administrator" {
   with_server(() => {
     ada = log_in("ada")
