@@ -355,6 +355,36 @@ test "a cursor that was never given out doesn't make the network look free of ga
   })
 }
 
+test "no list skips anything for a cursor that it didn't give" (made_up: Text, kept: u8) {
+  with_server(() => {
+    ada = log_in("ada")
+    sam = set_up_network(ada)
+    (pipe, _) = (add_pipe(sam, "High Street", 100), add_pipe(sam, "Mill Lane", 100))
+    for revision in 0..2 { _ = reroute(sam, pipe, 0, 1, 1, revision) }
+    (saved, _) = (add_view(ada, `{"unknown":"material"}`), add_view(ada, `{"unknown":"laid"}`))
+    (lists, searches) =
+      (["/pipes", "/properties", "/views", "{pipe}/log"], ["/gaps", "{saved}/matches"])
+    ids = [pipe.trim_prefix("/pipes/"), saved.trim_prefix("/views/")]
+    junk: List<Text> = ["{made_up}x".percent_encode(), ids[0], ids[1]]
+
+    // These start again.
+    next_of_search = ada.get("/gaps?limit=1").text_at("next")
+    for path in lists {
+      for cursor in junk + [next_of_search] {
+        expect ada.get("{path}?from={cursor}").body == ada.get(path).body
+      }
+    }
+
+    // These refuse, since starting again would count some pipes twice in a total.
+    cut_short: Text = next_of_search.first_bytes(1 + kept % (next_of_search.size - 1))
+    for path in searches {
+      for cursor in junk + [cut_short, ada.get("/pipes?limit=1").text_at("next")] {
+        expect ada.get("{path}?from={cursor}").status() == 400
+      }
+    }
+  })
+}
+
 test "a view is changed or deleted only by its planner or an administrator" {
   with_server(() => {
     ada = log_in("ada")
