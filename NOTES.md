@@ -44,6 +44,7 @@
   only grow. It can be deleted once no pipe or view uses it.
 - A view is worked out each time that it's read. Each page shows one moment, but pipes can change
   between pages.
+- Matches and gaps refuse a `from` that isn't one of their cursors. Any other list starts again.
 - A view is refused if it names a property or lists a value that can't exist, or has a test that no
   allowed value would pass. A `min` or a `max` may lie outside the property's own range.
 - An administrator can't change their own role or disable themselves. Accounts are disabled, and never
