@@ -218,6 +218,17 @@ test "a cut isn't logged without its pieces, or a piece without its cut" {
   expect broken_rule(:surveyor, state => state.log.put(("p", 2), entry)) == not_as_logged
 }
 
+test "a work isn't logged on a pipe that stays at its revision" {
+  var before = sample()
+  before.pipes.put("q", Pipe { name: "Mill Lane", survey: Survey(100) })
+  var after = copy before, tx = saved_state.fake_tx("ann", Moment.epoch(), each(Role.all).rank)
+
+  // Nothing is known of the pipe, so it would look the same after this reroute.
+  after.log.put(("q", 0), entry)
+  saved_state.run_rules(before, after, edit tx)
+  expect tx.broken_rule is not none
+}
+
 test "planners save their own views, and only administrators change another's" {
   role = each(Role.all)
   expect is_allowed(role, state => state.views.put("w", view_by("ann"))) == (role is not :surveyor)
