@@ -229,6 +229,22 @@ test "a work isn't logged on a pipe that stays at its revision" {
   expect tx.broken_rule is not none
 }
 
+test "a pipe and its log only move on together, by one revision and for a surveyor" {
+  (role, revision) = (each(Role.all), each(-1..3))
+  logged = [-1, 0, 1, 2].filter(_ => each(false, true))
+  unsurveyed = Pipe { name: "Mill Lane", survey: Survey(100) }
+  var before = sample()
+  before.pipes.put("q", unsurveyed)
+  var after = copy before, tx = saved_state.fake_tx("ann", Moment.epoch(), role.rank)
+  if revision != 0 { after.pipes.put("q", Pipe { ..unsurveyed, revision }) }
+  for number in logged { after.log.put(("q", number), entry) }
+  saved_state.run_rules(before, after, edit tx)
+
+  is_unchanged = revision == 0 and logged.is_empty()
+  is_one_work = revision == 1 and logged == [1] and role is not :planner
+  expect (tx.broken_rule is none) == (is_unchanged or is_one_work)
+}
+
 test "planners save their own views, and only administrators change another's" {
   role = each(Role.all)
   expect is_allowed(role, state => state.views.put("w", view_by("ann"))) == (role is not :surveyor)
