@@ -102,7 +102,8 @@ saves nothing. They take the store's word that a row reads back as it was put.
   refuses it.
 
 **Of every route, including any that's added later.** These are also checked at every write.
-- A logged reroute or cut leaves exactly the pipes that its entry describes.
+- A logged reroute or cut takes its pipe to the next revision, and leaves exactly the pipes that its
+  entry describes.
 - A pipe's length changes only with its revision, which goes up by one with a new log entry. The log
   only grows.
 - Only a role that the table in src/access.stet allows can change a property, a pipe or a view.

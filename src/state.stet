@@ -258,7 +258,8 @@ fn is_new_entry(before: State, after: State, id: Text, revision: Int) -> Bool {
 // can't also record on the new pipe, which would look just like inheriting.
 fn is_carried_out(before: State, after: State, id: Text, revision: Int, work: Work) -> Bool {
   saved = after.pipes.get(id) else return false
-  saved.revision == revision and match (before.pipes.get(id), work) {
+  next_revision = (before.pipes.get(id)?.revision else 0) + 1
+  saved.revision == revision == next_revision and match (before.pipes.get(id), work) {
     (some(was), :reroute(Reroute { from_cm, to_cm, new_length_cm })) =>
       saved.survey == was.survey.rerouted(from_cm, to_cm, new_length_cm)
     (some(was), :cut(Cut { from_cm, to_cm, new_pipe })) => {
