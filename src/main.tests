@@ -214,6 +214,24 @@ test "new pipe inherits nothing, and what's beyond it moves along" {
   })
 }
 
+test "the log says who did each work and keeps their note, even after the pipe is deleted" {
+  with_server(() => {
+    ada = log_in("ada")
+    id = add_person(ada, "sam", "surveyor")
+    (sam, pipe) = (log_in("sam"), add_pipe(ada, "High Street", 1_000))
+    diverted = `{"revision":0,"from_cm":1,"to_cm":2,"new_length_cm":1,"note":"Leak"}`
+    severed = `{"revision":1,"from_cm":5,"to_cm":5,"new_pipe_name":"East","note":"Bridge"}`
+    expect sam.post("{pipe}/reroutes", diverted).status() == 201
+    east = "/pipes/{sam.post("{pipe}/cuts", severed).text_at("new_pipe.id")}"
+    expect ada.delete(pipe).status() == 204
+
+    for (path, position, note) in [(pipe, 0, "Leak"), (pipe, 1, "Bridge"), (east, 0, "Bridge")] {
+      log = ada.get("{path}/log")
+      expect log.text_at("log.{position}.by") == id and log.text_at("log.{position}.note") == note
+    }
+  })
+}
+
 test "a pipe that's replaced from end to end keeps nothing, even at its ends" {
   with_server(() => {
     sam = set_up_network(log_in("ada"))

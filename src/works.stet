@@ -37,6 +37,9 @@ pub Findings is Json
 pub fn save_findings(edit state: State, id: Text, findings: Findings, purpose: Purpose) -> Pipe {
   claim if succeeds {
     pipe_at(old state, id, findings.revision) is some(was)
+      and (every record in findings.records {
+        record.is_valid(purpose, was.survey.length, state.properties)
+      })
       and records.is_applied(findings.records, purpose, state.properties, was.survey, result.survey)
       and result.name == was.name
       and result.revision == was.revision
