@@ -163,6 +163,26 @@ test "an erasure whose value is null erases nothing" {
   })
 }
 
+test "a pipe that's full of overlapping stretches says how they count, and a cut makes room" {
+  with_server(() => {
+    sam = set_up_network(log_in("ada"))
+    pipe = add_pipe(sam, "High Street", 1_000)
+
+    // The 50 pits divide each of the 99 long stretches into 100 pieces, which makes 9,950 values.
+    pits = List.filled_by(50, i => "defect {i * 10}-{i * 10 + 5} pit")
+    long = List.filled_by(99, i => "defect 0-1000 rust{i}")
+    for batch in [pits, long] { expect record(sam, pipe, batch.join(",")).status() == 200 }
+
+    for refused in [record(sam, pipe, "defect 900-905 pit"), reroute(sam, pipe, 900, 905, 5)] {
+      expect refused.text_at("error") == "pipe_full"
+      expect refused.text_at("message").contains("counts once for each piece")
+    }
+
+    east = "/pipes/{cut(sam, pipe, 500, 500, "East").text_at("new_pipe.id")}"
+    expect reroute(sam, east, 400, 405, 5, revision: 1).status() == 201
+  })
+}
+
 test "surveyors who record at the same time lose nothing" {
   with_server(() => {
     sam = set_up_network(log_in("ada"))
