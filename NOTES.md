@@ -53,3 +53,5 @@
   one spot. A batch has 100 records. There are 1,000 properties, each with 1,000 choices. A name or a
   text has 200 bytes, a note 2,000, and a number 15 digits. A person has 1,000 views, and a condition
   100 parts on 20 levels. A request's body is at most 256 KiB.
+- Toward a pipe's 10,000 values, a stretch counts once for each piece that overlapping stretches of
+  its property divide it into. So 20 long defects and 243 short ones within them fill a pipe.

@@ -170,7 +170,10 @@ const max_values_at_a_spot = 100
 
 pub fn check_quotas(known: Survey) {
   if known.value_count() > max_values_on_a_pipe {
-    fail error.conflict("a pipe holds at most {max_values_on_a_pipe} values", code: "pipe_full")
+    fail error.conflict(
+      "a pipe holds at most {max_values_on_a_pipe} values, and a stretch counts once for each piece that overlapping ones divide it into",
+      code: "pipe_full",
+    )
   }
 
   for _, each in known.layers {
