@@ -11,6 +11,18 @@
   somewhere else, so all of its properties are unknown until they're recorded.
 - **How do lengths add up where a property has several values at one spot?** Each combination of
   values is counted by itself, so that no centimeter is counted twice.
+- **Should a view's total be of one moment, when it takes several pages?** It isn't now. If a pipe on
+  an earlier page is cut in two before the last page is read, its second piece is listed again, so
+  2,000 cm of iron can add up to 2,600. The next page could be refused instead, so that the client
+  starts again.
+- **Should a full pipe refuse a reroute or an erasure?** It does if that would split a stretch and pass
+  the limit below, and the pipe then goes on showing the old material. The surveyor has to erase whole
+  records first, or cut the pipe in two. Allowing them would leave a pipe's size with no limit.
+- **Should a null in a view's test be refused, as one in a record is?** Now it's the same as leaving
+  the field out. That suits a form's empty box, but a client that sends `"one_of": null` by mistake
+  gets every material.
+- **Does a valve outlast the pipe on both sides of it?** It does if the sides are replaced by two
+  reroutes that meet at the valve, since each leaves pipe beside it. One reroute across it removes it.
 
 ## Rules that must always hold
 1. A single-valued property never has two values at the same spot.

@@ -66,9 +66,10 @@ field that can be left out.
 - **A record** has a `property`, a `value`, and either `from_cm` and `to_cm`, or `at_cm` for a point.
 - **A pipe's `revision`** starts at 0, and goes up with each cut or reroute. Send the one that you
   measured on. Any other gets 409, since the distances may have moved.
-- **Lists** come in pages: pass `next` as `?from=` until it's null. `?limit=` sets a page's size. A page of
-  matches or gaps may be empty and still have a `next`. A view's whole length is the sum of its
-  pages' `page_length_cm`.
+- **Lists** come in pages, except for people and one pipe's records or gaps. Pass `next` as `?from=`
+  until it's null. `?limit=` sets a page's size. A page of matches or gaps may be empty and still have
+  a `next`. A view's whole length is the sum of its pages' `page_length_cm`, if no pipe changed while
+  they were read.
 - **A refusal** is `{"error": code, "message": …}`. A write that repeats an `Idempotency-Key` header
   isn't made twice.
 
@@ -110,8 +111,9 @@ saves nothing. They take the store's word that a row reads back as it was put.
 - A definition only gains choices, or changes whether it must cover a pipe.
 
 The compiler also keeps other modules from editing the pipes except through src/state.stet, where the
-one method that replaces a survey refuses any revision but the current one. That a new route passes it
-the revision from its request is left to that route's tests.
+one method that replaces a survey refuses any revision but the current one. Nothing makes a new route
+pass it the revision from its request, or stops one from deleting a pipe and adding it again instead.
+That's left to the route's tests.
 
 **Of what's read from one pipe:**
 - Its list of records has every point and every stretch once, in order, and nothing else. A stretch
@@ -122,9 +124,11 @@ the revision from its request is left to that route's tests.
   total is the count of those. They're in order, don't touch, and have the right lengths.
 - Its gaps are as exact, and it's complete just when no property that must cover it is unknown.
 
-**Of a view's condition:** the check that it gets before it's saved passes it only if its properties
-exist, it lists only allowed values, and each test could be passed by an allowed value. Any other
-refusal is for its size, an empty `all` or `any`, or testing points without `near`.
+**Of the check that a view gets before it's saved:**
+- A condition passes only if its properties exist, it tests points only with `near`, it lists only
+  allowed values, and some allowed value would pass each test. Each test is judged by itself, so two
+  can still contradict each other.
+- Such a condition is refused only by the check of its size, which includes an empty `all` or `any`.
 
 **Only checked at every write:** that a pipe keeps each property in the shape and with the number of
 values that its definition allows; that a property in use stays; that a pipe's revision is the number
