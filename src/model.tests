@@ -275,6 +275,17 @@ fn Leaf.holds_at(self, pipe: Pipe, spot: Int) -> Bool {
   }
 }
 
+// A view is refused if it has a test that no value passes.
+fn Leaf.is_hopeless(self) -> Bool {
+  match self {
+    :has(tested) | :near(_, tested) => {
+      picks: List<Pick> = [0, 1, 2]
+      not picks.any(pick => tested.accepts(Fact { property: tested.property, spot: 0, pick }))
+    }
+    :unknown(_) => false
+  }
+}
+
 fn Leaf.json(self) -> Text {
   match @allowed() {
     :has(tested) => "\{\"has\":{tested.json()}}"
@@ -283,10 +294,18 @@ fn Leaf.json(self) -> Text {
   }
 }
 
+fn only<Part>(take part: Part) -> Group<Part> {
+  Group { first: part, second: none, needs_all: true, is_negated: false }
+}
+
 fn Group.holds(self, part_holds: fn(Part) -> Bool) -> Bool {
   first = part_holds(@first)
   second = if @second is some(part) { part_holds(part) } else { first }
   @is_negated != if @needs_all { first and second } else { first or second }
+}
+
+fn Group.has_part(self, f: fn(Part) -> Bool) -> Bool {
+  f(@first) or (@second is some(part) and f(part))
 }
 
 fn Group.json(self, part_json: fn(Part) -> Text) -> Text {
@@ -387,11 +406,15 @@ pub fn follow_and_compare(turns: [Turn], sam: TestClient, administrator: TestCli
     network.pipes.push(Pipe { id, name, revision: 0, length })
   }
 
+  var wanted: Condition = only(only(Leaf.unknown(:material)))
   for Turn { step, condition, page_size } in turns {
     network.follow(step, sam, administrator)
     written = condition.json(group => group.json(leaf => leaf.json()))
-    expect administrator.put(network.view, view_json(written)).status() == 200
-    network.compare_matches(condition, page_size, sam)
+    is_refused = condition.has_part(group => group.has_part(leaf => leaf.is_hopeless()))
+    reply = administrator.put(network.view, view_json(written))
+    expect reply.status() == if is_refused { 400 } else { 200 }
+    if not is_refused { wanted = condition }
+    network.compare_matches(wanted, page_size, sam)
     network.compare_lists(page_size, sam)
   }
 
