@@ -2,10 +2,10 @@
 import tasks
 import server/access_test { Customer }
 import server/request_search
-import server/scenarios { anonymous, kill, start }
+import server/scenarios { Reply, TestClient, anonymous, kill, start }
 import ./model
 import ./scenes {
-  add_person, add_pipe, first_administrator, hire, log_in, material, cut, erase, add_view,
+  add_person, add_pipe, first_administrator, hire, log_in, material, cut, erase, add_view, pages,
   view_json, old_iron_under_pavement_near_a_valve, record, recorded, records_json, reroute,
   set_up_network,
 }
@@ -378,6 +378,109 @@ test "a view finds old iron under pavement near a valve, as the network is now" 
     // The valve goes with the section that it was on.
     _ = reroute(sam, high, 1_990, 2_010, 20)
     expect pat.get("{saved}/matches").int_at("page_length_cm") == 99
+  })
+}
+
+const iron = `{"has":{"property":"material","one_of":["iron"]}}`
+
+// Adds pipes A and B, each with 1,000 cm of iron. Returns their paths, and that of a view of iron.
+fn set_up_iron(ada: TestClient) -> (Text, Text, Text) {
+  for definition in [
+    material.replace(`,"plastic"`, ""),
+    `{"name":"laid","shape":"stretch","values":{"type":"number"}}`,
+    `{"name":"valve","shape":"point","values":{"type":"text"}}`,
+  ] {
+    expect ada.post("/properties", definition).status() == 201
+  }
+
+  (a, b) = (add_pipe(ada, "A", 1_000), add_pipe(ada, "B", 1_000))
+  for pipe in [a, b] {
+    expect record(ada, pipe, "material 0-1000 iron").status() == 200
+  }
+
+  (a, b, add_view(ada, iron))
+}
+
+fn first_page(reader: TestClient, saved: Str) -> Reply { reader.get("{saved}/matches?limit=1") }
+
+fn page_after(reader: TestClient, saved: Str, page: Reply) -> Reply {
+  reader.get("{saved}/matches?limit=1&from={page.text_at("next")}")
+}
+
+fn is_stale(page: Reply) -> Bool {
+  page.status() == 409 and page.text_at("error") == "stale_page"
+}
+
+// Gives a page's one pipe and its length, as in "A 400".
+fn found_on(page: Reply) -> Text {
+  "{page.text_at("pipes.0.pipe.name")} {page.int_at("page_length_cm")}"
+}
+
+fn new_reading(reader: TestClient, saved: Str) -> Text {
+  pages(reader, "{saved}/matches", 1).map(found_on).join(", ")
+}
+
+test "a reading of a view is refused once a pipe or that view has changed, and only then" {
+  with_server(() => {
+    ada = log_in("ada")
+    (a, b, saved) = set_up_iron(ada)
+
+    var page = first_page(ada, saved)
+    expect found_on(page) == "A 1000"
+    c = "/pipes/{cut(ada, a, 400, 400, "C").text_at("new_pipe.id")}"
+    refused = page_after(ada, saved, page)
+    expect is_stale(refused)
+    expect refused.text_at("message").contains("start again from the first page")
+    expect new_reading(ada, saved) == "A 400, B 1000, C 600"
+
+    page = page_after(ada, saved, first_page(ada, saved))
+    expect record(ada, b, "material 0-300 steel").status() == 200
+    expect is_stale(page_after(ada, saved, page))
+    expect new_reading(ada, saved) == "A 400, B 700, C 600"
+
+    page = first_page(ada, saved)
+    for choice in ["steel", "iron"] {
+      expect ada.put(saved, view_json(iron.replace("iron", choice))).status() == 200
+      expect is_stale(page_after(ada, saved, page))
+    }
+
+    expect new_reading(ada, saved) == "A 400, B 700, C 600"
+
+    page = first_page(ada, saved)
+    expect record(ada, b, "material 0-300 iron", revision: 7).text_at("error") == "stale_revision"
+    _ = add_view(ada, `{"unknown":"laid"}`)
+    expect ada.patch("/properties/material", `{"add_choices":["plastic"]}`).status() == 200
+    _ = add_person(ada, "pat", "planner")
+    kill()
+    start([])
+    second = page_after(ada, saved, page)
+    expect found_on(second) == "B 700" and page_after(ada, saved, page).body == second.body
+    third = page_after(ada, saved, second)
+    expect found_on(third) == "C 600" and third.json_at("next") == "null"
+
+    page = first_page(ada, saved)
+    expect ada.delete(c).status() == 204
+    expect is_stale(page_after(ada, saved, page))
+    expect new_reading(ada, saved) == "A 400, B 700"
+
+    expect ada.delete(saved).status() == 204
+    expect page_after(ada, saved, page).status() == 404
+  })
+}
+
+test "the list of gaps goes on while a surveyor fills them in" {
+  with_server(() => {
+    ada = log_in("ada")
+    (a, b, _) = set_up_iron(ada)
+    for pipe in [a, b] { expect erase(ada, pipe, "material 0-100").status() == 200 }
+    first = ada.get("/gaps?limit=1")
+    expect first.text_at("pipes.0.pipe.name") == "A"
+
+    expect record(ada, a, "material 0-100 iron").status() == 200
+    second = ada.get("/gaps?limit=1&from={first.text_at("next")}")
+    expect second.status() == 200 and second.text_at("pipes.0.pipe.name") == "B"
+    expect second.json_at("pipes.0.gaps.0.stretches")
+      == `[{"from_cm":0,"to_cm":100,"length_cm":100}]`
   })
 }
 

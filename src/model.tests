@@ -2,7 +2,7 @@
 // each centimeter by itself, and uses none of the server's code.
 import server/scenarios { Reply, TestClient }
 import ./scenes {
-  add_pipe, add_view, cut, erase, record, recorded, records_json, reroute, view_json,
+  add_pipe, add_view, cut, erase, pages, record, recorded, records_json, reroute, view_json,
 }
 
 // Distances are taken modulo the pipe's length, and are small so that steps often touch.
@@ -353,17 +353,6 @@ fn Network.follow(edit self, step: Step, sam: TestClient, administrator: TestCli
       expect administrator.delete(@pipes.remove(which % @pipes.size).path()).status() == 204
     }
   }
-}
-
-// Follows `next` until it's null.
-fn pages(sam: TestClient, path: Str, size: PageSize) -> List<Reply> {
-  var found: List<Reply> = [sam.get("{path}?limit={size}")]
-  while found.last() is some(last) and last.json_at("next") != "null" {
-    expect found.size < 100
-    found.push(sam.get("{path}?limit={size}&from={last.text_at("next")}"))
-  }
-
-  found
 }
 
 fn Network.compare_matches(self, wanted: Condition, size: PageSize, sam: TestClient) {

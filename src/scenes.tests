@@ -108,6 +108,17 @@ pub fn recorded(reader: TestClient, pipe: Str) -> Text {
   reader.get("{pipe}/records").json_at("records")
 }
 
+// Follows `next` until it's null.
+pub fn pages(reader: TestClient, path: Str, size: Int) -> List<Reply> {
+  var found: List<Reply> = [reader.get("{path}?limit={size}")]
+  while found.last() is some(last) and last.json_at("next") != "null" {
+    expect found.size < 100
+    found.push(reader.get("{path}?limit={size}&from={last.text_at("next")}"))
+  }
+
+  found
+}
+
 pub fn view_json(condition: Str) -> Text { "\{\"name\":\"A view\",\"condition\":{condition}}" }
 
 // Returns the new view's path.
