@@ -468,6 +468,28 @@ test "a reading of a view is refused once a pipe or that view has changed, and o
   })
 }
 
+test "planners who read while a surveyor cuts get the whole length, or are told to start again" {
+  with_server(() => {
+    ada = log_in("ada")
+    (a, _, saved) = set_up_iron(ada)
+    _ = simulate(only: [], () => tasks.map_index(3, i => {
+      if i == 0 {
+        expect cut(ada, a, 400, 400, "C").status() == 201
+        return
+      }
+
+      var page = first_page(ada, saved), total = page.int_at("page_length_cm")
+      while page.json_at("next") != "null" {
+        page = page_after(ada, saved, page)
+        if is_stale(page) { return }
+        total += page.int_at("page_length_cm")
+      }
+
+      expect total == 2_000
+    }))
+  })
+}
+
 test "the list of gaps goes on while a surveyor fills them in" {
   with_server(() => {
     ada = log_in("ada")
@@ -715,5 +737,14 @@ test "records, lengths, gaps and views agree with a plain model" (turns: [model.
   with_server(() => {
     ada = log_in("ada")
     model.follow_and_compare(turns, set_up_network(ada), ada)
+  })
+}
+
+test "whatever happens between pages, each is of the first one's moment or is refused" (
+  events: [model.Event; 24],
+) {
+  with_server(() => {
+    ada = log_in("ada")
+    model.interrupt_readings(events, set_up_network(ada), ada)
   })
 }

@@ -1,8 +1,9 @@
 // A slow, plain model of a network, to compare the server's replies with. It keeps each value on
 // each centimeter by itself, and uses none of the server's code.
-import server/scenarios { Reply, TestClient }
+import server/scenarios { Reply, TestClient, kill, start }
 import ./scenes {
-  add_pipe, add_view, cut, erase, pages, record, recorded, records_json, reroute, view_json,
+  add_person, add_pipe, add_view, cut, erase, material, pages, record, recorded, records_json,
+  reroute, view_json,
 }
 
 // Distances are taken modulo the pipe's length, and are small so that steps often touch.
@@ -315,6 +316,8 @@ fn Group.json(self, part_json: fn(Part) -> Text) -> Text {
   if @is_negated { "\{\"not\":{joined}}" } else { joined }
 }
 
+fn condition_json(whole: Condition) -> Text { whole.json(group => group.json(leaf => leaf.json())) }
+
 fn Pipe.matching(self, wanted: Condition) -> List<(Int, Int)> {
   @stretches(spot => wanted.holds(group => group.holds(leaf => leaf.holds_at(self, spot))))
 }
@@ -327,11 +330,24 @@ fn Pipe.compare(self, sam: TestClient) {
   }
 }
 
-// The pipes are oldest first.
-data Network { pipes: List<Pipe>, view: Text }
+// The pipes are oldest first. `view` is a view's path, and `wanted` is its condition.
+data Network { pipes: List<Pipe>, view: Text, wanted: Condition }
 
-// Takes the step on both the model and the server.
-fn Network.follow(edit self, step: Step, sam: TestClient, administrator: TestClient) {
+fn Network.new(sam: TestClient, administrator: TestClient) -> Network {
+  set_up_properties(administrator)
+  view = add_view(administrator, `{"unknown":"material"}`)
+  var network = Network { pipes: [], view, wanted: only(only(Leaf.unknown(:material))) }
+  for (name, length) in [("Mill Lane", 12), ("High Street", 3)] { network.add(name, length, sam) }
+  network
+}
+
+fn Network.add(edit self, name: Str, length: Int, sam: TestClient) {
+  id = add_pipe(sam, name, length).trim_prefix("/pipes/")
+  @pipes.push(Pipe { id, name, revision: 0, length })
+}
+
+// Takes the step on both the model and the server, and returns whether a write was accepted.
+fn Network.follow(edit self, step: Step, sam: TestClient, administrator: TestClient) -> Bool {
   match step {
     :change(which, change) => {
       i = which % @pipes.size
@@ -342,26 +358,41 @@ fn Network.follow(edit self, step: Step, sam: TestClient, administrator: TestCli
         each.compare(sam)
         if k == 0 { @pipes[i] = each } else { @pipes.push(each) }
       }
+
+      not left.is_empty()
     }
     :change_stale(which, change) => {
       pipe = @pipes[which % @pipes.size]
       (reply, _) = pipe.send(change, pipe.revision + if which < 10 { -1 } else { 1 }, sam)
       expect reply.status() == 409 and reply.text_at("error") == "stale_revision"
       expect recorded(sam, pipe.path()) == pipe.records()
+      false
     }
-    :delete(which) => if @pipes.size > 3 {
+    :delete(which) => {
+      if @pipes.size <= 3 { return false }
       expect administrator.delete(@pipes.remove(which % @pipes.size).path()).status() == 204
+      true
     }
   }
 }
 
-fn Network.compare_matches(self, wanted: Condition, size: PageSize, sam: TestClient) {
+// Returns whether the view took the new condition.
+fn Network.change_view(edit self, condition: Condition, administrator: TestClient) -> Bool {
+  is_refused = condition.has_part(group => group.has_part(leaf => leaf.is_hopeless()))
+  reply = administrator.put(@view, view_json(condition_json(condition)))
+  expect reply.status() == if is_refused { 400 } else { 200 }
+  if not is_refused { @wanted = condition }
+  not is_refused
+}
+
+// Reads the view from its first page to its last, and returns them.
+fn Network.compare_matches(self, size: PageSize, sam: TestClient) -> List<Reply> {
   replies = pages(sam, "{@view}/matches", size)
   expect replies.size == @pipes.size.ceil_div(size)
   for i, page in @pipes.chunks(size).list() {
     var listed = List<Text>(), total = 0
     for pipe in page {
-      found = pipe.matching(wanted)
+      found = pipe.matching(@wanted)
       if found.is_empty() { continue }
       length = found.sum(((from, to)) => to - from)
       listed.push(
@@ -373,6 +404,8 @@ fn Network.compare_matches(self, wanted: Condition, size: PageSize, sam: TestCli
     expect replies[i].json_at("pipes") == array(listed)
     expect replies[i].int_at("page_length_cm") == total
   }
+
+  replies
 }
 
 fn Network.compare_lists(self, size: PageSize, sam: TestClient) {
@@ -388,24 +421,130 @@ fn Network.compare_lists(self, size: PageSize, sam: TestClient) {
 }
 
 pub fn follow_and_compare(turns: [Turn], sam: TestClient, administrator: TestClient) {
-  set_up_properties(administrator)
-  var network = Network { pipes: [], view: add_view(administrator, `{"unknown":"material"}`) }
-  for (name, length) in [("Mill Lane", 12), ("High Street", 3)] {
-    id = add_pipe(sam, name, length).trim_prefix("/pipes/")
-    network.pipes.push(Pipe { id, name, revision: 0, length })
-  }
-
-  var wanted: Condition = only(only(Leaf.unknown(:material)))
+  var network = Network(sam, administrator)
   for Turn { step, condition, page_size } in turns {
-    network.follow(step, sam, administrator)
-    written = condition.json(group => group.json(leaf => leaf.json()))
-    is_refused = condition.has_part(group => group.has_part(leaf => leaf.is_hopeless()))
-    reply = administrator.put(network.view, view_json(written))
-    expect reply.status() == if is_refused { 400 } else { 200 }
-    if not is_refused { wanted = condition }
-    network.compare_matches(wanted, page_size, sam)
+    _ = network.follow(step, sam, administrator)
+    _ = network.change_view(condition, administrator)
+    _ = network.compare_matches(page_size, sam)
     network.compare_lists(page_size, sam)
   }
 
   for pipe in network.pipes { pipe.compare(sam) }
+}
+
+// Something that happens between two pages of the view. A number picks a pipe.
+pub type Event =
+  | work(Step)
+  | add
+  | add_and_delete
+  | rename(Small)
+  | rename_as_another
+  | change_view(Condition)
+  | change_view_and_back
+  | repeat_requests
+  | change_another_view
+  | change_a_property
+  | change_an_account
+  | restart
+
+// What has become of the pipes and the view. A write that leaves them as they were is a rewrite.
+type Fate = left_alone | rewritten | changed
+
+// A later page of a reading that was begun earlier, and what it held then.
+data Bookmark { path: Text, body: Text, fate: Fate = :left_alone }
+
+fn Network.contents(self) -> List<Text> {
+  @pipes.map(pipe => pipe.summary() + pipe.records()) + [condition_json(@wanted)]
+}
+
+// Each of these has a key, so it's only made the first time.
+fn Network.send_keyed_requests(self, ada: TestClient) -> Text {
+  saved = ada.with_header("idempotency-key", "view").put(@view, view_json(`{"unknown":"material"}`))
+  expect saved.status() == 200
+  add_pipe(ada.with_header("idempotency-key", "pipe"), "Keyed", 5).trim_prefix("/pipes/")
+}
+
+// Makes the event happen. `word` is a name that hasn't been used.
+fn Network.undergo(edit self, event: Event, word: Str, sam: TestClient, ada: TestClient) -> Fate {
+  before = @contents()
+  var is_written = false
+  match event {
+    :work(step) => is_written = @follow(step, sam, ada)
+    :add => @add(word, 4, sam)
+    :add_and_delete => {
+      expect ada.delete(add_pipe(sam, word, 4)).status() == 204
+      return :changed
+    }
+    :rename(which) => {
+      edit pipe = @pipes[which % @pipes.size]
+      pipe.name = word
+      expect sam.patch(pipe.path(), "\{\"name\":\"{word}\"}").status() == 200
+    }
+    :rename_as_another =>
+      expect sam.patch(@pipes[0].path(), "\{\"name\":\"{@pipes[1].name}\"}").status() == 409
+    :change_view(condition) => is_written = @change_view(condition, ada)
+    :change_view_and_back => {
+      for written in [`{"unknown":"surface"}`, condition_json(@wanted)] {
+        expect ada.put(@view, view_json(written)).status() == 200
+      }
+
+      return :changed
+    }
+    :repeat_requests => _ = @send_keyed_requests(ada)
+    :change_another_view => {
+      other = add_view(ada, `{"unknown":"laid"}`)
+      expect ada.put(other, view_json(`{"unknown":"surface"}`)).status() == 200
+      expect ada.delete(other).status() == 204
+    }
+    :change_a_property => {
+      expect ada.post("/properties", material.replace("material", word)).status() == 201
+      expect ada.patch("/properties/material", "\{\"add_choices\":[\"{word}\"]}").status() == 200
+      expect ada.delete("/properties/{word}").status() == 204
+    }
+    :change_an_account => expect ada.patch(
+      "/people/{add_person(ada, word, "planner")}",
+      `{"disabled":true}`,
+    ).status() == 200
+    :restart => {
+      kill()
+      start([])
+    }
+  }
+
+  if @contents() != before { :changed } else if is_written { :rewritten } else { :left_alone }
+}
+
+// A page is what it was when its reading began, or else it's refused.
+fn Bookmark.compare(self, sam: TestClient) {
+  reply = sam.get(@path)
+  if reply.status() == 200 {
+    expect reply.body == @body and @fate is not :changed
+  } else {
+    expect reply.status() == 409 and reply.text_at("error") == "stale_page"
+    expect @fate is not :left_alone
+  }
+}
+
+// Begins a reading before each event, and after it goes on with every reading so far.
+pub fn interrupt_readings(events: [Event], sam: TestClient, ada: TestClient) {
+  var network = Network(sam, ada), bookmarks = List<Bookmark>()
+  network.pipes.push(Pipe {
+    id: network.send_keyed_requests(ada),
+    name: "Keyed",
+    revision: 0,
+    length: 5,
+  })
+
+  for turn, event in events {
+    replies = network.compare_matches(1, sam)
+    i = turn % (replies.size - 1)
+    path = "{network.view}/matches?limit=1&from={replies[i].text_at("next")}"
+    bookmarks.push(Bookmark { path, body: replies[i + 1].body })
+
+    fate = network.undergo(event, "word{turn}", sam, ada)
+    for edit bookmark in bookmarks {
+      if fate is not :left_alone and bookmark.fate is not :changed { bookmark.fate = fate }
+      bookmark.compare(sam)
+    }
+  }
 }
