@@ -11,10 +11,6 @@
   somewhere else, so all of its properties are unknown until they're recorded.
 - **How do lengths add up where a property has several values at one spot?** Each combination of
   values is counted by itself, so that no centimeter is counted twice.
-- **Should a view's total be of one moment, when it takes several pages?** It isn't now. If a pipe on
-  an earlier page is cut in two before the last page is read, its second piece is listed again, so
-  2,000 cm of iron can add up to 2,600. The next page could be refused instead, so that the client
-  starts again.
 - **Should a full pipe refuse a reroute or an erasure?** It does if that would split a stretch and pass
   the limit below, and the pipe then goes on showing the old material. The surveyor has to erase whole
   records first, or cut the pipe in two. Allowing them would leave a pipe's size with no limit.
@@ -36,6 +32,9 @@
    An administrator may do all three.
 8. The values at a spot are in order and never repeated, so each combination is counted in one place.
 9. The log only grows, and each reroute or cut in it left exactly the pipes that its entry describes.
+10. The pages of one reading of a view, put together, are exactly its matches at one moment. No
+    centimeter is counted twice or left out.
+11. A reading is never refused as stale while the pipes and that view are left alone.
 
 ## Other rules
 - A record of a single-valued property replaces what was there, and the old value isn't kept. One of
@@ -54,9 +53,10 @@
 - No two pipes have the same name. Names, choices and texts are compared exactly, including their case.
 - A property's name, shape, unit, kind of values and number of values never change, and its choices
   only grow. It can be deleted once no pipe or view uses it.
-- A view is worked out each time that it's read. Each page shows one moment, but pipes can change
-  between pages.
-- Matches and gaps refuse a `from` that isn't one of their cursors. Any other list starts again.
+- A view is worked out each time that it's read. Replacing it makes its readings stale, even if only
+  its name changes, or nothing does. A write that leaves a pipe just as it was doesn't.
+- Matches and gaps refuse a `from` that isn't one of their cursors with 400, and a view refuses another
+  view's. Any other list starts again.
 - A view is refused if it names a property or lists a value that can't exist, or has a test that no
   allowed value would pass. A `min` or a `max` may lie outside the property's own range.
 - An administrator can't change their own role or disable themselves. Accounts are disabled, and never

@@ -68,8 +68,11 @@ field that can be left out.
   measured on. Any other gets 409, since the distances may have moved.
 - **Lists** come in pages, except for people and one pipe's records or gaps. Pass `next` as `?from=`
   until it's null. `?limit=` sets a page's size. A page of matches or gaps may be empty and still have
-  a `next`. A view's whole length is the sum of its pages' `page_length_cm`, if no pipe changed while
-  they were read.
+  a `next`. Every list but a view's matches goes on across changes.
+- **A view's pages** are all of one moment, so its whole length is the sum of their `page_length_cm`.
+  If any pipe or that view has changed since the first page was read, even if it was changed back, a
+  later page gets 409 `stale_page`. Start again from the first page, which never gets that. Nothing else
+  makes a reading stale, not even a restart, and the same `next` can be read twice.
 - **A refusal** is `{"error": code, "message": …}`. A write that repeats an `Idempotency-Key` header
   isn't made twice.
 
@@ -109,6 +112,8 @@ saves nothing. They take the store's word that a row reads back as it was put.
   only grows.
 - Only a role that the table in src/access.stet allows can change a property, a pipe or a view.
 - A definition only gains choices, or changes whether it must cover a pipe.
+- The pipes have a version, which goes up if any pipe is added, changed or deleted, and otherwise stays
+  as it is. A view that's changed gets a later version of its own.
 
 The compiler also keeps other modules from editing the pipes except through src/state.stet, where the
 one method that replaces a survey refuses any revision but the current one. Nothing makes a new route
@@ -123,6 +128,10 @@ That's left to the route's tests.
 - Its matches for a view cover every centimeter that meets the condition and no other, and their
   total is the count of those. They're in order, don't touch, and have the right lengths.
 - Its gaps are as exact, and it's complete just when no property that must cover it is unknown.
+
+**Of the check that a later page of matches gets:**
+- It passes just when its cursor is that view's, has the current versions of the pipes and of the
+  view, and names a pipe that exists.
 
 **Of the check that a view gets before it's saved:**
 - A condition passes only if its properties exist, it tests points only with `near`, it lists only
@@ -139,9 +148,10 @@ of its log entries; that names of pipes are unique; and the limits on properties
 - What the claims take from the code: which values a property allows, the order in which values sort,
   and the table of roles.
 - A pipe's quotas, a condition's size, refusing a bad definition, and accounts.
-- Paging, and a page's total across pipes.
+- Paging: writing and reading a cursor, making that check, visiting each pipe once, and a page's total
+  across pipes. So it's tested, and not proved, that a reading's pages add up to the view's length.
 - Surveyors who write at the same time, and surviving a crash.
 
 src/model.tests compares the replies with a model that keeps each centimeter of a small network. It
-generates batches, cuts, reroutes, stale writes, conditions and page sizes. test/run.py fills a pipe to
-its limits.
+generates batches, cuts, reroutes, stale writes, conditions and page sizes, and interrupts readings of
+a view with writes, repeated requests and restarts. test/run.py fills a pipe to its limits.

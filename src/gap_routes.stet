@@ -3,7 +3,7 @@ import error
 import json { Json }
 import server/http { Request, SignedIn }
 import server/verbs { Verbs }
-import ./network { Scan }
+import ./network { Id, PipeCount }
 import ./pipe { Pipe }
 import ./pipe_routes { Summary, summary }
 import ./region { Span }
@@ -66,6 +66,16 @@ fn show(_: SignedIn<Text>, request: Request, id: Str) -> Coverage {
   database.read(request, state => coverage(id, error.found(state.pipes.get(id)), must_cover(state)))
 }
 
+// The prefix keeps the id of something else from passing for a cursor.
+const cursor_prefix = "after-"
+type Cursor = Text where it.is_empty() or is_cursor(it), "must be the `next` of an earlier page"
+
+fn is_cursor(text: Str) -> Bool {
+  text.strip_prefix(cursor_prefix) is some(id) and Id.of(id) is not none
+}
+
+data Scan is http.Query { from: Cursor = "", limit: PipeCount = network.most_pipes }
+
 data Incomplete { pipes: List<Coverage>, next: Text? }
 Incomplete is Json { writes_null = true }
 
@@ -73,11 +83,12 @@ fn list(_: SignedIn<Text>, request: Request, scan: Scan) -> Incomplete {
   database.read(request, state => {
     required = must_cover(state)
     var pipes = List<Coverage>()
-    next = network.visit(state, scan, required.size, (id, each) => {
+    after = scan.from.trim_prefix(cursor_prefix)
+    last = network.visit(state, after, scan.limit, required.size, (id, each) => {
       found = coverage(id, each, required)
       if not found.complete { pipes.push(found) }
     })
 
-    Incomplete { pipes, next }
+    Incomplete { pipes, next: last.map(id => "{cursor_prefix}{id}") }
   })
 }

@@ -524,7 +524,7 @@ test "no list skips anything for a cursor that it didn't give" (made_up: Text, k
     sam = set_up_network(ada)
     (pipe, _) = (add_pipe(sam, "High Street", 100), add_pipe(sam, "Mill Lane", 100))
     for revision in 0..2 { _ = reroute(sam, pipe, 0, 1, 1, revision) }
-    (saved, _) = (add_view(ada, `{"unknown":"material"}`), add_view(ada, `{"unknown":"laid"}`))
+    (saved, other) = (add_view(ada, `{"unknown":"material"}`), add_view(ada, `{"unknown":"laid"}`))
     (lists, searches) =
       (["/pipes", "/properties", "/views", "{pipe}/log"], ["/gaps", "{saved}/matches"])
     ids = [pipe.trim_prefix("/pipes/"), saved.trim_prefix("/views/")]
@@ -539,12 +539,19 @@ test "no list skips anything for a cursor that it didn't give" (made_up: Text, k
     }
 
     // These refuse, since starting again would count some pipes twice in a total.
-    cut_short: Text = next_of_search.first_bytes(1 + kept % (next_of_search.size - 1))
-    for path in searches {
-      for cursor in junk + [cut_short, ada.get("/pipes?limit=1").text_at("next")] {
+    nexts = (searches[..] + ["{other}/matches", "/pipes"]).map(
+      path => ada.get("{path}?limit=1").text_at("next")
+    )
+    for i, path in searches {
+      own = nexts[i]
+      cut_short: Text = own.first_bytes(1 + kept % (own.size - 1))
+      for cursor in junk + [cut_short] + nexts.filter(next => next != own) {
         expect ada.get("{path}?from={cursor}").status() == 400
       }
     }
+
+    of_no_pipe = nexts[1].replace(ids[0], "f".repeat(32))
+    expect ada.get("{saved}/matches?from={of_no_pipe}").text_at("field") == "from"
   })
 }
 

@@ -34,6 +34,7 @@ pub type State {
   pub readonly pipes: store.Table<Text, Pipe, store.InMemory, PipeIndexes> = store.Table(),
   pub log: store.Table<(Text, Int), LogEntry> = store.Table(),  // by pipe and revision
   pub views: store.Table<Text, View, store.InMemory, ViewIndexes> = store.Table(),  // by id
+  pub readonly pipes_version: Int = 0,  // goes up with each change to any pipe
 }
 
 pub State is store.Tables
@@ -100,12 +101,21 @@ pub fn State.uses_property(self, name: Text) -> Bool {
   @pipes.count_by(it => it.property, name) > 0 or @views.count_by(it => it.property, name) > 0
 }
 
+// A version keeps up with the clock, so that a restore from a backup doesn't give one out again.
+pub fn next_version(version: Int, tx: Tx) -> Int { max(version + 1, tx.now.ms()) }
+
 pub State is saved_state.Stored {
   keeps_members = true
 
+  fn add_to_change(before: State, edit after: State, edit tx: Tx) {
+    if not after.pipes.all_changes(before.pipes, (_, was, now) => was == now) {
+      after.pipes_version = next_version(before.pipes_version, tx)
+    }
+  }
+
   fn rules(before: State, after: State, edit tx: Tx) {
     // A new table won't compile until it's listed here.
-    State { properties: _, pipes: _, log: _, views: _ } = after
+    State { properties: _, pipes: _, log: _, views: _, pipes_version: _ } = after
     property_rules(before, after, edit tx)
     pipe_rules(before, after, edit tx)
     log_rules(before, after, edit tx)
@@ -150,6 +160,12 @@ pub State is saved_state.Stored {
       works_are_carried_out(before, after),
     )
     proved require kept_works
+
+    kept_versions = tx.keeps_rule(
+      "a version goes up just when the pipes or its view change",
+      versions_follow_changes(before, after),
+    )
+    proved require kept_versions
   }
 }
 
@@ -241,6 +257,20 @@ fn revisions_move_on(before: State, after: State) -> Bool {
     (earlier, saved) = (was else return true, now else return true)
     if saved.revision == earlier.revision { return saved.survey.length == earlier.survey.length }
     saved.revision == earlier.revision + 1 and is_new_entry(before, after, id, saved.revision)
+  })
+}
+
+// A reading of a view takes the same versions to mean the same matches, and any others as stale.
+fn versions_follow_changes(before: State, after: State) -> Bool {
+  follows_pipes = if after.pipes.all_changes(before.pipes, (_, was, now) => was == now) {
+    after.pipes_version == before.pipes_version
+  } else {
+    after.pipes_version > before.pipes_version
+  }
+
+  follows_pipes and after.views.all_changes(before.views, (_, was, now) => {
+    (earlier, saved) = (was else return true, now else return true)
+    saved.version > earlier.version
   })
 }
 

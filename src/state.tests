@@ -252,6 +252,26 @@ test "planners save their own views, and only administrators change another's" {
   expect is_allowed(role, state => state.views.remove("v")) == (role is :administrator)
 }
 
+const not_in_step = "a version goes up just when the pipes or its view change"
+
+test "a view isn't changed without a later version" {
+  version = each(-1, 0, 1)
+  changed = View { ..view_by("bo"), condition: :opposite(:unknown("note")), version }
+  expect broken_rule(:administrator, state => state.views.put("v", changed))
+    == if version == 1 { none } else { not_in_step }
+}
+
+test "the pipes' version stays while they're left alone" {
+  expect broken_rule(:administrator, state => state.pipes_version += each(-1, 1)) == not_in_step
+}
+
+test "a version goes up even if the clock goes back, and isn't given again after a restore" {
+  at = Moment.epoch() + 24h
+  (backed_up, lost) = (5, next_version(5, saved_state.fake_tx("ann", at)))
+  expect next_version(lost, saved_state.fake_tx("ann", at - 1h)) > lost
+  expect next_version(backed_up, saved_state.fake_tx("ann", at + 1s)) > lost
+}
+
 test "a person has at most 1,000 views" {
   count = each(1_000, 1_001)
   allowed =

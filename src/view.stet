@@ -4,7 +4,8 @@ import server/store
 import ./condition { Condition, Test }
 import ./property { Label, Property, Range, Value }
 
-pub data View { name: Label, author: Text, condition: Condition }
+// `version` goes up each time that the view is replaced.
+pub data View { name: Label, author: Text, condition: Condition, version: Int = 0 }
 
 // A use of a property in a condition. Only `near` can use one of points.
 pub data Use { tested: Test, allows_points: Bool = false }

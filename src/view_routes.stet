@@ -5,12 +5,13 @@ import server/http { Created, Reply, Request, Response, SignedIn }
 import server/verbs { Verbs }
 import ./access
 import ./condition { Condition }
-import ./network { Scan }
+import ./network { Id, PipeCount }
 import ./pipe { Pipe }
 import ./pipe_routes { Paging, Summary, summary }
 import ./property { Label }
+import ./reading { Bookmark }
 import ./region { Span }
-import ./state { database }
+import ./state { database, next_version }
 import ./view { View }
 
 pub fn add_routes(edit router: http.Router<Text>) {
@@ -59,10 +60,16 @@ fn show(_: SignedIn<Text>, request: Request, id: Str) -> ShownView {
 
 fn change(caller: SignedIn<Text>, request: Request, id: Str, draft: Draft) -> Response {
   database.write(request, caller, (state, tx) => {
-    author = error.found(state.views.get(id)).author
+    View { author, version, .. } = error.found(state.views.get(id))
     access.permit_view_change(tx, author)
     view.check_condition(draft.condition, state.properties)
-    saved = View { name: draft.name, author, condition: draft.condition }
+    saved = View {
+      name: draft.name,
+      author,
+      condition: draft.condition,
+      version: next_version(version, tx),
+    }
+
     state.views.put(id, saved)
     http.json_of(200, shown(id, saved))
   })
@@ -103,17 +110,23 @@ fn matches_on(id: Str, searched: Pipe, wanted: Condition) -> PipeMatches? {
   PipeMatches { pipe: summary(id, searched), stretches, length_cm }
 }
 
-data Matches { pipes: List<PipeMatches>, page_length_cm: Int, next: Text? }
+data Scan is http.Query { from: Bookmark? = none, limit: PipeCount = network.most_pipes }
+
+data Matches { pipes: List<PipeMatches>, page_length_cm: Int, next: Bookmark? }
 Matches is Json { writes_null = true }
 
 fn find_matches(_: SignedIn<Text>, request: Request, id: Str, scan: Scan) -> Matches {
   database.read(request, state => {
-    wanted = error.found(state.views.get(id)).condition
+    saved = error.found(state.views.get(id))
+    if scan.from is some(given) { reading.check_bookmark(state, id, saved, given) }
+
     var pipes = List<PipeMatches>()
-    next = network.visit(state, scan, work_per_pipe: 1, (pipe_id, each) => {
-      if matches_on(pipe_id, each, wanted) is some(found) { pipes.push(found) }
+    after = scan.from?.last_pipe else ""
+    last = network.visit(state, after, scan.limit, work_per_pipe: 1, (pipe_id, each) => {
+      if matches_on(pipe_id, each, saved.condition) is some(found) { pipes.push(found) }
     })
 
+    next = last.map(pipe_id => reading.bookmark_at(state, id, saved, pipe_id))
     Matches { pipes, page_length_cm: pipes.sum(each => each.length_cm), next }
   })
 }

@@ -19,6 +19,7 @@ spec fn changes_only(before: State, after: State, id: Text) -> Bool {
   after.pipes.differs_only_at(before.pipes, id)
     and identical(after.properties, before.properties)
     and identical(after.views, before.views)
+    and after.pipes_version == before.pipes_version  // It goes up as the change ends.
 }
 
 // The pipe's next revision has this survey, and the log says that it came from this work.
