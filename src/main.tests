@@ -606,6 +606,29 @@ test "a view is refused if its limits leave no value that the property allows" {
   })
 }
 
+test "a null in a view's test is refused, though the field may be left out" {
+  with_server(() => {
+    ada = log_in("ada")
+    (a, b, saved) = set_up_iron(ada)
+    _ = cut(ada, a, 400, 1_000)
+    _ = record(ada, b, "material 0-300 steel")
+    for (mistake, field) in [
+      (`{"has":{"property":"material","one_of":null}}`, "one_of"),
+      (`{"has":{"property":"laid","min":null,"max":1959}}`, "min"),
+      (`{"has":{"property":"laid","max":null}}`, "max"),
+      (`{"not":{"near":{"within_cm":500,"of":{"property":"valve","one_of":null}}}}`, "one_of"),
+    ] {
+      for refused in [ada.post("/views", view_json(mistake)), ada.put(saved, view_json(mistake))] {
+        expect refused.status() == 400 and refused.text_at("message").contains(field)
+      }
+    }
+
+    expect ada.get("/views").int_at("views.size") == 1
+    expect new_reading(ada, saved) == "A 400, B 700"
+    expect new_reading(ada, add_view(ada, `{"has":{"property":"material"}}`)) == "A 400, B 1000"
+  })
+}
+
 fn nested(levels: Size, inner: Str) -> Text {
   `{"all":[`.repeat(levels) + inner + "]}".repeat(levels)
 }
