@@ -629,6 +629,64 @@ test "a null in a view's test is refused, though the field may be left out" {
   })
 }
 
+// How a planner's client writes one filter of a test.
+type Filter = left_out | given | null | misspelled | repeated
+
+fn Filter.json(self, name: Str, value: Str) -> Text {
+  match self {
+    :left_out => ""
+    :given => ",\"{name}\":{value}"
+    :null => ",\"{name}\":null"
+    :misspelled => ",\"{name}_\":{value}"
+    :repeated => Filter.given.json(name, value).repeat(2)
+  }
+}
+
+type Wrapper = negated | within_all | within_any
+type Wrappers = List<Wrapper> where it.size < 20
+
+fn Wrapper.around(self, inner: Str) -> Text {
+  match self {
+    :negated => "\{\"not\":{inner}}"
+    :within_all => "\{\"all\":[{inner}]}"
+    :within_any => "\{\"any\":[\{\"unknown\":\"laid\"},{inner}]}"
+  }
+}
+
+test "a view is saved with every filter that was sent, or is refused for the one that's wrong" (
+  filters: [Filter; 3],
+  is_near: Bool,
+  wrappers: Wrappers,
+) {
+  with_server(() => {
+    ada = log_in("ada")
+    (_, _, saved) = set_up_iron(ada)
+    (names, values) = (["one_of", "min", "max"], ["[1931]", "1900", "1959"])
+    fields = List.filled_by(3, i => filters[i].json(names[i], values[i])).join("")
+    tested = "\{\"property\":\"laid\"{fields}}"
+    var sent = if is_near {
+      "\{\"near\":\{\"within_cm\":5,\"of\":{tested}}}"
+    } else {
+      "\{\"has\":{tested}}"
+    }
+
+    for wrapper in wrappers { sent = wrapper.around(sent) }
+
+    replies = [ada.post("/views", view_json(sent)), ada.put(saved, view_json(sent))]
+    views = ada.get("/views")
+    wrong = [0, 1, 2].filter(i => filters[i] is not :left_out | :given).map(i => names[i])
+    if wrong.is_empty() {
+      for i in 0..2 { expect views.json_at("views.{i}.condition") == sent }
+    } else {
+      for reply in replies {
+        expect reply.status() == 400 and wrong.any(name => reply.text_at("message").contains(name))
+      }
+
+      expect views.int_at("views.size") == 1 and views.json_at("views.0.condition") == iron
+    }
+  })
+}
+
 fn nested(levels: Size, inner: Str) -> Text {
   `{"all":[`.repeat(levels) + inner + "]}".repeat(levels)
 }
