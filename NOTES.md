@@ -14,9 +14,6 @@
 - **Should a full pipe refuse a reroute or an erasure?** It does if that would split a stretch and pass
   the limit below, and the pipe then goes on showing the old material. The surveyor has to erase whole
   records first, or cut the pipe in two. Allowing them would leave a pipe's size with no limit.
-- **Should a null in a view's test be refused, as one in a record is?** Now it's the same as leaving
-  the field out. That suits a form's empty box, but a client that sends `"one_of": null` by mistake
-  gets every material.
 - **Does a valve outlast the pipe on both sides of it?** It does if the sides are replaced by two
   reroutes that meet at the valve, since each leaves pipe beside it. One reroute across it removes it.
 
@@ -35,6 +32,7 @@
 10. The pages of one reading of a view, put together, are exactly its matches at one moment. No
     centimeter is counted twice or left out.
 11. A reading is never refused as stale while the pipes and that view are left alone.
+12. A saved view has every filter that its planner sent.
 
 ## Other rules
 - A record of a single-valued property replaces what was there, and the old value isn't kept. One of
@@ -59,6 +57,8 @@
   view's. Any other list starts again.
 - A view is refused if it names a property or lists a value that can't exist, or has a test that no
   allowed value would pass. A `min` or a `max` may lie outside the property's own range.
+- A null is refused in a record and in a view. For a definition's `unit`, `min` or `max`, a cut's
+  `new_pipe_name`, or a change to a property or a person, it's the same as leaving the field out.
 - An administrator can't change their own role or disable themselves. Accounts are disabled, and never
   deleted, so the log can always name who made an entry.
 - Limits: a pipe is at most 10,000 km long and holds 10,000 values, of which a property may have 100 at

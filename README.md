@@ -84,7 +84,8 @@ field that can be left out.
 | `{"all": […]}`, `{"any": […]}`, `{"not": …}` | all of them hold, any does, or it doesn't. So "not plastic" includes unknown material |
 
 A test is `{"property": NAME}`, narrowed by `one_of` (a list of values), or by `min` and `max`, which
-are included. Old pipe might be `{"has":{"property":"laid","max":1959}}`.
+are included. Old pipe might be `{"has":{"property":"laid","max":1959}}`. Leave a field out for no
+filter. A null gets 400, with a message that names the field.
 
 ## What's proved
 The proofs are about calls that return, so they don't rule out a panic, which fails that request and
@@ -147,6 +148,7 @@ of its log entries; that names of pipes are unique; and the limits on properties
 - The handlers, which read a request, pass its pipe and body to those functions, and write the reply.
 - What the claims take from the code: which values a property allows, the order in which values sort,
   and the table of roles.
+- That a view is saved with every filter that was sent, and that a null for one is refused.
 - A pipe's quotas, a condition's size, refusing a bad definition, and accounts.
 - Paging: writing and reading a cursor, making that check, visiting each pipe once, and a page's total
   across pipes. So it's tested, and not proved, that a reading's pages add up to the view's length.

@@ -13,6 +13,9 @@ pub data Test {
   max: Number? = none,
 }
 
+// A null is refused, so that a client's missing value doesn't drop a filter.
+pub Test is Json { null_is_none = false }
+
 // Distance is measured along the same pipe, in both directions.
 pub data Near { within_cm: Length, of: Test }
 
