@@ -1,22 +1,5 @@
 # Notes
 
-## Open questions
-- **What does "must cover the whole pipe" refuse?** Nothing. A pipe is surveyed a piece at a time,
-  and new pipe starts out unknown, so a gap can't be an error. The gaps in such a property are
-  listed as work for surveyors, and a pipe that has one is marked as incomplete.
-- **What is a cut?** It takes out a section, which may have no length, and leaves the ends apart. So
-  a cut in the middle leaves two pipes, and one that reaches an end shortens the pipe. A section
-  whose ends are joined again by new pipe is a reroute.
-- **Does new pipe inherit anything but the material, such as the road surface?** No. It may lie
-  somewhere else, so all of its properties are unknown until they're recorded.
-- **How do lengths add up where a property has several values at one spot?** Each combination of
-  values is counted by itself, so that no centimeter is counted twice.
-- **Should a full pipe refuse a reroute or an erasure?** It does if that would split a stretch and pass
-  the limit below, and the pipe then goes on showing the old material. The surveyor has to erase whole
-  records first, or cut the pipe in two. Allowing them would leave a pipe's size with no limit.
-- **Does a valve outlast the pipe on both sides of it?** It does if the sides are replaced by two
-  reroutes that meet at the valve, since each leaves pipe beside it. One reroute across it removes it.
-
 ## Rules that must always hold
 1. A single-valued property never has two values at the same spot.
 2. Touching stretches with equal values are joined.
@@ -35,6 +18,9 @@
 12. A saved view has every filter that its planner sent.
 
 ## Other rules
+- "Must cover" refuses nothing. The gaps in such a property are listed as work for surveyors, and a
+  pipe that has one is marked as incomplete.
+- Where a property has several values at one spot, its lengths count each combination by itself.
 - A record of a single-valued property replaces what was there, and the old value isn't kept. One of
   any other property is added to what's there.
 - Records are listed by property, then by where they start, and then by value. Numbers sort by size,
@@ -42,8 +28,14 @@
 - A batch of records is applied in order, and is saved whole or not at all.
 - Points are never joined. They may be anywhere from 0 to the pipe's length, and can't be required to
   cover a pipe. They have no lengths, and a view can test them only with `near`.
+- A cut takes out a section, which may have no length, and leaves the ends apart. So one in the middle
+  leaves two pipes, and one that reaches an end shortens the pipe. A section whose ends are joined again
+  by new pipe is a reroute.
+- New pipe inherits nothing, not even the road surface. Its properties are unknown until they're
+  recorded.
 - A point at either end of a section that's cut out or rerouted stays if old pipe remains beside it.
   One that's exactly at a cut of no length stays with the upstream pipe.
+- So a valve stays when two reroutes meet at it. One reroute across it removes it.
 - After a cut, the first piece keeps the pipe's id and name, and each piece is measured from its own
   start. `near` doesn't reach from one pipe to another, even if they used to be one.
 - A cut can't take the whole pipe. An administrator deletes it instead, and its log can still be read.
@@ -67,3 +59,4 @@
   100 parts on 20 levels. A request's body is at most 256 KiB.
 - Toward a pipe's 10,000 values, a stretch counts once for each piece that overlapping stretches of
   its property divide it into. So 20 long defects and 243 short ones within them fill a pipe.
+- A full pipe refuses a reroute or an erasure that would pass its limit by splitting a stretch.

@@ -66,6 +66,12 @@ field that can be left out.
 - **A record** has a `property`, a `value`, and either `from_cm` and `to_cm`, or `at_cm` for a point.
 - **A pipe's `revision`** starts at 0, and goes up with each cut or reroute. Send the one that you
   measured on. Any other gets 409, since the distances may have moved.
+- **A valve** or other point stays when two reroutes meet at it, since each leaves pipe beside it. If it
+  was dug up, erase it.
+- **A pipe holds at most 10,000 values,** and a stretch counts once for each piece that overlapping
+  stretches of its property divide it into. A record, or a reroute or an erasure that splits a stretch,
+  gets 409 `pipe_full` if it would pass that, and the pipe goes on showing what it did. Erase whole
+  records to make room, or cut the pipe in two, and then send it again.
 - **Lists** come in pages, except for people and one pipe's records or gaps. Pass `next` as `?from=`
   until it's null. `?limit=` sets a page's size. A page of matches or gaps may be empty and still have
   a `next`. Every list but a view's matches goes on across changes.

@@ -173,7 +173,11 @@ test "a pipe that's full of overlapping stretches says how they count, and a cut
     long = List.filled_by(99, i => "defect 0-1000 rust{i}")
     for batch in [pits, long] { expect record(sam, pipe, batch.join(",")).status() == 200 }
 
-    for refused in [record(sam, pipe, "defect 900-905 pit"), reroute(sam, pipe, 900, 905, 5)] {
+    for refused in [
+      record(sam, pipe, "defect 900-905 pit"),
+      reroute(sam, pipe, 900, 905, 5),
+      erase(sam, pipe, "defect 900-905"),
+    ] {
       expect refused.text_at("error") == "pipe_full"
       expect refused.text_at("message").contains("counts once for each piece")
     }
@@ -258,6 +262,19 @@ test "a pipe that's replaced from end to end keeps nothing, even at its ends" {
     pipe = add_pipe(sam, "High Street", 1_000)
     _ = record(sam, pipe, "material 0-1000 iron, valve 0 gate, valve 1000 ball")
     expect reroute(sam, pipe, 0, 1_000, 1_000).status() == 201
+    expect recorded(sam, pipe) == "[]"
+  })
+}
+
+test "a valve stays when two reroutes meet at it, until it's erased" {
+  with_server(() => {
+    sam = set_up_network(log_in("ada"))
+    pipe = add_pipe(sam, "High Street", 1_000)
+    _ = record(sam, pipe, "valve 500 gate")
+    expect reroute(sam, pipe, 400, 500, 100).status() == 201
+    expect reroute(sam, pipe, 500, 600, 100, revision: 1).status() == 201
+    expect recorded(sam, pipe) == records_json("valve 500 gate")
+    expect erase(sam, pipe, "valve 500", revision: 2).status() == 200
     expect recorded(sam, pipe) == "[]"
   })
 }
