@@ -9,20 +9,26 @@
    is known of the rest, and a distance that was measured before one isn't applied after it.
 6. A view returns every centimeter that meets its condition, and no other.
 7. Only administrators define properties, only surveyors change pipes, and only planners save views.
-   An administrator may do all three.
+   An administrator may do all three, and only they may delete a pipe or undo that.
 8. The values at a spot are in order and never repeated, so each combination is counted in one place.
-9. The log only grows, and each reroute or cut in it left exactly the pipes that its entry describes.
+9. The log only grows, and each reroute, cut or undo in it left exactly the pipes that its entry
+   describes.
 10. The pages of one reading of a view, put together, are exactly its matches at one moment. No
     centimeter is counted twice or left out.
 11. A reading is never refused as stale while the pipes and that view are left alone.
 12. A saved view has every filter that its planner sent.
+13. The past never changes. `as_of=N` always gives exactly what reading the pipe gave just after
+    change N.
+14. An undo restores its pipes exactly, apart from the revision, or changes nothing. It never discards
+    a later change that stands, or touches another pipe.
+15. No pipe changes without an entry in the history that says who did it and when.
 
 ## Other rules
 - "Must cover" refuses nothing. The gaps in such a property are listed as work for surveyors, and a
   pipe that has one is marked as incomplete.
 - Where a property has several values at one spot, its lengths count each combination by itself.
-- A record of a single-valued property replaces what was there, and the old value isn't kept. One of
-  any other property is added to what's there.
+- A record of a single-valued property replaces what was there. One of any other property is added to
+  what's there.
 - Records are listed by property, then by where they start, and then by value. Numbers sort by size,
   and texts by their bytes.
 - A batch of records is applied in order, and is saved whole or not at all.
@@ -39,12 +45,25 @@
 - After a cut, the first piece keeps the pipe's id and name, and each piece is measured from its own
   start. `near` doesn't reach from one pipe to another, even if they used to be one.
 - A cut can't take the whole pipe. An administrator deletes it instead, and its log can still be read.
-- Cuts and reroutes can't be undone, and the records on the section that's removed are lost.
+- A change's `lost` compares the pipe before the whole request with the pipe after it. So a value that's
+  recorded again isn't lost, and nor is one that a batch records and then replaces.
+- A change's `by` is a person's id, as in the log. Its `pipes` has a cut's first pipe and then its
+  second. Its `request` is `{}` if there was no body, and only an undo has `undoes`.
+- `?pipe=` with an id that no change has gives an empty list. An empty `as_of` gets 400, and a bad
+  `as_of` gets 400 even for a pipe that never existed.
+- An undo is refused for the first of these that applies: a planner's role, an unknown number, a
+  surveyor's role for a deletion, `cannot_undo`, `not_latest`, `taken` and `property_gone`.
+- Undoing a cut adds an `undo` to the log of its first pipe only. The second pipe's log can still be
+  read, like that of a deleted pipe.
+- A deleted property can't be brought back, so a change that got `property_gone` stands for good, and
+  nothing before it on that pipe can be undone.
+- History is kept for good, and its storage grows with what changed, not with the size of the pipe.
 - No two pipes have the same name. Names, choices and texts are compared exactly, including their case.
 - A property's name, shape, unit, kind of values and number of values never change, and its choices
   only grow. It can be deleted once no pipe or view uses it.
 - A view is worked out each time that it's read. Replacing it makes its readings stale, even if only
-  its name changes, or nothing does. A write that leaves a pipe just as it was doesn't.
+  its name changes, or nothing does. A write that leaves a pipe just as it was doesn't, and nor does
+  undoing that write.
 - Matches and gaps refuse a `from` that isn't one of their cursors with 400, and a view refuses another
   view's. Any other list starts again.
 - A view is refused if it names a property or lists a value that can't exist, or has a test that no
