@@ -12,6 +12,7 @@ import server/saved_state
 import ./access { Role }
 import ./accounts
 import ./gap_routes
+import ./history_routes
 import ./pipe_routes
 import ./property_routes
 import ./state { database }
@@ -25,6 +26,7 @@ fn add_routes(edit router: http.Router<Text>) {
   pipe_routes.add_routes(edit router)
   survey_routes.add_routes(edit router)
   work_routes.add_routes(edit router)
+  history_routes.add_routes(edit router)
   gap_routes.add_routes(edit router)
   view_routes.add_routes(edit router)
   router.health("/healthz", () => true)

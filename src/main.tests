@@ -543,7 +543,7 @@ test "no list skips anything for a cursor that it didn't give" (made_up: Text, k
     for revision in 0..2 { _ = reroute(sam, pipe, 0, 1, 1, revision) }
     (saved, other) = (add_view(ada, `{"unknown":"material"}`), add_view(ada, `{"unknown":"laid"}`))
     (lists, searches) =
-      (["/pipes", "/properties", "/views", "{pipe}/log"], ["/gaps", "{saved}/matches"])
+      (["/pipes", "/properties", "/views", "{pipe}/log", "/changes"], ["/gaps", "{saved}/matches"])
     ids = [pipe.trim_prefix("/pipes/"), saved.trim_prefix("/views/")]
     junk: List<Text> = ["{made_up}x".percent_encode(), ids[0], ids[1]]
 

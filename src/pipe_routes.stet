@@ -1,9 +1,10 @@
 // The routes by which surveyors register pipes.
 import error
 import json { Json }
-import server/http { Created, Reply, Request, Response, SignedIn }
+import server/http { Body, Created, Reply, Request, Response, SignedIn }
 import server/verbs { Verbs }
 import ./access
+import ./history
 import ./pipe { Pipe }
 import ./property { Label }
 import ./state { database }
@@ -26,12 +27,12 @@ pub fn summary(id: Str, shown: Pipe) -> Summary {
 
 data NewPipe is Json { name: Label, length_cm: Length }
 
-fn register(caller: SignedIn<Text>, request: Request, new: NewPipe) -> Response {
+fn register(caller: SignedIn<Text>, request: Request, body: Body, new: NewPipe) -> Response {
   database.write(request, caller, (state, tx) => {
     access.permit(tx, :survey)
     id = tx.new_id()
     added = Pipe { name: new.name, survey: Survey(new.length_cm) }
-    state.add_pipe(id, added)
+    history.keep(edit state, tx, :add, id, body.bytes, it => it.add_pipe(id, added))
     Created(summary(id, added)).respond()
   })
 }
@@ -57,10 +58,11 @@ fn show(_: SignedIn<Text>, request: Request, id: Str) -> Summary {
 
 data NewName is Json { name: Label }
 
-fn rename(caller: SignedIn<Text>, request: Request, id: Str, new: NewName) -> Response {
+fn rename(caller: SignedIn<Text>, request: Request, id: Str, body: Body, new: NewName) -> Response {
   database.write(request, caller, (state, tx) => {
     access.permit(tx, :survey)
-    renamed = state.rename_pipe(id, new.name)
+    renamed =
+      history.keep(edit state, tx, :rename, id, body.bytes, it => it.rename_pipe(id, new.name))
     http.json_of(200, summary(id, renamed))
   })
 }
@@ -68,7 +70,7 @@ fn rename(caller: SignedIn<Text>, request: Request, id: Str, new: NewName) -> Re
 fn delete(caller: SignedIn<Text>, request: Request, id: Str) -> Response {
   database.write(request, caller, (state, tx) => {
     access.permit(tx, :delete_pipes)
-    state.delete_pipe(id)
+    history.keep(edit state, tx, :delete, id, [], it => it.delete_pipe(id))
     http.empty(204)
   })
 }

@@ -3,6 +3,7 @@ import error
 import server/saved_state { Tx }
 import server/store
 import ./access
+import ./change { Change }
 import ./pipe { Cut, LogEntry, MeasuredOn, Pipe, Reroute, SplitOff, Work }
 import ./property { Label, Property }
 import ./survey { Pieces }
@@ -28,13 +29,24 @@ pub ViewIndexes is store.Indexes<Text, View> {
   }
 }
 
-// Other modules change the pipes through the methods below. The pipes are by id.
+pub data ChangeIndexes { pipe: store.Index<Text> }
+
+pub ChangeIndexes is store.Indexes<Int, Change> {
+  fn add_keys(edit self, _number: Int, row: Change) {
+    @pipe.add(row.pipe)
+    if row.second_pipe is some(second) { @pipe.add(second) }
+  }
+}
+
+// Other modules change the pipes and their history through the methods below. The pipes are by id,
+// and the changes by number.
 pub type State {
   pub properties: store.Table<Text, Property> = store.Table(),  // by name
   pub readonly pipes: store.Table<Text, Pipe, store.InMemory, PipeIndexes> = store.Table(),
   pub log: store.Table<(Text, Int), LogEntry> = store.Table(),  // by pipe and revision
   pub views: store.Table<Text, View, store.InMemory, ViewIndexes> = store.Table(),  // by id
   pub readonly pipes_version: Int = 0,  // goes up with each change to any pipe
+  pub readonly changes: store.Table<Int, Change, store.InMemory, ChangeIndexes> = store.Table(),
 }
 
 pub State is store.Tables
@@ -91,6 +103,11 @@ pub fn State.delete_pipe(edit self, id: Text) {
   @pipes.remove(id)
 }
 
+// Changes are numbered from 1, so this is 0 if there are none.
+pub fn State.last_change(self) -> Int { @changes.size() }
+
+pub fn State.add_change(edit self, take made: Change) { @changes.insert(@last_change() + 1, made) }
+
 fn State.check_name(self, id: Text, saved: Pipe) {
   if @pipes.has_conflict(id, saved) {
     fail error.conflict("another pipe has that name", code: "taken")
@@ -115,7 +132,7 @@ pub State is saved_state.Stored {
 
   fn rules(before: State, after: State, edit tx: Tx) {
     // A new table won't compile until it's listed here.
-    State { properties: _, pipes: _, log: _, views: _, pipes_version: _ } = after
+    State { properties: _, pipes: _, log: _, views: _, pipes_version: _, changes: _ } = after
     property_rules(before, after, edit tx)
     pipe_rules(before, after, edit tx)
     log_rules(before, after, edit tx)
@@ -166,6 +183,18 @@ pub State is saved_state.Stored {
       versions_follow_changes(before, after),
     )
     proved require kept_versions
+
+    kept_history = tx.keeps_rule(
+      "the history only grows, by the next number, and says who and when",
+      history_grows(before, after, tx),
+    )
+    proved require kept_history
+
+    kept_entries = tx.keeps_rule(
+      "no pipe changes without an entry in the history",
+      changed_pipes_have_entry(before, after),
+    )
+    proved require kept_entries
   }
 }
 
@@ -312,4 +341,25 @@ fn is_carried_out(before: State, after: State, id: Text, revision: Int, work: Wo
       and cut.new_pipe == id
     else => false
   }
+}
+
+fn history_grows(before: State, after: State, tx: Tx) -> Bool {
+  after.changes.all_changes(before.changes, (number, was, now) => {
+    was is none
+      and number == before.last_change() + 1
+      and now is some(made)
+      and made.by == tx.user_id
+      and made.at == tx.now
+  })
+}
+
+fn new_change(before: State, after: State) -> Change? {
+  number = before.last_change() + 1
+  if before.changes.has(number) { none } else { after.changes.get(number) }
+}
+
+fn changed_pipes_have_entry(before: State, after: State) -> Bool {
+  after.pipes.all_changes(before.pipes, (id, _, _) => {
+    new_change(before, after) is some(made) and (made.pipe == id or made.second_pipe == id)
+  })
 }

@@ -1,6 +1,7 @@
 // These tests break each rule in `State.rules` on purpose. The routes never do, so nothing else
 // would notice if a rule were weakened or removed.
 import ./access { Role }
+import ./history
 import ./pipe { Reroute }
 import ./property { Choices, Form, OneOf, Range }
 import ./survey { Length, Survey }
@@ -38,13 +39,31 @@ fn sample() -> State {
   state
 }
 
-// Returns the first rule that Ann breaks by this edit to the sample, if she has this role.
-fn broken_rule(role: Role, make_edit: fn(edit State)) -> Text? {
-  before = sample()
-  var after = copy before, tx = saved_state.fake_tx("ann", Moment.epoch(), role.rank)
-  make_edit(edit after)
+fn first_broken(role: Role, before: State, after: State) -> Text? {
+  var tx = saved_state.fake_tx("ann", Moment.epoch(), role.rank)
   saved_state.run_rules(before, after, edit tx)
   tx.broken_rule.map(broken => "{broken.text()}")
+}
+
+const no_entry = "no pipe changes without an entry in the history"
+
+// The same, but if the history's entry is all that's missing, this adds the one that a route would.
+fn first_broken_with_entry(role: Role, before: State, after: State) -> Text? {
+  broken = first_broken(role, before, after)
+  if broken != no_entry { return broken }
+
+  var kept = copy before
+  id = if after.pipes.get("p") == before.pipes.get("p") { "q" } else { "p" }
+  tx = saved_state.fake_tx("ann", Moment.epoch(), role.rank)
+  history.keep(edit kept, tx, :record, id, [], it => it = copy after)
+  first_broken(role, before, kept)
+}
+
+// Returns the first rule that Ann breaks by this edit to the sample, if she has this role.
+fn broken_rule(role: Role, make_edit: fn(edit State)) -> Text? {
+  var after = sample()
+  make_edit(edit after)
+  first_broken_with_entry(role, sample(), after)
 }
 
 fn is_allowed(role: Role, make_edit: fn(edit State)) -> Bool {
@@ -235,14 +254,13 @@ test "a pipe and its log only move on together, by one revision and for a survey
   unsurveyed = Pipe { name: "Mill Lane", survey: Survey(100) }
   var before = sample()
   before.pipes.put("q", unsurveyed)
-  var after = copy before, tx = saved_state.fake_tx("ann", Moment.epoch(), role.rank)
+  var after = copy before
   if revision != 0 { after.pipes.put("q", Pipe { ..unsurveyed, revision }) }
   for number in logged { after.log.put(("q", number), entry) }
-  saved_state.run_rules(before, after, edit tx)
 
   is_unchanged = revision == 0 and logged.is_empty()
   is_one_work = revision == 1 and logged == [1] and role is not :planner
-  expect (tx.broken_rule is none) == (is_unchanged or is_one_work)
+  expect (first_broken_with_entry(role, before, after) is none) == (is_unchanged or is_one_work)
 }
 
 test "planners save their own views, and only administrators change another's" {
@@ -285,4 +303,37 @@ test "a pipe isn't saved by a route that measured on another revision, even if i
   emptied = Pipe { ..pipe_with("note", note.form), survey: Survey(100) }
   state.save_pipe("p", emptied, MeasuredOn(revision)) catch error.Error { status: 409, .. } {}
   expect (state.pipes.get("p") == emptied) == (revision == 1)
+}
+
+const by_ann = Change { at: Moment.epoch(), by: "ann", kind: :record, request: "\{}", pipe: "p" }
+
+test "no pipe changes without an entry in the history" {
+  (way, is_another_pipes) = (each(0..3), each(false, true))
+  var after = sample()
+  match way {
+    0 => after.add_pipe("q", Pipe { name: "Mill Lane", survey: Survey(1) })
+    1 => _ = after.rename_pipe("p", "Low Street")
+    else => after.delete_pipe("p")
+  }
+
+  if is_another_pipes { after.add_change(Change { ..by_ann, pipe: "r" }) }
+  expect first_broken(:administrator, sample(), after) == no_entry
+}
+
+test "the history only grows, by the next number, and says who and when" {
+  var before = sample()
+  before.add_change(Change { ..by_ann, by: "bo" })
+  removed: Change? = none
+  for (number, saved, is_fair) in [
+    (2, some(by_ann), true),
+    (3, by_ann, false),
+    (1, by_ann, false),
+    (1, removed, false),
+    (2, Change { ..by_ann, by: "bo" }, false),
+    (2, Change { ..by_ann, at: Moment.epoch() + 1s }, false),
+  ] {
+    var after = copy before
+    if saved is some(made) { after.changes.put(number, made) } else { after.changes.remove(number) }
+    expect (first_broken(:administrator, before, after) is none) == is_fair
+  }
 }

@@ -1,9 +1,11 @@
 // The routes by which surveyors record what's along a pipe, and everyone reads it.
 import error
 import json { Json }
-import server/http { Request, Response, SignedIn }
+import server/http { Body, Request, Response, SignedIn }
 import server/verbs { Verbs }
 import ./access
+import ./change { Kind }
+import ./history
 import ./lengths { Lengths }
 import ./pipe_routes { Summary, summary }
 import ./records { Purpose, Record }
@@ -42,23 +44,41 @@ fn measure(_: SignedIn<Text>, request: Request, id: Str, name: Str) -> Lengths {
   })
 }
 
-fn record(caller: SignedIn<Text>, request: Request, id: Str, findings: Findings) -> Response {
-  save(caller, request, id, findings, :record)
+fn record(
+  caller: SignedIn<Text>,
+  request: Request,
+  id: Str,
+  body: Body,
+  findings: Findings,
+) -> Response {
+  save(caller, request, id, body, findings, :record)
 }
 
-fn erase(caller: SignedIn<Text>, request: Request, id: Str, findings: Findings) -> Response {
-  save(caller, request, id, findings, :erase)
+fn erase(
+  caller: SignedIn<Text>,
+  request: Request,
+  id: Str,
+  body: Body,
+  findings: Findings,
+) -> Response {
+  save(caller, request, id, body, findings, :erase)
 }
 
 fn save(
   caller: SignedIn<Text>,
   request: Request,
   id: Str,
+  body: Body,
   findings: Findings,
   purpose: Purpose,
 ) -> Response {
+  kind: Kind = if purpose is :record { :record } else { :erase }
   database.write(request, caller, (state, tx) => {
     access.permit(tx, :survey)
-    http.json_of(200, summary(id, works.save_findings(edit state, id, findings, purpose)))
+    saved = history.keep(edit state, tx, kind, id, body.bytes, it => {
+      works.save_findings(edit it, id, findings, purpose)
+    })
+
+    http.json_of(200, summary(id, saved))
   })
 }

@@ -1,9 +1,10 @@
 // The routes by which surveyors log works that change a pipe's course.
 import error
 import json { Json }
-import server/http { Created, Reply, Request, Response, SignedIn }
+import server/http { Body, Created, Reply, Request, Response, SignedIn }
 import server/verbs { Verbs }
 import ./access
+import ./history
 import ./pipe { LogEntry, Work }
 import ./pipe_routes { Paging, Summary, summary }
 import ./state { database }
@@ -15,20 +16,33 @@ pub fn add_routes(edit router: http.Router<Text>) {
   router.read("GET /pipes/:id/log", list_log)
 }
 
-fn reroute(caller: SignedIn<Text>, request: Request, id: Str, new: NewReroute) -> Response {
+fn reroute(
+  caller: SignedIn<Text>,
+  request: Request,
+  id: Str,
+  body: Body,
+  new: NewReroute,
+) -> Response {
   database.write(request, caller, (state, tx) => {
     access.permit(tx, :survey)
-    Created(summary(id, works.reroute(edit state, tx, id, new))).respond()
+    rerouted = history.keep(edit state, tx, :reroute, id, body.bytes, it => {
+      works.reroute(edit it, tx, id, new)
+    })
+
+    Created(summary(id, rerouted)).respond()
   })
 }
 
 data AfterCut is Json { pipe: Summary, new_pipe: Summary? }
 
-fn cut(caller: SignedIn<Text>, request: Request, id: Str, new: NewCut) -> Response {
+fn cut(caller: SignedIn<Text>, request: Request, id: Str, body: Body, new: NewCut) -> Response {
   database.write(request, caller, (state, tx) => {
     access.permit(tx, :survey)
     new_id = tx.new_id()
-    (first, second) = works.cut(edit state, tx, id, new, new_id)
+    (first, second) = history.keep(edit state, tx, :cut, id, body.bytes, it => {
+      works.cut(edit it, tx, id, new, new_id)
+    })
+
     new_pipe = second.map(added => summary(new_id, added))
     Created(AfterCut { pipe: summary(id, first), new_pipe }).respond()
   })
