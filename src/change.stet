@@ -1,5 +1,7 @@
 // A change is the history's entry for one accepted write to a pipe.
 import json { Json }
+import ./pipe { Cut, Pipe, Reroute }
+import ./survey { Length, Survey }
 
 pub type Kind = add | rename | record | erase | reroute | cut | delete
 pub Kind is Json
@@ -11,8 +13,40 @@ pub data Change {
   request: Text,  // the JSON that was sent
   pipe: Text,
   second_pipe: Text? = none,  // if a cut left two
+  earlier: Earlier? = none,   // none if the pipe didn't exist before
 }
 
 pub fn Change.pipes(self) -> List<Text> {
   if @second_pipe is some(second) { [@pipe, second] } else { [@pipe] }
+}
+
+// How a change moved the distances along its pipe.
+pub type Course = unmoved | rerouted(Reroute) | cut(Cut)
+
+// A change's pipe and its second pipe at one moment, where they exist.
+pub data Pair { first: Pipe?, second: Pipe? = none }
+
+// Moves what's on the later pipes back to where it was before, on a pipe of this length.
+fn Course.moved_back(self, take later: Pair, length: Length) -> Survey {
+  Pair { first, second } = take later
+  Pipe { survey: known, .. } = take first else return Survey(length)
+  match self {
+    :unmoved => known
+    :rerouted(Reroute { from_cm, to_cm, new_length_cm }) =>
+      known.rerouted(from_cm, from_cm + new_length_cm, to_cm - from_cm)
+    :cut(Cut { from_cm, to_cm, .. }) => {
+      var whole = known.padded(if from_cm == 0 { to_cm } else { 0 }, length)
+      if second is some(beyond) { whole.add(beyond.survey.padded(to_cm, length)) }
+      whole
+    }
+  }
+}
+
+// How a pipe differed before a change. The distances are as they were then. What stayed or only
+// moved isn't here, so this is as large as what changed, however much the pipe holds.
+pub data Earlier { course: Course, lost: Survey }
+
+pub fn Earlier.new(was: Pipe, course: Course, take later: Pair) -> Earlier {
+  kept = course.moved_back(later, was.survey.length)
+  Earlier { course, lost: was.survey.without(kept) }
 }

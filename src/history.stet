@@ -1,8 +1,7 @@
 // The history has a numbered change for every accepted write to a pipe.
 import json
 import server/saved_state { Tx }
-import ./change { Change, Kind }
-import ./pipe { Pipe, Work }
+import ./change { Change, Course, Earlier, Kind }
 import ./state { State }
 
 // Makes a write to a pipe, and adds its change to the history. `body` is the request's.
@@ -16,15 +15,25 @@ pub fn keep<R: Owned, E>(
 ) -> R {
   was = state.pipes.get(id)
   reply = write(edit state)
-  second_pipe = if work_since(state, id, was) is some(:cut(cut)) { cut.new_pipe } else { none }
-  request = fields_sent(body)
-  state.add_change(Change { at: tx.now, by: tx.user_id, kind, request, pipe: id, second_pipe })
+  var made = Change { at: tx.now, by: tx.user_id, kind, request: fields_sent(body), pipe: id }
+  if was is some(before) {
+    course = course_since(state, id, before.revision)
+    if course is :cut(cut) { made.second_pipe = cut.new_pipe }
+    made.earlier = Earlier(before, course, state.pipes_of(made))
+  }
+
+  state.add_change(made)
   reply
 }
 
-// Returns the work that took a pipe to its next revision, if it has moved on from `was`.
-fn work_since(state: State, id: Text, was: Pipe?) -> Work? {
-  state.log.get((id, (try was).revision + 1))?.work
+// The log says how a pipe has moved, if it has gone on from this revision.
+fn course_since(state: State, id: Text, revision: Int) -> Course {
+  match state.log.get((id, revision + 1))?.work {
+    none => :unmoved
+    some(:reroute(reroute)) => :rerouted(reroute)
+    some(:cut(cut)) => :cut(cut)
+    some(:split_off(_)) => panic("only a new pipe is split off")
+  }
 }
 
 // Leaves out the whitespace, which could make a small change take a lot of room.

@@ -6,6 +6,7 @@ import server/http { Request, SignedIn }
 import server/verbs { Verbs }
 import ./change { Change, Kind }
 import ./pipe_routes { PageSize }
+import ./records { Record }
 import ./state { database }
 
 pub fn add_routes(edit router: http.Router<Text>) {
@@ -40,11 +41,12 @@ fn list(_: SignedIn<Text>, request: Request, search: Search) -> Entries {
   })
 }
 
-data Details is Json { entry: format.Flat<Entry>, request: json.RawJson }
+data Details is Json { entry: format.Flat<Entry>, request: json.RawJson, lost: List<Record> }
 
 fn details(number: Int, made: Change) -> Details {
   request = json.RawJson.read_json(made.request) else panic("a request is saved as JSON")
-  Details { entry: format.Flat(entry(number, made)), request }
+  lost = if made.earlier is some(earlier) { records.list(earlier.lost) } else { [] }
+  Details { entry: format.Flat(entry(number, made)), request, lost }
 }
 
 fn show(_: SignedIn<Text>, request: Request, number: Int) -> Details {

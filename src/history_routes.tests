@@ -3,7 +3,8 @@ import tasks
 import server/scenarios { Reply, TestClient, anonymous, kill, start, wait }
 import ./main
 import ./scenes {
-  add_pipe, cut, erase, first_administrator, hire, log_in, pages, record, reroute, set_up_network,
+  add_pipe, cut, erase, first_administrator, hire, log_in, pages, record, records_json, reroute,
+  set_up_network,
 }
 
 with scenarios
@@ -73,5 +74,43 @@ test "a change says who made it and when, and has just the fields that were sent
     expect ada.get("/changes/1").json_at("request") == `{"name":"A","length_cm":1000}`
     expect ada.get("/changes/3").json_at("request") == `{}`
     expect ada.get("/changes/3").text_at("by") != shown.text_at("by")
+  })
+}
+
+fn lost(reader: TestClient, number: Int) -> Text { reader.get("/changes/{number}").json_at("lost") }
+
+test "a batch loses just the parts of the values that it replaces or erases" {
+  with_server(() => {
+    sam = set_up_network(log_in("ada"))
+    a = add_pipe(sam, "A", 100)
+    _ = record(sam, a, "material 0-100 iron, defect 0-50 rust, defect 20-30 dent, valve 5 gate")
+    _ = record(sam, a, "material 0-30 steel, material 10-40 iron, defect 0-100 pit, valve 5 ball")
+    _ = erase(sam, a, "defect 10-60, valve 6")
+    expect lost(sam, 1) == "[]" and lost(sam, 2) == "[]"
+    expect lost(sam, 3) == records_json("material 0-10 iron, valve 5 gate")
+    expect lost(sam, 4) == records_json("defect 10-60 pit, defect 10-50 rust, defect 20-30 dent")
+  })
+}
+
+test "a work loses what was on its section, and not what moved or stayed at a joint" {
+  with_server(() => {
+    sam = set_up_network(log_in("ada"))
+    surveyed = "material 0-100 iron, valve 0 gate, valve 40 ball, valve 60 gate, valve 100 ball"
+    for i, (from, to, gone) in [
+      (0, 40, "material 0-40 iron, valve 0 gate"),
+      (40, 60, "material 40-60 iron"),
+      (39, 61, "material 39-61 iron, valve 40 ball, valve 60 gate"),
+      (60, 100, "material 60-100 iron, valve 100 ball"),
+      (40, 40, ""),
+    ] {
+      (a, b) = (add_pipe(sam, "A{i}", 100), add_pipe(sam, "B{i}", 100))
+      for pipe in [a, b] { _ = record(sam, pipe, surveyed) }
+      name: Text? = if 0 < from and to < 100 { "C{i}" } else { none }
+      expect cut(sam, a, from, to, name).status() == 201
+      expect lost(sam, i * 6 + 5) == records_json(gone)
+      if from == to { continue }
+      expect reroute(sam, b, from, to, 7).status() == 201
+      expect lost(sam, i * 6 + 6) == records_json(gone)
+    }
   })
 }

@@ -119,6 +119,68 @@ pub fn Layer.apply(edit self, from: Size, to: Size, change: Edit) {
   proof runs_hold_what_spots_do(@track)
 }
 
+fn values_without(values: Values, others: Values) -> Values {
+  claim every value: Value {
+    result.has(value) == (values.has(value) and not others.has(value))
+  }
+
+  claim result.size <= values.size
+  claim if is_ascending(values) { is_ascending(result) }
+
+  values.filter(value => not others.has(value))
+}
+
+// Returns the values that `other` doesn't have at the same spot.
+pub fn Layer.without(self, other: Layer) -> Layer {
+  require other.track.length == @track.length
+  claim result.form == @form and result.track.length == @track.length
+  claim every spot: Int {
+    every value: Value {
+      result.at(spot).has(value) == (@at(spot).has(value) and not other.at(spot).has(value))
+    }
+  }
+
+  rest = @track.combine(other.track, values_without)
+  proof runs_hold_what_spots_do(rest)
+  Layer { form: @form, track: rest }
+}
+
+fn values_with(values: Values, added: Values, form: Form) -> Values {
+  claim every value: Value {
+    result.has(value) == (added.has(value) or (values.has(value) and not form.single_valued))
+  }
+
+  claim if form.single_valued { result.size == added.size }
+  claim if is_ascending(values) and is_ascending(added) { is_ascending(result) }
+
+  if form.single_valued { return added }
+  (values_without(values, added) + added).sorted_by(each => each.sort_key())
+}
+
+// Adds each value of `other` at its spot. It replaces the value of a single-valued property.
+pub fn Layer.add(edit self, other: Layer) {
+  require other.form == @form, other.track.length == @track.length
+  claim @form == old @form and @track.length == old @track.length
+
+  form = @form
+  for run in other.track.runs {
+    if run.value.is_empty() { continue }
+    @track.change(run.from, run.to, values => values_with(values, run.value, form))
+  }
+}
+
+// Lengthens the layer to `spots`, by adding `start` unknown ones before it and the rest after.
+pub fn Layer.padded(self, start: Size, spots: Size) -> Layer {
+  require start + @track.length <= spots
+  claim result.form == @form and result.track.length == spots
+  claim every spot: Int { result.at(spot) == @at(spot - start) }
+
+  var longer = track.filled(start, Values())
+  longer.append(@track, 0, @track.length)
+  longer.extend_to(spots, [])
+  Layer { form: @form, track: longer }
+}
+
 // Takes the section from `from` to `to` out of a pipe, and puts `added` centimeters in its place.
 // With nothing added, the section is at one end, so that two marks never become one.
 pub data Splice {

@@ -3,7 +3,7 @@ import error
 import server/saved_state { Tx }
 import server/store
 import ./access
-import ./change { Change }
+import ./change { Change, Pair }
 import ./pipe { Cut, LogEntry, MeasuredOn, Pipe, Reroute, SplitOff, Work }
 import ./property { Label, Property }
 import ./survey { Pieces }
@@ -107,6 +107,11 @@ pub fn State.delete_pipe(edit self, id: Text) {
 pub fn State.last_change(self) -> Int { @changes.size() }
 
 pub fn State.add_change(edit self, take made: Change) { @changes.insert(@last_change() + 1, made) }
+
+pub fn State.pipes_of(self, made: Change) -> Pair {
+  second = if made.second_pipe is some(id) { @pipes.get(id) } else { none }
+  Pair { first: @pipes.get(made.pipe), second }
+}
 
 fn State.check_name(self, id: Text, saved: Pipe) {
   if @pipes.has_conflict(id, saved) {

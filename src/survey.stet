@@ -71,6 +71,60 @@ pub fn Survey.apply(edit self, name: Text, form: Form, from: Size, to: Size, cha
   @put(name, edited)
 }
 
+// Whether the surveys are as long as each other, and keep each property in the same form.
+pub fn Survey.lines_up_with(self, other: Survey) -> Bool {
+  @length == other.length and other.layers.all((name, each) => @agrees_on(name, each.form))
+}
+
+// Returns the values that `other` doesn't have at the same spot.
+pub fn Survey.without(self, other: Survey) -> Survey {
+  require @lines_up_with(other)
+  claim result.length == @length
+  claim every name: Text {
+    every spot: Int {
+      every value: Value {
+        result.at(name, spot).has(value)
+          == (@at(name, spot).has(value) and not other.at(name, spot).has(value))
+      }
+    }
+  }
+
+  var rest = Survey(@length)
+  for name, each in @layers {
+    rest.put(name, if other.layers.get(name) is some(found) { each.without(found) } else { each })
+  }
+
+  rest
+}
+
+// Returns a longer pipe that has this one from `start` on, and is unknown elsewhere.
+pub fn Survey.padded(self, start: Distance, length: Length) -> Survey {
+  require start + @length <= length
+  claim result.length == length
+  claim every name: Text {
+    every spot: Int { result.at(name, spot) == @at(name, spot - start) }
+  }
+
+  var longer = Survey(length)
+  for name, each in @layers {
+    longer.put(name, each.padded(start, spot_count(each.form.shape, length)))
+  }
+
+  longer
+}
+
+// Adds each value of `other` at its spot. It replaces the value of a single-valued property.
+pub fn Survey.add(edit self, other: Survey) {
+  require @lines_up_with(other)
+  claim @length == old @length
+
+  for name, each in other.layers {
+    var edited = @layers.swap_remove(name) else layer.unknown(each.form, @length)
+    edited.add(each)
+    @put(name, edited)
+  }
+}
+
 pub fn Survey.has_points(self, name: Text) -> Bool {
   @layers.get(name) is some(found) and found.form.shape is :point
 }
