@@ -1,6 +1,8 @@
-// A change is the history's entry for one accepted write to a pipe.
+// A change is the history's entry for one accepted write to a pipe. It holds the way back from
+// the pipes that the write left to those that it found.
 import json { Json }
 import ./pipe { Cut, Pipe, Reroute }
+import ./property { Label }
 import ./survey { Length, Survey }
 
 pub type Kind = add | rename | record | erase | reroute | cut | delete
@@ -44,9 +46,19 @@ fn Course.moved_back(self, take later: Pair, length: Length) -> Survey {
 
 // How a pipe differed before a change. The distances are as they were then. What stayed or only
 // moved isn't here, so this is as large as what changed, however much the pipe holds.
-pub data Earlier { course: Course, lost: Survey }
+pub data Earlier { name: Label, revision: Int, course: Course, lost: Survey, gained: Survey }
 
 pub fn Earlier.new(was: Pipe, course: Course, take later: Pair) -> Earlier {
   kept = course.moved_back(later, was.survey.length)
-  Earlier { course, lost: was.survey.without(kept) }
+  (lost, gained) = (was.survey.without(kept), kept.without(was.survey))
+  Earlier { name: was.name, revision: was.revision, course, lost, gained }
+}
+
+// Returns the change's pipes as they were just before it, given them as they were just after.
+pub fn Change.rewound(self, take later: Pair) -> Pair {
+  Earlier { name, revision, course, lost, gained } = @earlier else return Pair { first: none }
+  var known = course.moved_back(later, lost.length)
+  known.remove(gained)
+  known.add(lost)
+  Pair { first: Pipe { name, survey: known, revision } }
 }

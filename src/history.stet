@@ -1,7 +1,8 @@
 // The history has a numbered change for every accepted write to a pipe.
 import json
 import server/saved_state { Tx }
-import ./change { Change, Course, Earlier, Kind }
+import ./change { Change, Course, Earlier, Kind, Pair }
+import ./pipe { Pipe }
 import ./state { State }
 
 // Makes a write to a pipe, and adds its change to the history. `body` is the request's.
@@ -40,4 +41,49 @@ fn course_since(state: State, id: Text, revision: Int) -> Course {
 fn fields_sent(body: [u8]) -> Text {
   if body.is_empty() { return "\{}" }
   json.parse(body).tree().json() catch _ { panic("the route has read the body as JSON") }
+}
+
+// Returns a pipe as it was just after change `number`, or none if it didn't exist then.
+pub fn pipe_as_of(state: State, id: Text, number: Int) -> Pipe? {
+  // A pipe that isn't in here hasn't been rewound yet.
+  var past = Map<Text, Pipe?>()
+  for later in changes_to_rewind(state, id, number) {
+    made = state.changes.get(later) else panic("a change is never removed")
+    var pair = Pair { first: take_pipe(edit past, state, made.pipe) }
+    if made.second_pipe is some(other) { pair.second = take_pipe(edit past, state, other) }
+
+    Pair { first, second } = made.rewound(pair)
+    past[made.pipe] = first
+    if made.second_pipe is some(other) { past[other] = second }
+  }
+
+  take_pipe(edit past, state, id)
+}
+
+fn take_pipe(edit past: Map<Text, Pipe?>, state: State, id: Text) -> Pipe? {
+  if take past.swap_remove(id) is some(rewound) { rewound } else { state.pipes.get(id) }
+}
+
+// Lists a pipe's changes after `number`, in an order in which they can be rewound. A change to two
+// pipes needs both as it left them, so the other pipe's later changes are here too.
+fn changes_to_rewind(state: State, id: Text, number: Int) -> List<Int> {
+  var found = Set<(Int, Int)>(), reached = Set.of([id])
+  var waiting: List<(Text, Int)> = [(id, number)]
+  while waiting.pop() is some((each, since)) {
+    // Each change is sorted next to the last one that its pipe shared. So a pipe is rewound in one
+    // go and merged at once, and all the pieces of a long main aren't in memory together.
+    var shared = since
+    for row in state.changes.all_with_key(it => it.pipe, each).after(since) {
+      if row.value().second_pipe is not none {
+        shared = row.key()
+        for other in row.value().pipes() {
+          if reached.add(other) { waiting.push((other, shared)) }
+        }
+      }
+
+      found.add((shared, row.key()))
+    }
+  }
+
+  found.keys().sorted().reversed().map(((_, later)) => later)
 }

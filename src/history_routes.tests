@@ -114,3 +114,37 @@ test "a work loses what was on its section, and not what moved or stayed at a jo
     }
   })
 }
+
+fn as_of(reader: TestClient, pipe: Str, number: Int) -> Reply {
+  reader.get("{pipe}/records?as_of={number}")
+}
+
+test "a pipe's past outlasts changes to the pieces that were cut from it, and their deletion" {
+  with_server(() => {
+    ada = log_in("ada")
+    sam = set_up_network(ada)
+    a = add_pipe(sam, "A", 100)
+    _ = record(sam, a, "material 0-100 iron, defect 0-90 rust, valve 40 gate, valve 80 ball")
+    whole = sam.get("{a}/records").body
+    b = "/pipes/{cut(sam, a, 40, 40, "B").text_at("new_pipe.id")}"
+    piece = sam.get("{b}/records").body
+    _ = record(sam, b, "material 0-50 steel, defect 5-55 dent, valve 0 ball", revision: 1)
+    c = "/pipes/{cut(sam, b, 10, 20, "C", revision: 1).text_at("new_pipe.id")}"
+    _ = reroute(sam, c, 15, 25, 1, revision: 1)
+    _ = cut(sam, c, 0, 5, revision: 2)
+    for pipe in [a, b, c] { expect ada.delete(pipe).status() == 204 }
+    expect ada.delete("/properties/valve").status() == 204
+
+    kill()
+    start([])
+    expect as_of(sam, a, 2).body == whole and as_of(sam, b, 3).body == piece
+    expect as_of(sam, a, 1).json_at("records") == "[]" and as_of(sam, a, 7).status() == 200
+    for (pipe, number) in [(a, 0), (a, 8), (b, 2), (c, 4), (c, 10)] {
+      expect as_of(sam, pipe, number).status() == 404
+    }
+
+    for bad in ["-1", "11", "", "x", "1.5", "99999999999999999999"] {
+      expect sam.get("{a}/records?as_of={bad}").status() == 400
+    }
+  })
+}

@@ -169,6 +169,17 @@ pub fn Layer.add(edit self, other: Layer) {
   }
 }
 
+// Removes each value of `other` from its spot.
+pub fn Layer.remove(edit self, other: Layer) {
+  require other.track.length == @track.length
+  claim @form == old @form and @track.length == old @track.length
+
+  for run in other.track.runs {
+    if run.value.is_empty() { continue }
+    @track.change(run.from, run.to, values => values_without(values, run.value))
+  }
+}
+
 // Lengthens the layer to `spots`, by adding `start` unknown ones before it and the rest after.
 pub fn Layer.padded(self, start: Size, spots: Size) -> Layer {
   require start + @track.length <= spots

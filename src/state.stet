@@ -200,6 +200,8 @@ pub State is saved_state.Stored {
       changed_pipes_have_entry(before, after),
     )
     proved require kept_entries
+
+    tx.guard_rule("a change leads back to just the pipes that it found", leads_back(before, after))
   }
 }
 
@@ -367,4 +369,10 @@ fn changed_pipes_have_entry(before: State, after: State) -> Bool {
   after.pipes.all_changes(before.pipes, (id, _, _) => {
     new_change(before, after) is some(made) and (made.pipe == id or made.second_pipe == id)
   })
+}
+
+// The past is worked out by rewinding changes, so this is what keeps it from ever changing.
+fn leads_back(before: State, after: State) -> Bool {
+  made = new_change(before, after) else return true
+  made.rewound(after.pipes_of(made)) == before.pipes_of(made)
 }

@@ -1,6 +1,7 @@
 // These tests break each rule in `State.rules` on purpose. The routes never do, so nothing else
 // would notice if a rule were weakened or removed.
 import ./access { Role }
+import ./change { Earlier }
 import ./history
 import ./pipe { Reroute }
 import ./property { Choices, Form, OneOf, Range }
@@ -305,7 +306,7 @@ test "a pipe isn't saved by a route that measured on another revision, even if i
   expect (state.pipes.get("p") == emptied) == (revision == 1)
 }
 
-const by_ann = Change { at: Moment.epoch(), by: "ann", kind: :record, request: "\{}", pipe: "p" }
+const by_ann = Change { at: Moment.epoch(), by: "ann", kind: :add, request: "\{}", pipe: "r" }
 
 test "no pipe changes without an entry in the history" {
   (way, is_another_pipes) = (each(0..3), each(false, true))
@@ -316,7 +317,7 @@ test "no pipe changes without an entry in the history" {
     else => after.delete_pipe("p")
   }
 
-  if is_another_pipes { after.add_change(Change { ..by_ann, pipe: "r" }) }
+  if is_another_pipes { after.add_change(by_ann) }
   expect first_broken(:administrator, sample(), after) == no_entry
 }
 
@@ -335,5 +336,25 @@ test "the history only grows, by the next number, and says who and when" {
     var after = copy before
     if saved is some(made) { after.changes.put(number, made) } else { after.changes.remove(number) }
     expect (first_broken(:administrator, before, after) is none) == is_fair
+  }
+}
+
+test "a change leads back to just the pipes that it found" {
+  was = pipe_with("note", note.form)
+  var after = sample()
+  after.pipes.put("p", Pipe { ..was, survey: noted(100, [(10, 60)]) })
+  right = Earlier(was, :unmoved, Pair { first: after.pipes.get("p") })
+  for earlier in [
+    some(right),
+    none,
+    Earlier { ..right, name: "Low Street" },
+    Earlier { ..right, revision: 0 },
+    Earlier { ..right, lost: noted(100, [(0, 9)]) },
+    Earlier { ..right, gained: Survey(100) },
+  ] {
+    var kept = copy after
+    kept.add_change(Change { ..by_ann, kind: :record, pipe: "p", earlier })
+    expect first_broken(:surveyor, sample(), kept)
+      == if earlier == right { none } else { "a change leads back to just the pipes that it found" }
   }
 }

@@ -125,6 +125,18 @@ pub fn Survey.add(edit self, other: Survey) {
   }
 }
 
+// Removes each value of `other` from its spot.
+pub fn Survey.remove(edit self, other: Survey) {
+  require @lines_up_with(other)
+  claim @length == old @length
+
+  for name, each in other.layers {
+    var edited = @layers.swap_remove(name) else continue
+    edited.remove(each)
+    @put(name, edited)
+  }
+}
+
 pub fn Survey.has_points(self, name: Text) -> Bool {
   @layers.get(name) is some(found) and found.form.shape is :point
 }

@@ -7,6 +7,7 @@ import ./access
 import ./change { Kind }
 import ./history
 import ./lengths { Lengths }
+import ./pipe { Pipe }
 import ./pipe_routes { Summary, summary }
 import ./records { Purpose, Record }
 import ./state { database }
@@ -25,10 +26,23 @@ pub fn add_routes(edit router: http.Router<Text>) {
 
 data Listing is Json { pipe: Summary, records: List<Record> }
 
-fn list(_: SignedIn<Text>, request: Request, id: Str) -> Listing {
+fn listing(id: Str, shown: Pipe) -> Listing {
+  Listing { pipe: summary(id, shown), records: records.list(shown.survey) }
+}
+
+// An empty `as_of` is refused, so that today's records aren't taken for the past's.
+data When { as_of: Int? = none }
+When is http.Query { null_is_none = false }
+
+fn list(_: SignedIn<Text>, request: Request, id: Str, when: When) -> Listing {
   database.read(request, state => {
-    shown = error.found(state.pipes.get(id))
-    Listing { pipe: summary(id, shown), records: records.list(shown.survey) }
+    number = when.as_of else return listing(id, error.found(state.pipes.get(id)))
+    last = state.last_change()
+    if not (0 <= number <= last) {
+      fail error.with_field(error.bad_request("must be from 0 to {last}, the last change"), "as_of")
+    }
+
+    listing(id, error.found(history.pipe_as_of(state, id, number)))
   })
 }
 
