@@ -2,6 +2,7 @@
 import error
 import server/members
 import server/saved_state { Tx }
+import ./change { Kind }
 
 // server/members stores a role as its rank.
 pub table Role  | rank: Int {
@@ -43,6 +44,10 @@ pub fn permit(tx: Tx, action: Action) {
   if not may(tx, action) {
     fail error.forbidden("your role can't do that", code: "not_allowed")
   }
+}
+
+pub fn needed_to_undo(kind: Kind) -> Action {
+  if kind is :delete { :delete_pipes } else { :survey }
 }
 
 pub fn may_change_view(tx: Tx, author: Str) -> Bool {

@@ -3,9 +3,9 @@
 import json { Json }
 import ./pipe { Cut, Pipe, Reroute }
 import ./property { Label }
-import ./survey { Length, Survey }
+import ./survey { Length, Pieces, Survey }
 
-pub type Kind = add | rename | record | erase | reroute | cut | delete
+pub type Kind = add | rename | record | erase | reroute | cut | delete | undo
 pub Kind is Json
 
 pub data Change {
@@ -14,51 +14,96 @@ pub data Change {
   kind: Kind,
   request: Text,  // the JSON that was sent
   pipe: Text,
-  second_pipe: Text? = none,  // if a cut left two
+  second_pipe: Text? = none,  // if a cut left two, or such a cut was undone
   earlier: Earlier? = none,   // none if the pipe didn't exist before
+  undoes: Int? = none,
 }
 
 pub fn Change.pipes(self) -> List<Text> {
   if @second_pipe is some(second) { [@pipe, second] } else { [@pipe] }
 }
 
-// How a change moved the distances along its pipe.
-pub type Course = unmoved | rerouted(Reroute) | cut(Cut)
+// How a change moved the distances along its pipe. `rejoined` is the undoing of a cut.
+pub type Course = unmoved | rerouted(Reroute) | cut(Cut) | rejoined(Cut)
+
+// Returns the course that puts every distance back.
+pub fn Course.reversed(self) -> Course {
+  match self {
+    :unmoved => :unmoved
+    :rerouted(reroute) => :rerouted(reroute.reversed())
+    :cut(cut) => :rejoined(cut)
+    :rejoined(cut) => :cut(cut)
+  }
+}
 
 // A change's pipe and its second pipe at one moment, where they exist.
 pub data Pair { first: Pipe?, second: Pipe? = none }
 
-// Moves what's on the later pipes back to where it was before, on a pipe of this length.
-fn Course.moved_back(self, take later: Pair, length: Length) -> Survey {
+// Moves what's on the later pipes back to where it was before, when the first had this length.
+fn Course.moved_back(self, take later: Pair, length: Length) -> (Survey, Survey?) {
   Pair { first, second } = take later
-  Pipe { survey: known, .. } = take first else return Survey(length)
+  Pipe { survey: known, .. } = take first else return (Survey(length), none)
   match self {
-    :unmoved => known
-    :rerouted(Reroute { from_cm, to_cm, new_length_cm }) =>
-      known.rerouted(from_cm, from_cm + new_length_cm, to_cm - from_cm)
+    :unmoved => (known, none)
+    :rerouted(reroute) => {
+      Reroute { from_cm, to_cm, new_length_cm } = reroute.reversed()
+      (known.rerouted(from_cm, to_cm, new_length_cm), none)
+    }
     :cut(Cut { from_cm, to_cm, .. }) => {
       var whole = known.padded(if from_cm == 0 { to_cm } else { 0 }, length)
       if second is some(beyond) { whole.add(beyond.survey.padded(to_cm, length)) }
-      whole
+      (whole, none)
+    }
+    :rejoined(Cut { from_cm, to_cm, .. }) => {
+      Pieces { upstream, downstream } = known.cut(from_cm, to_cm)
+      if upstream is some(piece) { return (piece, downstream) }
+      (downstream else panic("a cut leaves some pipe"), none)
     }
   }
 }
 
-// How a pipe differed before a change. The distances are as they were then. What stayed or only
-// moved isn't here, so this is as large as what changed, however much the pipe holds.
-pub data Earlier { name: Label, revision: Int, course: Course, lost: Survey, gained: Survey }
+// All of a pipe but its survey.
+pub data Heading { name: Label, revision: Int }
 
-pub fn Earlier.new(was: Pipe, course: Course, take later: Pair) -> Earlier {
-  kept = course.moved_back(later, was.survey.length)
+fn heading_of(whole: Pipe) -> Heading { Heading { name: whole.name, revision: whole.revision } }
+
+fn Heading.pipe(self, take known: Survey) -> Pipe {
+  Pipe { name: @name, survey: known, revision: @revision }
+}
+
+// How the pipes differed before a change. The values are the first pipe's, at their distances then.
+// What stayed or only moved isn't here, so this is as large as what changed, whatever they hold.
+pub data Earlier { first: Heading, second: Heading?, course: Course, lost: Survey, gained: Survey }
+
+// Returns none if there was no pipe before the change.
+pub fn difference(before: Pair, course: Course, take later: Pair) -> Earlier? {
+  was = try before.first
+  (kept, _) = course.moved_back(later, was.survey.length)
   (lost, gained) = (was.survey.without(kept), kept.without(was.survey))
-  Earlier { name: was.name, revision: was.revision, course, lost, gained }
+  Earlier { first: heading_of(was), second: before.second.map(heading_of), course, lost, gained }
 }
 
 // Returns the change's pipes as they were just before it, given them as they were just after.
 pub fn Change.rewound(self, take later: Pair) -> Pair {
-  Earlier { name, revision, course, lost, gained } = @earlier else return Pair { first: none }
-  var known = course.moved_back(later, lost.length)
+  Earlier { first, second, course, lost, gained } = @earlier else return Pair { first: none }
+  var (known, beyond) = course.moved_back(later, lost.length)
   known.remove(gained)
   known.add(lost)
-  Pair { first: Pipe { name, survey: known, revision } }
+  var pair = Pair { first: first.pipe(known) }
+  if second is some(heading) and take beyond is some(piece) { pair.second = heading.pipe(piece) }
+  pair
+}
+
+pub fn Change.course(self) -> Course { @earlier?.course else :unmoved }
+
+// Returns the pipe that undoing the change leaves. Its revision never goes back, and goes up if
+// distances move, so those that were measured before the undo aren't applied after it.
+pub fn Change.undone(self, take now: Pair) -> Pipe? {
+  revision = now.first?.revision
+  var restored = try @rewound(now).first
+  if revision is some(current) {
+    restored.revision = if @course() is :unmoved { current } else { current + 1 }
+  }
+
+  restored
 }

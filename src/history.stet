@@ -1,9 +1,11 @@
 // The history has a numbered change for every accepted write to a pipe.
+import error
 import json
 import server/saved_state { Tx }
-import ./change { Change, Course, Earlier, Kind, Pair }
-import ./pipe { Pipe }
+import ./change { Change, Course, Kind, Pair }
+import ./pipe { Note, Pipe }
 import ./state { State }
+import ./works
 
 // Makes a write to a pipe, and adds its change to the history. `body` is the request's.
 pub fn keep<R: Owned, E>(
@@ -14,26 +16,43 @@ pub fn keep<R: Owned, E>(
   body: [u8],
   write: fn(edit State) -> R fails E,
 ) -> R {
-  was = state.pipes.get(id)
+  before = Pair { first: state.pipes.get(id) }
   reply = write(edit state)
   var made = Change { at: tx.now, by: tx.user_id, kind, request: fields_sent(body), pipe: id }
-  if was is some(before) {
-    course = course_since(state, id, before.revision)
-    if course is :cut(cut) { made.second_pipe = cut.new_pipe }
-    made.earlier = Earlier(before, course, state.pipes_of(made))
-  }
-
+  course = course_since(state, id, before.first?.revision)
+  if course is :cut(cut) { made.second_pipe = cut.new_pipe }
+  made.earlier = change.difference(before, course, state.pipes_of(made))
   state.add_change(made)
   reply
 }
 
+// Undoes a change, and adds the undo's own change to the history.
+pub fn undo(edit state: State, tx: Tx, number: Int, note: Note, body: [u8]) {
+  mistake = state.changes.get(number) else fail error.not_found()
+  before = state.pipes_of(mistake)
+  works.undo(edit state, tx, number, note)
+  earlier = change.difference(before, mistake.course().reversed(), state.pipes_of(mistake))
+  state.add_change(Change {
+    at: tx.now,
+    by: tx.user_id,
+    kind: :undo,
+    request: fields_sent(body),
+    pipe: mistake.pipe,
+    second_pipe: mistake.second_pipe,
+    earlier,
+    undoes: number,
+  })
+}
+
 // The log says how a pipe has moved, if it has gone on from this revision.
-fn course_since(state: State, id: Text, revision: Int) -> Course {
-  match state.log.get((id, revision + 1))?.work {
+fn course_since(state: State, id: Text, revision: Int?) -> Course {
+  next = (revision else return :unmoved) + 1
+  match state.log.get((id, next))?.work {
     none => :unmoved
     some(:reroute(reroute)) => :rerouted(reroute)
     some(:cut(cut)) => :cut(cut)
-    some(:split_off(_)) => panic("only a new pipe is split off")
+    some(:split_off(_) | :undo(_)) =>
+      panic("a new pipe has no revision, and an undo its own course")
   }
 }
 

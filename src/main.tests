@@ -816,6 +816,11 @@ fn set_up_staff(name: Str) -> Customer {
   _ = erase(surveyor, pipe, "laid 8-9")
   _ = reroute(surveyor, pipe, 3, 4, 2)
   _ = cut(surveyor, pipe, 6, 7, "{name} Lane", revision: 1)
+  _ = surveyor.patch(pipe, "\{\"name\":\"{name} Road\"}")
+  _ = surveyor.post(
+    "/changes/{surveyor.get("/changes").int_at("changes.0.number")}/undo",
+    `{"note":"Typo"}`,
+  )
   _ = planner.put(
     add_view(planner, `{"unknown":"laid"}`),
     view_json(old_iron_under_pavement_near_a_valve),
@@ -824,7 +829,7 @@ fn set_up_staff(name: Str) -> Customer {
   Customer {
     people: [ada, surveyor, planner],
     refused: [
-      (surveyor, "POST PUT PATCH DELETE /* except /pipes/* /login /logout /me/*"),
+      (surveyor, "POST PUT PATCH DELETE /* except /pipes/* /changes/* /login /logout /me/*"),
       (surveyor, "DELETE /pipes/:id"),
       (planner, "POST PUT PATCH DELETE /* except /views/* /login /logout /me/*"),
     ],

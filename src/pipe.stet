@@ -14,10 +14,18 @@ pub type MeasuredOn = distinct Int
 pub data Reroute { from_cm: Int, to_cm: Int, new_length_cm: Int }
 pub data Cut { from_cm: Int, to_cm: Int, new_pipe: Text? = none }
 
+// Returns the reroute that replaces the new pipe with a section as long as the old one.
+pub fn Reroute.reversed(self) -> Reroute {
+  Reroute { from_cm: @from_cm, to_cm: @from_cm + @new_length_cm, new_length_cm: @to_cm - @from_cm }
+}
+
 // This begins the log of a pipe that used to be the part of `pipe` from `from_cm` on.
 pub data SplitOff { pipe: Text, from_cm: Int }
 
-pub type Work = reroute(Reroute) | cut(Cut) | split_off(SplitOff)
+// This takes back the reroute or the cut that has this number in the history.
+pub data Undo { undoes: Int }
+
+pub type Work = reroute(Reroute) | cut(Cut) | split_off(SplitOff) | undo(Undo)
 pub Work is Json { tag = :member("type") }
 
 pub type Note = Text where it.size <= 2_000, "must be at most 2,000 bytes"

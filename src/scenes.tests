@@ -104,6 +104,10 @@ pub fn cut(
   surveyor.post("{pipe}/cuts", place.put("new_pipe_name", new_name).finish())
 }
 
+pub fn undo(surveyor: TestClient, number: Int) -> Reply {
+  surveyor.post("/changes/{number}/undo", "")
+}
+
 pub fn recorded(reader: TestClient, pipe: Str) -> Text {
   reader.get("{pipe}/records").json_at("records")
 }

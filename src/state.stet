@@ -4,7 +4,7 @@ import server/saved_state { Tx }
 import server/store
 import ./access
 import ./change { Change, Pair }
-import ./pipe { Cut, LogEntry, MeasuredOn, Pipe, Reroute, SplitOff, Work }
+import ./pipe { Cut, LogEntry, MeasuredOn, Pipe, Reroute, SplitOff, Undo, Work }
 import ./property { Label, Property }
 import ./survey { Pieces }
 import ./view { View }
@@ -29,12 +29,13 @@ pub ViewIndexes is store.Indexes<Text, View> {
   }
 }
 
-pub data ChangeIndexes { pipe: store.Index<Text> }
+pub data ChangeIndexes { pipe: store.Index<Text>, undoes: store.Index<Int> }
 
 pub ChangeIndexes is store.Indexes<Int, Change> {
   fn add_keys(edit self, _number: Int, row: Change) {
     @pipe.add(row.pipe)
     if row.second_pipe is some(second) { @pipe.add(second) }
+    if row.undoes is some(number) { @undoes.add_unique(number) }
   }
 }
 
@@ -69,8 +70,8 @@ pub fn State.pipe_as_measured(self, id: Text, measured_on: MeasuredOn) -> Pipe {
   found
 }
 
-// This is the only way to change a saved pipe's survey or revision, so no route can do that without
-// saying which revision it measured on.
+// Apart from an undo, this is the only way to change a saved pipe's survey or revision, so no route
+// can do that without saying which revision it measured on.
 pub fn State.save_pipe(edit self, id: Text, take saved: Pipe, measured_on: MeasuredOn) {
   claim identical(self, old self) or (old @pipes).row(id)?.revision == Int(measured_on)
 
@@ -111,6 +112,52 @@ pub fn State.add_change(edit self, take made: Change) { @changes.insert(@last_ch
 pub fn State.pipes_of(self, made: Change) -> Pair {
   second = if made.second_pipe is some(id) { @pipes.get(id) } else { none }
   Pair { first: @pipes.get(made.pipe), second }
+}
+
+pub fn State.undone_by(self, number: Int) -> Int? {
+  @changes.all_with_key(it => it.undoes, number).keys().first()
+}
+
+fn State.stands(self, number: Int, made: Change) -> Bool {
+  made.undoes is none and @undone_by(number) is none
+}
+
+fn State.is_undoable(self, number: Int, made: Change) -> Bool {
+  made.kind is not :add and @stands(number, made)
+}
+
+// Returns the newest change to this pipe that stands, if that came after change `number`.
+fn State.standing_after(self, number: Int, id: Text) -> Int? {
+  for row in @changes.all_with_key(it => it.pipe, id).after(number).reversed() {
+    if @stands(row.key(), row.value()) { return row.key() }
+  }
+
+  none
+}
+
+fn State.in_the_way(self, number: Int, made: Change) -> Int? {
+  @standing_after(number, made.pipe) else @standing_after(number, try made.second_pipe)
+}
+
+// Puts back the pipe that a change found, and removes a second pipe that it made. Returns the pipe.
+pub fn State.take_back(edit self, number: Int) -> Pipe {
+  mistake = @changes.get(number) else fail error.not_found()
+  if not @is_undoable(number, mistake) {
+    fail error.conflict(
+      "an add, an undo or a change that's already undone can't be undone",
+      code: "cannot_undo",
+    )
+  }
+
+  if @in_the_way(number, mistake) is some(later) {
+    fail error.conflict("change {later} came later, so undo that first", code: "not_latest")
+  }
+
+  restored = mistake.undone(@pipes_of(mistake)) else panic("only an add or an undo finds no pipe")
+  if mistake.second_pipe is some(second) { @pipes.remove(second) }
+  @check_name(mistake.pipe, restored)
+  @pipes.put(mistake.pipe, restored)
+  restored
 }
 
 fn State.check_name(self, id: Text, saved: Pipe) {
@@ -201,6 +248,12 @@ pub State is saved_state.Stored {
     )
     proved require kept_entries
 
+    kept_undos = tx.keeps_rule(
+      "an undo puts back what its pipes' newest standing change found",
+      undo_is_carried_out(before, after),
+    )
+    proved require kept_undos
+
     tx.guard_rule("a change leads back to just the pipes that it found", leads_back(before, after))
   }
 }
@@ -259,8 +312,17 @@ fn is_defined_by_administrator(before: State, after: State, tx: Tx) -> Bool {
 }
 
 fn is_surveyed_by_surveyor(before: State, after: State, tx: Tx) -> Bool {
-  after.pipes.all_changes(before.pipes, (_, _, saved) => {
-    access.may(tx, if saved is none { :delete_pipes } else { :survey })
+  mistake = undone_change(before, after)
+  may_undo = if mistake is some(made) {
+    access.may(tx, access.needed_to_undo(made.kind))
+  } else {
+    true
+  }
+
+  may_undo and after.pipes.all_changes(before.pipes, (id, _, saved) => {
+    // Undoing a cut removes its second pipe, but what's on it goes back to the first.
+    is_deleted = saved is none and mistake?.second_pipe != id
+    access.may(tx, if is_deleted { :delete_pipes } else { :survey })
   })
 }
 
@@ -346,6 +408,10 @@ fn is_carried_out(before: State, after: State, id: Text, revision: Int, work: Wo
       and is_new_entry(before, after, source, rest.revision)
       and after.log.get((source, rest.revision))?.work is some(:cut(cut))
       and cut.new_pipe == id
+
+    // The rule for an undo checks what's on the pipe.
+    (some(_), :undo(Undo { undoes })) =>
+      new_change(before, after) is some(made) and made.undoes == undoes and made.pipe == id
     else => false
   }
 }
@@ -369,6 +435,23 @@ fn changed_pipes_have_entry(before: State, after: State) -> Bool {
   after.pipes.all_changes(before.pipes, (id, _, _) => {
     new_change(before, after) is some(made) and (made.pipe == id or made.second_pipe == id)
   })
+}
+
+fn undone_change(before: State, after: State) -> Change? {
+  before.changes.get(try new_change(before, after)?.undoes)
+}
+
+// The undo's entry names the same pipes as the mistake's, so no other pipe can change.
+fn undo_is_carried_out(before: State, after: State) -> Bool {
+  made = new_change(before, after) else return true
+  number = made.undoes else return made.kind is not :undo
+  mistake = before.changes.get(number) else return false
+  made.kind is :undo
+    and made.pipe == mistake.pipe
+    and made.second_pipe == mistake.second_pipe
+    and before.is_undoable(number, mistake)
+    and before.in_the_way(number, mistake) is none
+    and after.pipes_of(mistake) == Pair { first: mistake.undone(before.pipes_of(mistake)) }
 }
 
 // The past is worked out by rewinding changes, so this is what keeps it from ever changing.

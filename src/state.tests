@@ -1,7 +1,7 @@
 // These tests break each rule in `State.rules` on purpose. The routes never do, so nothing else
 // would notice if a rule were weakened or removed.
 import ./access { Role }
-import ./change { Earlier }
+import ./change { Earlier, Heading }
 import ./history
 import ./pipe { Reroute }
 import ./property { Choices, Form, OneOf, Range }
@@ -343,12 +343,13 @@ test "a change leads back to just the pipes that it found" {
   was = pipe_with("note", note.form)
   var after = sample()
   after.pipes.put("p", Pipe { ..was, survey: noted(100, [(10, 60)]) })
-  right = Earlier(was, :unmoved, Pair { first: after.pipes.get("p") })
+  right = change.difference(Pair { first: was }, :unmoved, Pair { first: after.pipes.get("p") })
+    else panic("there was a pipe")
   for earlier in [
     some(right),
     none,
-    Earlier { ..right, name: "Low Street" },
-    Earlier { ..right, revision: 0 },
+    Earlier { ..right, first: Heading { name: "Low Street", revision: 1 } },
+    Earlier { ..right, first: Heading { ..right.first, revision: 0 } },
     Earlier { ..right, lost: noted(100, [(0, 9)]) },
     Earlier { ..right, gained: Survey(100) },
   ] {

@@ -3,7 +3,7 @@
 import error
 import json { Json }
 import server/saved_state { Tx }
-import ./pipe { Cut, LogEntry, MeasuredOn, Note, Pipe, Reroute, SplitOff, Work }
+import ./pipe { Cut, LogEntry, MeasuredOn, Note, Pipe, Reroute, SplitOff, Undo, Work }
 import ./property { Label }
 import ./records { Batch, Purpose }
 import ./state { State }
@@ -249,6 +249,24 @@ fn cut_survey(whole: Survey, from: Distance, to: Distance) -> (Survey, Survey?) 
   Pieces { upstream, downstream } = whole.cut(from, to)
   if upstream is some(first) { return (first, downstream) }
   (downstream else fail error.bad_request("a cut has to leave some pipe", code: "bad_place"), none)
+}
+
+// Takes a change back, and logs that if the change was a reroute or a cut.
+pub fn undo(edit state: State, tx: Tx, number: Int, note: Note) {
+  mistake = state.changes.get(number) else fail error.not_found()
+  restored = state.take_back(number)
+  if mistake.earlier is some(earlier)
+      and not earlier.lost.layers.all((name, _) => state.properties.has(name)) {
+    fail error.conflict(
+      "that would bring back a value of a property that has been deleted",
+      code: "property_gone",
+    )
+  }
+
+  if mistake.course() is :unmoved { return }
+  work = Work.undo(Undo { undoes: number })
+  entry = LogEntry { at: tx.now, by: tx.user_id, note, work }
+  state.log.insert((mistake.pipe, restored.revision), entry)
 }
 
 // Moves a pipe on to its next revision, and saves the log entry that explains it.

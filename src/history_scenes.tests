@@ -4,7 +4,7 @@ import server/scenarios { Reply, TestClient, anonymous, kill, start, wait }
 import ./main
 import ./scenes {
   add_pipe, cut, erase, first_administrator, hire, log_in, pages, record, records_json, reroute,
-  set_up_network,
+  set_up_network, undo,
 }
 
 with scenarios
@@ -146,5 +146,31 @@ test "a pipe's past outlasts changes to the pieces that were cut from it, and th
     for bad in ["-1", "11", "", "x", "1.5", "99999999999999999999"] {
       expect sam.get("{a}/records?as_of={bad}").status() == 400
     }
+  })
+}
+
+test "an undo may have a note, which goes in the log if it takes back a work" {
+  with_server(() => {
+    sam = set_up_network(log_in("ada"))
+    a = add_pipe(sam, "A", 100)
+    _ = record(sam, a, "material 0-100 iron")
+    _ = reroute(sam, a, 10, 90, 5)
+    for bad in [`{"notes":"Typo"}`, `{"note":7}`, "Typo", "\{\"note\":\"{"x".repeat(2_001)}\"}"] {
+      expect sam.post("/changes/3/undo", bad).status() == 400
+    }
+
+    undone = sam.post("/changes/3/undo", `{"note":"Typo"}`)
+    expect undone.status() == 201 and undone.body == sam.get("/changes/4").body
+    expect undone.json_at("request") == `{"note":"Typo"}` and undone.json_at("lost") == "[]"
+    expect sam.get("{a}/records").json_at("records") == records_json("material 0-100 iron")
+
+    log = sam.get("{a}/log")
+    expect log.json_at("log.1.work") == `{"type":"undo","undoes":3}`
+    expect log.text_at("log.1.note") == "Typo" and log.int_at("log.1.revision") == 2
+
+    expect undo(sam, 2).json_at("request") == `{}`
+    expect sam.get("{a}/log").body == log.body and sam.get(a).int_at("revision") == 2
+    expect listed(sam.get("/changes")) == "5 undo, 4 undo, 3 reroute, 2 record, 1 add"
+    for number in [-1, 0, 6] { expect undo(sam, number).status() == 404 }
   })
 }
