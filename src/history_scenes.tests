@@ -174,3 +174,38 @@ test "an undo may have a note, which goes in the log if it takes back a work" {
     for number in [-1, 0, 6] { expect undo(sam, number).status() == 404 }
   })
 }
+
+test "an undo doesn't bring back a value of a deleted property, whatever has its name now" {
+  again = each(
+    "",
+    `{"name":"defect","shape":"stretch","single_valued":false,"values":{"type":"text"}}`,
+    `{"name":"defect","shape":"point","values":{"type":"number"}}`,
+  )
+
+  with_server(() => {
+    ada = log_in("ada")
+    sam = set_up_network(ada)
+    pipes = ["A", "B", "C", "D"].map(name => add_pipe(sam, name, 100))
+    for pipe in pipes {
+      _ = record(sam, pipe, "defect 10-20 rust, material 0-100 iron")
+    }
+
+    _ = reroute(sam, pipes[0], 5, 25, 1)
+    _ = cut(sam, pipes[1], 5, 25, "E")
+    _ = ada.delete(pipes[2])
+    _ = erase(sam, pipes[3], "defect 0-100")
+    _ = erase(sam, pipes[3], "defect 0-100, material 0-50")
+    expect ada.delete("/properties/defect").status() == 204
+    if not again.is_empty() { expect ada.post("/properties", again).status() == 201 }
+
+    // A change to a definition doesn't make it another property.
+    expect ada.patch("/properties/material", `{"add_choices":["lead"]}`).status() == 200
+    expect undo(sam, 13).status() == 201
+
+    network = ada.get("/pipes").body
+    for number in 9..=12 { expect undo(ada, number).text_at("error") == "property_gone" }
+    expect ada.get("/pipes").body == network and listed(ada.get("/changes?limit=1")) == "14 undo"
+    expect as_of(sam, pipes[2], 10).json_at("records")
+      == records_json("defect 10-20 rust, material 0-100 iron")
+  })
+}

@@ -53,7 +53,16 @@ pub fn Domain.has(self, value: Value) -> Bool {
   }
 }
 
-pub data Property { form: Form, values: Domain, unit: Label?, must_cover: Bool }
+pub data Property {
+  form: Form,
+  values: Domain,
+  unit: Label?,
+  must_cover: Bool,
+
+  // The history's last change at the time. Any value that's older than that, under this name, was
+  // of another property that has been deleted.
+  defined_after: Int = 0,
+}
 
 // Says what's wrong with a definition, if anything.
 pub fn Property.fault(self) -> Literal? {

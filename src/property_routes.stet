@@ -26,7 +26,7 @@ data Definition is Json {
 }
 
 fn definition_of(name: PropertyName, defined: Property) -> Definition {
-  Property { form: Form { shape, single_valued }, values, unit, must_cover } = defined
+  Property { form: Form { shape, single_valued }, values, unit, must_cover, .. } = defined
   Definition { name, shape, values, unit, single_valued, must_cover }
 }
 
@@ -42,7 +42,7 @@ fn define(caller: SignedIn<Text>, request: Request, definition: Definition) -> R
     check_definition(defined)
     if state.properties.has(name) { fail error.conflict("that name is in use", code: "taken") }
 
-    state.properties.insert(name, defined)
+    state.properties.insert(name, Property { ..defined, defined_after: state.last_change() })
     Created(definition).respond()
   })
 }

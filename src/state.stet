@@ -139,6 +139,14 @@ fn State.in_the_way(self, number: Int, made: Change) -> Int? {
   @standing_after(number, made.pipe) else @standing_after(number, try made.second_pipe)
 }
 
+// Whether each property that a change lost values of has been defined ever since.
+fn State.has_properties_lost_by(self, number: Int, made: Change) -> Bool {
+  earlier = made.earlier else return true
+  earlier.lost.layers.all((name, _) => {
+    @properties.get(name) is some(defined) and defined.defined_after < number
+  })
+}
+
 // Puts back the pipe that a change found, and removes a second pipe that it made. Returns the pipe.
 pub fn State.take_back(edit self, number: Int) -> Pipe {
   mistake = @changes.get(number) else fail error.not_found()
@@ -156,6 +164,13 @@ pub fn State.take_back(edit self, number: Int) -> Pipe {
   restored = mistake.undone(@pipes_of(mistake)) else panic("only an add or an undo finds no pipe")
   if mistake.second_pipe is some(second) { @pipes.remove(second) }
   @check_name(mistake.pipe, restored)
+  if not @has_properties_lost_by(number, mistake) {
+    fail error.conflict(
+      "that would bring back a value of a property that has been deleted",
+      code: "property_gone",
+    )
+  }
+
   @pipes.put(mistake.pipe, restored)
   restored
 }
@@ -264,6 +279,12 @@ fn property_rules(before: State, after: State, edit tx: Tx) {
   })
 
   tx.guard_rule("a property that's in use stays, and keeps its form", still_fits)
+
+  is_dated = after.properties.all_changes(before.properties, (_, was, now) => {
+    (now else return true).defined_after == (was?.defined_after else before.last_change())
+  })
+
+  tx.guard_rule("a property says which change it was defined after", is_dated)
 
   tx.guard_rule(
     "there are at most 1,000 properties",
@@ -451,6 +472,7 @@ fn undo_is_carried_out(before: State, after: State) -> Bool {
     and made.second_pipe == mistake.second_pipe
     and before.is_undoable(number, mistake)
     and before.in_the_way(number, mistake) is none
+    and before.has_properties_lost_by(number, mistake)
     and after.pipes_of(mistake) == Pair { first: mistake.undone(before.pipes_of(mistake)) }
 }
 

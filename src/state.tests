@@ -359,3 +359,13 @@ test "a change leads back to just the pipes that it found" {
       == if earlier == right { none } else { "a change leads back to just the pipes that it found" }
   }
 }
+
+test "a property says which change it was defined after" {
+  (name, defined_after) = (each("note", "new"), each(0..3))
+  var before = sample()
+  before.add_change(by_ann)
+  var after = copy before
+  after.properties.put(name, Property { ..note, defined_after })
+  expect (first_broken(:administrator, before, after) is none)
+    == (defined_after == if name == "new" { 1 } else { 0 })
+}

@@ -255,14 +255,6 @@ fn cut_survey(whole: Survey, from: Distance, to: Distance) -> (Survey, Survey?) 
 pub fn undo(edit state: State, tx: Tx, number: Int, note: Note) {
   mistake = state.changes.get(number) else fail error.not_found()
   restored = state.take_back(number)
-  if mistake.earlier is some(earlier)
-      and not earlier.lost.layers.all((name, _) => state.properties.has(name)) {
-    fail error.conflict(
-      "that would bring back a value of a property that has been deleted",
-      code: "property_gone",
-    )
-  }
-
   if mistake.course() is :unmoved { return }
   work = Work.undo(Undo { undoes: number })
   entry = LogEntry { at: tx.now, by: tx.user_id, note, work }
