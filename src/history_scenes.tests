@@ -3,8 +3,8 @@ import tasks
 import server/scenarios { Reply, TestClient, anonymous, kill, start, wait }
 import ./main
 import ./scenes {
-  add_pipe, cut, erase, first_administrator, hire, log_in, pages, record, records_json, reroute,
-  set_up_network, undo,
+  add_pipe, add_view, material, cut, erase, first_administrator, hire, log_in, pages, record,
+  records_json, reroute, set_up_network, undo,
 }
 
 with scenarios
@@ -207,5 +207,170 @@ test "an undo doesn't bring back a value of a deleted property, whatever has its
     expect ada.get("/pipes").body == network and listed(ada.get("/changes?limit=1")) == "14 undo"
     expect as_of(sam, pipes[2], 10).json_at("records")
       == records_json("defect 10-20 rust, material 0-100 iron")
+  })
+}
+
+fn refusal(reply: Reply) -> Text { "{reply.status()} {reply.text_at("error")}" }
+
+// Gives a reading of a pipe's records as its name, length and revision, and then the records.
+fn described(reading: Reply) -> (Text, Text) {
+  (length, revision) = (reading.int_at("pipe.length_cm"), reading.int_at("pipe.revision"))
+  ("{reading.text_at("pipe.name")} {length} r{revision}", reading.json_at("records"))
+}
+
+fn today(reader: TestClient, pipe: Str) -> (Text, Text) { described(reader.get("{pipe}/records")) }
+
+fn expect_undo(surveyor: TestClient, number: Int, own_number: Int) {
+  reply = undo(surveyor, number)
+  expect reply.status() == 201 and reply.text_at("type") == "undo"
+  expect reply.int_at("number") == own_number and reply.int_at("undoes") == number
+}
+
+fn expect_in_the_way(reply: Reply, number: Int) {
+  expect refusal(reply) == "409 not_latest"
+  expect reply.text_at("message").contains("change {number} ")
+}
+
+const coating = `{"name":"coating","shape":"stretch","values":{"type":"text"}}`
+
+test "mistakes are found and undone one after another, and the past stays as it was" {
+  with_server(() => {
+    ada = log_in("ada")
+    valve = `{"name":"valve","shape":"point","values":{"type":"text"}}`
+    for definition in [material, valve, coating] { _ = ada.post("/properties", definition) }
+    (sam, sue) = (hire(ada, "sam", "surveyor"), hire(ada, "sue", "surveyor"))
+    pat = hire(ada, "pat", "planner")
+    iron = add_view(pat, `{"has":{"property":"material","one_of":["iron"]}}`)
+
+    // Everyone sees who did what, and what it replaced.
+    a = add_pipe(sam, "A", 5_000)
+    _ = record(sam, a, "material 0-5000 iron, valve 3000 V17")
+    _ = record(sue, a, "material 1000-2000 steel")
+    (changes, people) = (pat.get("/changes"), pat.get("/people"))
+    expect listed(changes) == "3 record, 2 record, 1 add"
+    expect [0, 1, 2].map(i => changes.text_at("changes.{i}.by"))
+      == [2, 1, 1].map(i => people.text_at("people.{i}.id"))
+    expect changes.json_at("changes.0.undone_by") == "null" and not changes.contains("undoes")
+    expect lost(pat, 2) == "[]" and lost(pat, 3) == records_json("material 1000-2000 iron")
+
+    // A mistyped reroute.
+    expect reroute(sam, a, 1_500, 4_000, 150).int_at("length_cm") == 2_650
+    expect lost(pat, 4)
+      == records_json("material 1500-2000 steel, material 2000-4000 iron, valve 3000 V17")
+    surveyed = records_json(
+      "material 0-1000 iron, material 1000-2000 steel, material 2000-5000 iron, valve 3000 V17"
+    )
+    expect described(as_of(pat, a, 3)) == ("A 5000 r0", surveyed)
+    expect as_of(pat, a, 0).status() == 404 and as_of(pat, a, 5).status() == 400
+
+    // Undos step back.
+    _ = record(sam, a, "material 1500-1650 plastic", revision: 1)
+    with_plastic = today(pat, a)
+    expect_in_the_way(undo(sam, 4), 5)
+    expect undo(pat, 5).status() == 403
+    expect_undo(sue, 5, 6)
+    expect lost(pat, 6) == records_json("material 1500-1650 plastic")
+    expect pat.get(a).int_at("revision") == 1
+    expect_undo(sue, 4, 7)
+    expect today(pat, a) == ("A 5000 r2", surveyed)
+    log = pat.get("{a}/log")
+    expect List.filled_by(log.int_at("log.size"), i => log.text_at("log.{i}.work.type"))
+      == ["reroute", "undo"]
+    for revision in 0..2 {
+      expect refusal(record(sam, a, "valve 1 V1", revision)) == "409 stale_revision"
+    }
+
+    for number in [1, 4, 7] { expect refusal(undo(sue, number)) == "409 cannot_undo" }
+    expect pat.get("/changes/4").int_at("undone_by") == 7
+    expect described(as_of(pat, a, 5)) == with_plastic and with_plastic.1.contains("plastic")
+
+    // A cut is one change to two pipes.
+    b = "/pipes/{cut(sam, a, 2_500, 2_600, "B", revision: 2).text_at("new_pipe.id")}"
+    expect lost(pat, 8) == records_json("material 2500-2600 iron")
+    _ = sam.patch(b, `{"name":"C"}`)
+    expect_in_the_way(undo(sam, 8), 9)
+    expect_undo(sam, 9, 10)
+    next = pat.get("{iron}/matches?limit=1").text_at("next")
+    expect_undo(sam, 8, 11)
+    expect refusal(pat.get("{iron}/matches?limit=1&from={next}")) == "409 stale_page"
+    expect today(pat, a) == ("A 5000 r4", surveyed) and pat.get(b).status() == 404
+    expect listed(pat.get("/changes?pipe={id_of(b)}")) == "11 undo, 10 undo, 9 rename, 8 cut"
+    renamed: (Text, Text) = ("C 2400 r1", records_json("material 0-2400 iron, valve 400 V17"))
+    expect described(as_of(pat, b, 9)) == renamed
+
+    // Only an administrator undoes a deletion, and only while the name is free.
+    _ = ada.delete(a)
+    expect lost(pat, 12) == surveyed and undo(sam, 12).status() == 403
+    d = add_pipe(sam, "A", 100)
+    expect refusal(undo(ada, 12)) == "409 taken"
+    _ = sam.patch(d, `{"name":"D"}`)
+    expect_undo(ada, 12, 15)
+    expect today(pat, a) == ("A 5000 r4", surveyed)
+    expect pat.get("{iron}/matches").int_at("page_length_cm") == 4_000
+
+    // A deleted property's values stay in the past.
+    _ = record(sam, d, "coating 0-100 tar")
+    _ = erase(sam, d, "coating 0-100")
+    expect ada.delete("/properties/coating").status() == 204
+    expect ada.post("/properties", coating).status() == 201
+    expect refusal(undo(sam, 17)) == "409 property_gone" and today(pat, d) == ("D 100 r0", "[]")
+    tarred: (Text, Text) = ("D 100 r0", records_json("coating 0-100 tar"))
+    expect described(as_of(pat, d, 16)) == tarred
+
+    // A repeated undo is made once, and it all survives a crash.
+    for _ in 0..2 {
+      reply = undo(sue.with_header("idempotency-key", "k"), 3)
+      expect reply.status() == 201 and reply.int_at("number") == 18
+      expect reply.json_at("lost") == records_json("material 1000-2000 steel")
+    }
+
+    expect today(pat, a) == ("A 5000 r4", records_json("material 0-5000 iron, valve 3000 V17"))
+    kill()
+    start([])
+    expect described(as_of(pat, a, 3)) == ("A 5000 r0", surveyed)
+    expect described(as_of(pat, a, 5)) == with_plastic
+    expect described(as_of(pat, b, 9)) == renamed and described(as_of(pat, d, 16)) == tarred
+    expect record(sam, a, "material 0-100 iron", revision: 4).status() == 200
+    expect listed(pat.get("/changes?limit=1")) == "19 record"
+  })
+}
+
+test "of two undos and a record at the same time, none discards another" {
+  with_server(() => {
+    sam = set_up_network(log_in("ada"))
+    a = add_pipe(sam, "A", 100)
+    _ = record(sam, a, "material 0-100 iron")
+    _ = record(sam, a, "material 0-100 steel")
+    statuses = simulate(only: [], () => tasks.map_index(3, i => {
+      if i == 0 { record(sam, a, "valve 5 gate").status() } else { undo(sam, 3).status() }
+    }))
+
+    is_undone = statuses.has(201)
+    expect statuses.sorted() == [200, if is_undone { 201 } else { 409 }, 409]
+    expect listed(sam.get("/changes"))
+      == "{if is_undone { "5 record, 4 undo" } else { "4 record" }}, 3 record, 2 record, 1 add"
+    expect today(sam, a).1
+      == records_json("material 0-100 {if is_undone { "iron" } else { "steel" }}, valve 5 gate")
+  })
+}
+
+test "whatever fails, an undo is made whole or not at all, and a retry doesn't make it twice" {
+  with_server(() => {
+    sam = set_up_network(log_in("ada"))
+    a = add_pipe(sam, "A", 100)
+    _ = record(sam, a, "material 0-100 iron")
+    whole = sam.get("{a}/records").body
+    _ = cut(sam, a, 40, 50, "B")
+    retrying = sam.with_header("idempotency-key", "k")
+    reply = simulate(() => undo(retrying, 3))
+
+    is_undone = sam.get("/changes/4").status() == 200
+    if reply.end is :status(201) { expect is_undone }
+    expect sam.get("/pipes").int_at("pipes.size") == if is_undone { 1 } else { 2 }
+    expect today(sam, a).0 == if is_undone { "A 100 r2" } else { "A 40 r1" }
+
+    expect_undo(retrying, 3, 4)
+    expect today(sam, a) == ("A 100 r2", records_json("material 0-100 iron"))
+    expect as_of(sam, a, 2).body == whole
   })
 }

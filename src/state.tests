@@ -6,6 +6,7 @@ import ./history
 import ./pipe { Reroute }
 import ./property { Choices, Form, OneOf, Range }
 import ./survey { Length, Survey }
+import ./works { NewCut }
 
 const note = Property {
   form: Form { shape: :stretch, single_valued: true },
@@ -368,4 +369,70 @@ test "a property says which change it was defined after" {
   after.properties.put(name, Property { ..note, defined_after })
   expect (first_broken(:administrator, before, after) is none)
     == (defined_after == if name == "new" { 1 } else { 0 })
+}
+
+fn as_ann() -> Tx {
+  saved_state.fake_tx("ann", Moment.epoch(), Role.administrator.rank)
+}
+
+// Change 1 cuts "p" into itself and "q", and change 2 renames or deletes "q".
+fn after_two_changes(deletes: Bool) -> State {
+  var state = sample()
+  tx = as_ann()
+  new = NewCut { revision: MeasuredOn(1), from_cm: 20, to_cm: 30, new_pipe_name: "East" }
+  _ = history.keep(edit state, tx, :cut, "p", [], it => works.cut(edit it, tx, "p", new, "q"))
+  history.keep(edit state, tx, if deletes { :delete } else { :rename }, "q", [], it => {
+    if deletes { it.delete_pipe("q") } else { _ = it.rename_pipe("q", "West") }
+  })
+
+  state
+}
+
+test "a surveyor removes a pipe only by undoing its cut, and never undoes a deletion" {
+  (role, deletes) = (each(Role.all), each(false, true))
+  var state = after_two_changes(deletes)
+  for number in [2, 1] {
+    before = copy state
+    history.undo(edit state, as_ann(), number, "", [])
+    expect (first_broken(role, before, state) is none)
+      == if deletes and number == 2 { role is :administrator } else { role is not :planner }
+  }
+}
+
+const not_undone = "an undo puts back what its pipes' newest standing change found"
+
+test "an undo doesn't discard a later change that stands, or take one back twice" {
+  before = after_two_changes(deletes: false)
+  var after = copy before
+  for number in [2, 1] { history.undo(edit after, as_ann(), number, "", []) }
+  (of_rename, of_cut) = (error.found(after.changes.get(3)), error.found(after.changes.get(4)))
+
+  var skipping = copy after
+  skipping.changes.put(3, of_cut)
+  skipping.changes.remove(4)
+  expect first_broken(:administrator, before, skipping) == not_undone
+
+  var once = copy before
+  history.undo(edit once, as_ann(), 2, "", [])
+  var twice = copy once
+  twice.add_change(of_rename)
+  expect first_broken(:administrator, once, twice) == not_undone
+}
+
+test "an undo restores its pipes exactly, and touches no other" {
+  before = after_two_changes(deletes: false)
+  var after = copy before
+  history.undo(edit after, as_ann(), 2, "", [])
+  (id, is_renamed) = (each("q", "p"), each(false, true))
+  _ = after.pipes.update(id, it => {
+    if is_renamed { it.name = "North" } else { it.survey = Survey(it.survey.length) }
+  })
+
+  expect first_broken(:administrator, before, after)
+    == if id == "q" { not_undone } else { no_entry }
+}
+
+test "an undo isn't logged without being made" {
+  work = Work.undo(Undo { undoes: 1 })
+  expect broken_rule(:surveyor, state => state.put_work("p", 2, Survey(5), work)) == not_as_logged
 }
