@@ -2,6 +2,7 @@
 import tasks
 import server/scenarios { Reply, TestClient, anonymous, kill, start, wait }
 import ./main
+import ./model
 import ./scenes {
   add_pipe, add_view, material, cut, erase, first_administrator, hire, log_in, pages, record,
   records_json, reroute, set_up_network, undo,
@@ -372,5 +373,15 @@ test "whatever fails, an undo is made whole or not at all, and a retry doesn't m
     expect_undo(retrying, 3, 4)
     expect today(sam, a) == ("A 100 r2", records_json("material 0-100 iron"))
     expect as_of(sam, a, 2).body == whole
+  })
+}
+
+test "changes, undos and every pipe's past agree with a model that keeps whole copies" (
+  surveyed: [model.Finding; 6],
+  deeds: [model.Deed; 40],
+) {
+  with_server(() => {
+    ada = log_in("ada")
+    model.follow_history(surveyed, deeds, set_up_network(ada), ada)
   })
 }

@@ -3,7 +3,7 @@
 import server/scenarios { Reply, TestClient, kill, start }
 import ./scenes {
   add_person, add_pipe, add_view, cut, erase, material, pages, record, recorded, records_json,
-  reroute, view_json,
+  reroute, undo, view_json,
 }
 
 // Distances are taken modulo the pipe's length, and are small so that steps often touch.
@@ -39,9 +39,11 @@ fn Property.json(self, pick: Pick) -> Text {
   if @has_numbers() { @word(pick) } else { "\"{@word(pick)}\"" }
 }
 
+const reading =
+  `{"name":"reading","shape":"point","single_valued":false,"values":{"type":"number"}}`
+
 // Adds what the model needs to the sample properties.
 fn set_up_properties(administrator: TestClient) {
-  reading = `{"name":"reading","shape":"point","single_valued":false,"values":{"type":"number"}}`
   expect administrator.post("/properties", reading).status() == 201
   expect administrator.patch("/properties/laid", `{"must_cover":true}`).status() == 200
   expect administrator.patch("/properties/valve", `{"add_choices":["plug"]}`).status() == 200
@@ -545,6 +547,242 @@ pub fn interrupt_readings(events: [Event], sam: TestClient, ada: TestClient) {
     for edit bookmark in bookmarks {
       if fate is not :left_alone and bookmark.fate is not :changed { bookmark.fate = fate }
       bookmark.compare(sam)
+    }
+  }
+}
+
+// Something that's done to a network with a history. A first number picks a pipe or a change, and a
+// Pick is one of a few names, so that they're often in use.
+pub type Deed =
+  | change(Small, Change)
+  | reroute(Small, Small, Small, Small)
+  | cut(Small, Small, Small)
+  | add(Pick)
+  | rename(Small, Pick)
+  | delete(Small)
+  | undo_any(Small)
+  | step_back(Small)
+  | step_back_on(Small)
+  | define_readings_again
+
+// A change, with a whole copy of the network that it left. `lost` has the values of its first pipe.
+data Entry {
+  kind: Text,
+  ids: List<Text>,
+  lost: List<Fact>,
+  left: List<Pipe>,
+  undoes: Int? = none,
+  undone_by: Int? = none,
+}
+
+// `entries` is by number, so the first is the empty network. Changes up to `readings_since` had an
+// older definition of readings.
+data Past { entries: List<Entry>, readings_since: Int = 0 }
+
+fn Past.numbers(self) -> List<Int> { List.filled_by(@entries.size - 1, i => i + 1) }
+
+fn Past.pipes(self) -> List<Pipe> { @entries[@entries.size - 1].left }
+
+fn Past.pipe(self, number: Int, id: Str) -> Pipe? {
+  @entries[number].left.first_where(pipe => pipe.id == id)
+}
+
+fn Past.stands(self, number: Int) -> Bool {
+  @entries[number].undoes is none and @entries[number].undone_by is none
+}
+
+fn Pipe.facts_not_on(self, other: Pipe) -> List<Fact> {
+  @facts.filter(fact => not other.facts.has(fact))
+}
+
+// A point at an end of a section stays if there's old pipe beside it.
+fn Pipe.facts_dug_up(self, from: Int, to: Int) -> List<Fact> {
+  kept = @facts_on(0, from, 0) + @facts_on(to, @length, to)
+  @facts.filter(fact => not kept.has(fact))
+}
+
+// Whether pipes that replace those with these ids would have another pipe's name.
+fn Past.is_taken(self, ids: [Text], saved: [Pipe]) -> Bool {
+  names = (@pipes().filter(pipe => not ids.has(pipe.id)) + saved).map(pipe => pipe.name)
+  Set.of(names).size < names.size
+}
+
+// Checks the reply to a write that replaces the pipes with these ids, and adds it if it's a change.
+fn Past.write(edit self, reply: Reply, kind: Str, ids: [Text], saved: [Pipe], lost: [Fact]) {
+  if @is_taken(ids, saved) {
+    expect reply.status() == 409 and reply.text_at("error") == "taken"
+    return
+  }
+
+  expect reply.status() is 200..=204
+  left = @pipes().filter(pipe => not ids.has(pipe.id)) + saved
+  @entries.push(Entry { kind, ids, lost, left })
+}
+
+fn Past.change(edit self, pipe: Pipe, change: Change, sam: TestClient) {
+  (reply, left) = pipe.send(change, pipe.revision, sam)
+  if left.is_empty() {
+    expect reply.status() == 400
+    return
+  }
+
+  (kind, lost) = match change {
+    :survey(_) | :survey_one(_) => ("record", pipe.facts_not_on(left[0]))
+    :wipe(_) => ("erase", pipe.facts_not_on(left[0]))
+    :divert(a, b, _) => {
+      (from, to) = pipe.section(a, b)
+      ("reroute", pipe.facts_dug_up(from, to))
+    }
+    :sever(a, _) => {
+      from = a % pipe.length
+      ("cut", pipe.facts_dug_up(from, from + pipe.length - left.sum(piece => piece.length)))
+    }
+  }
+
+  @write(reply, kind, left.map(each => each.id), left, lost)
+}
+
+fn Past.undo(edit self, number: Int, sam: TestClient, ada: TestClient) {
+  mistake = copy @entries[number]
+  if mistake.kind == "delete" { expect undo(sam, number).status() == 403 }
+  reply = undo(if mistake.kind == "delete" { ada } else { sam }, number)
+  if mistake.kind == "add" or not @stands(number) {
+    expect reply.status() == 409 and reply.text_at("error") == "cannot_undo"
+    return
+  }
+
+  in_the_way = @numbers().filter(later => {
+    later > number and @stands(later) and @entries[later].ids.any(id => mistake.ids.has(id))
+  })
+
+  if not in_the_way.is_empty() {
+    expect reply.status() == 409 and reply.text_at("error") == "not_latest"
+    expect in_the_way.any(later => reply.text_at("message").contains("change {later} "))
+    return
+  }
+
+  var restored = @pipe(number - 1, mistake.ids[0]) else panic("it wasn't an add")
+  var lost = List<Fact>()
+  if @pipe(@entries.size - 1, restored.id) is some(now) {
+    is_work = mistake.kind is "reroute" | "cut"
+    restored.revision = now.revision + if is_work { 1 } else { 0 }
+    if not is_work { lost = now.facts_not_on(restored) }
+  }
+
+  is_gone = number <= @readings_since and mistake.lost.any(fact => fact.property is :reading)
+  if is_gone and not @is_taken(mistake.ids, [restored]) {
+    expect reply.status() == 409 and reply.text_at("error") == "property_gone"
+    return
+  }
+
+  own = @entries.size
+  @write(reply, "undo", mistake.ids, [restored], lost)
+  if reply.status() != 201 { return }
+  @entries[own].undoes = number
+  @entries[number].undone_by = own
+}
+
+// Tries to undo the last few changes that stand, of those that pass a test.
+fn Past.step_back(edit self, count: Int, sam: TestClient, ada: TestClient, f: fn(Entry) -> Bool) {
+  standing = @numbers().filter(number => @stands(number) and f(@entries[number]))
+  for number in reverse standing.last_items(count) { @undo(number, sam, ada) }
+}
+
+fn Past.add(edit self, name: Str, sam: TestClient) {
+  reply = sam.post("/pipes", "\{\"name\":\"{name}\",\"length_cm\":12}")
+  id = if reply.status() == 201 { reply.text_at("id") } else { "" }
+  @write(reply, "add", [id], [Pipe { id, name, revision: 0, length: 12 }], [])
+}
+
+fn Past.define_readings_again(edit self, ada: TestClient) {
+  for pipe in @pipes() {
+    (gone, facts) = (
+      pipe.facts.filter(it => it.property is :reading),
+      pipe.facts.filter(it => it.property is not :reading),
+    )
+    if gone.is_empty() { continue }
+    written = gone.map(fact => "reading {fact.spot}").join(",")
+    reply = erase(ada, pipe.path(), written, pipe.revision)
+    @write(reply, "erase", [pipe.id], [Pipe { ..pipe, facts }], gone)
+  }
+
+  expect ada.delete("/properties/reading").status() == 204
+  expect ada.post("/properties", reading).status() == 201
+  @readings_since = @entries.size - 1
+}
+
+fn Past.follow(edit self, deed: Deed, sam: TestClient, ada: TestClient) {
+  pipes = @pipes()
+  if pipes.is_empty() { return @add("Mill Lane", sam) }
+  match deed {
+    :change(which, change) => @change(pipes[which % pipes.size], change, sam)
+    :reroute(which, a, b, c) => @change(pipes[which % pipes.size], :divert(a, b, c), sam)
+    :cut(which, a, b) => @change(pipes[which % pipes.size], :sever(a, b), sam)
+    :add(pick) => @add("Lane {pick}", sam)
+    :rename(which, pick) => {
+      renamed = Pipe { ..pipes[which % pipes.size], name: "Lane {pick}" }
+      reply = sam.patch(renamed.path(), "\{\"name\":\"{renamed.name}\"}")
+      @write(reply, "rename", [renamed.id], [renamed], [])
+    }
+    :delete(which) => {
+      pipe = pipes[which % pipes.size]
+      @write(ada.delete(pipe.path()), "delete", [pipe.id], [], pipe.facts)
+    }
+    :undo_any(back) => @undo(max(@entries.size - 1 - back, 1), sam, ada)
+    :step_back(count) => @step_back(count % 4 + 1, sam, ada, _ => true)
+    :step_back_on(which) =>
+      @step_back(3, sam, ada, entry => entry.ids.has(pipes[which % pipes.size].id))
+    :define_readings_again => @define_readings_again(ada)
+  }
+}
+
+fn expect_reading(reply: Reply, wanted: Pipe?) {
+  if wanted is some(pipe) {
+    expect reply.body == "\{\"pipe\":{pipe.summary()},\"records\":{pipe.records()}}"
+  } else {
+    expect reply.status() == 404
+  }
+}
+
+fn or_null(number: Int?) -> Text {
+  if number is some(given) { "{given}" } else { "null" }
+}
+
+fn Past.compare_change(self, number: Int, sam: TestClient) {
+  (entry, shown) = (@entries[number], sam.get("/changes/{number}"))
+  expect shown.text_at("type") == entry.kind
+  expect shown.json_at("pipes") == array(entry.ids.map(id => "\"{id}\""))
+  expect shown.json_at("undone_by") == or_null(entry.undone_by)
+  if entry.undoes is some(undone) { expect shown.int_at("undoes") == undone }
+
+  was = @pipe(number - 1, entry.ids[0])
+  expect shown.json_at("lost")
+    == (was.map(pipe => Pipe { ..pipe, facts: entry.lost }.records()) else "[]")
+}
+
+// Compares today's pipes after each deed, and at the end every change and each pipe's whole past.
+pub fn follow_history(surveyed: [Finding; 6], deeds: [Deed], sam: TestClient, ada: TestClient) {
+  set_up_properties(ada)
+  var past = Past { entries: [Entry { kind: "", ids: [], lost: [], left: [] }] }
+  past.add("High Street", sam)
+  past.follow(:change(0, :survey(surveyed)), sam, ada)
+  for deed in deeds {
+    past.follow(deed, sam, ada)
+    expect sam.get("/pipes").int_at("pipes.size") == past.pipes().size
+    for pipe in past.pipes() { expect_reading(sam.get("{pipe.path()}/records"), pipe) }
+  }
+
+  kill()
+  start([])
+  numbers = past.numbers()
+  for number in numbers { past.compare_change(number, sam) }
+  expect sam.get("/changes?limit=1").int_at("changes.0.number") == numbers.size
+  for id in Set.of(past.entries.flat_map(entry => entry.ids)) {
+    listed = sam.get("/changes?pipe={id}&limit=1000")
+    expect List.filled_by(listed.int_at("changes.size"), i => listed.int_at("changes.{i}.number"))
+      == numbers.filter(number => past.entries[number].ids.has(id)).reversed()
+    for number in 0..past.entries.size {
+      expect_reading(sam.get("/pipes/{id}/records?as_of={number}"), past.pipe(number, id))
     }
   }
 }
