@@ -163,10 +163,7 @@ pub fn Layer.add(edit self, other: Layer) {
   claim @form == old @form and @track.length == old @track.length
 
   form = @form
-  for run in other.track.runs {
-    if run.value.is_empty() { continue }
-    @track.change(run.from, run.to, values => values_with(values, run.value, form))
-  }
+  @track.merge(other.track, [], (values, added) => values_with(values, added, form))
 }
 
 // Removes each value of `other` from its spot.
@@ -174,10 +171,7 @@ pub fn Layer.remove(edit self, other: Layer) {
   require other.track.length == @track.length
   claim @form == old @form and @track.length == old @track.length
 
-  for run in other.track.runs {
-    if run.value.is_empty() { continue }
-    @track.change(run.from, run.to, values => values_without(values, run.value))
-  }
+  @track.merge(other.track, [], values_without)
 }
 
 // Lengthens the layer to `spots`, by adding `start` unknown ones before it and the rest after.

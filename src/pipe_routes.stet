@@ -14,8 +14,12 @@ pub fn add_routes(edit router: http.Router<Text>) {
   router.write("POST /pipes", register)
   router.read("GET /pipes", list)
   router.read("GET /pipes/:id", show)
-  router.write("PATCH /pipes/:id", rename)
-  router.write("DELETE /pipes/:id", delete)
+
+  // The history goes over the whole pipe, to find what these lose.
+  router.with(http.Options { cpu: 1s }, group => {
+    group.write("PATCH /pipes/:id", rename)
+    group.write("DELETE /pipes/:id", delete)
+  })
 }
 
 pub data Summary { id: Text, name: Text, length_cm: Int, revision: Int }

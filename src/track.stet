@@ -103,13 +103,20 @@ pub fn Track.change(edit self, from: Size, to: Size, f: pure fn(V) -> V) {
   claim every spot in from..to { @at(spot) == f((old self).at(spot)) }
   claim every spot in 0..@length { from <= spot < to or @at(spot) == (old self).at(spot) }
 
+  if from == to { return }
+
+  // Only these runs are rebuilt. They have the spot on each side too, which may be joined to.
+  (first, last) = (@find_run(max(from - 1, 0)), @find_run(min(to, @length - 1)))
   proof runs_are_apart(self)
   var changed = empty<V>()
-  for i, run in @runs {
-    invariant changed.length == if i == 0 { 0 } else { @runs[i - 1].to }
+  for i in first..last + 1 {
+    invariant changed.length == if i == first { 0 } else { @runs[i - 1].to }
     invariant every spot in from..min(to, changed.length) { changed.at(spot) == f(@at(spot)) }
-    invariant every spot in 0..changed.length { from <= spot < to or changed.at(spot) == @at(spot) }
+    invariant every spot in 0..changed.length {
+      from <= spot < to or changed.at(spot) == @at(max(spot, @runs[first].from))
+    }
 
+    run = @runs[i]
     (start, end) = (max(from, run.from), min(to, run.to))
     if start < end {
       if run.from < start { changed.extend_to(start, run.value) }
@@ -119,7 +126,42 @@ pub fn Track.change(edit self, from: Size, to: Size, f: pure fn(V) -> V) {
     if changed.length < run.to { changed.extend_to(run.to, run.value) }
   }
 
-  self = changed
+  proof runs_are_apart(changed)
+  @replace_runs(first, last, changed)
+}
+
+fn Track.find_run(self, spot: Size) -> Size {
+  require spot < @length
+  claim result == @run_at(spot)
+
+  proof runs_are_apart(self)
+  @runs.partition_point(run => run.to <= spot)
+}
+
+// Replaces the runs from `first` through `last` with those of `source`, whose first run reaches
+// back over all the spots before them. The values at both ends stay, so nothing has to be joined.
+fn Track.replace_runs(edit self, first: Size, last: Size, take source: Track<V>) {
+  require first <= last < @runs.size, source.length == @runs[last].to
+  require @runs[first].from < source.runs[0].to
+  proved require first == 0 or source.runs[0].value == @runs[first].value
+  proved require last == @runs.size - 1
+    or source.runs[source.runs.size - 1].value == @runs[last].value
+  spec start = (old self).runs[first].from
+  claim @length == old @length
+  claim every spot in 0..@length {
+    @at(spot)
+      == if start <= spot < old source.length { (old source).at(spot) } else { (old self).at(spot) }
+  }
+
+  proof {
+    runs_are_apart(self)
+    runs_are_apart(source)
+  }
+
+  var runs = take source.runs
+  runs[0].from = @runs[first].from
+  @runs.replace_range(first, last + 1, runs)
+  proof runs_are_apart(self)
 }
 
 pub fn Track.map<V, W: Key + Copy + Owned>(self, f: pure fn(V) -> W) -> Track<W> {
@@ -169,6 +211,45 @@ pub fn Track.combine<V, U: Key + Copy + Owned, W: Key + Copy + Owned>(
   }
 
   combined
+}
+
+// A change may shift all the later runs, so more changes than this are quicker in one pass.
+const most_single_changes = 100
+
+// Works out each spot's value from its own and `other`'s, except where `other` is blank.
+pub fn Track.merge(edit self, other: Track<V>, blank: V, f: pure fn(V, V) -> V) {
+  require other.length == @length
+  claim @length == old @length
+  claim every spot in 0..@length {
+    @at(spot)
+      == if other.at(spot) == blank {
+        (old self).at(spot)
+      } else {
+        f((old self).at(spot), other.at(spot))
+      }
+  }
+
+  if other.runs.size > most_single_changes {
+    self = @combine(other, (own, given) => if given == blank { own } else { f(own, given) })
+    return
+  }
+
+  proof runs_are_apart(other)
+  for i, run in other.runs {
+    spec done = if i == 0 { 0 } else { other.runs[i - 1].to }
+
+    invariant @length == old @length
+    invariant every spot in 0..@length {
+      @at(spot)
+        == if spot >= done or other.at(spot) == blank {
+          (old self).at(spot)
+        } else {
+          f((old self).at(spot), other.at(spot))
+        }
+    }
+
+    if run.value != blank { @change(run.from, run.to, own => f(own, run.value)) }
+  }
 }
 
 // How many of the spots before `end` have this value, counted one at a time.

@@ -33,3 +33,13 @@ test "a track acts as a list with an item for each spot" (pairs: List<(Small, Sm
   part.append(track_of(left), from, to)
   expect part == track_of(left[from..to])
 }
+
+// Repeating the spots makes enough runs to be merged in one pass.
+test "a merge changes just the spots where the other track isn't blank" (
+  pairs: List<(Small, Small)>,
+) {
+  spots = List.filled(each(1, 60), pairs).flat_map(all => all)
+  var merged = track_of(spots.map(pair => pair.0))
+  merged.merge(track_of(spots.map(pair => pair.1)), 0, (a, b) => (a + b) / 2)
+  expect merged == track_of(spots.map(((a, b)) => if b == 0 { a } else { (a + b) / 2 }))
+}

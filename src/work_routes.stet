@@ -11,9 +11,13 @@ import ./state { database }
 import ./works { NewCut, NewReroute }
 
 pub fn add_routes(edit router: http.Router<Text>) {
-  router.write("POST /pipes/:id/reroutes", reroute)
-  router.write("POST /pipes/:id/cuts", cut)
   router.read("GET /pipes/:id/log", list_log)
+
+  // A work goes over the whole pipe, and so do its change and the rules that check them.
+  router.with(http.Options { cpu: 1s }, group => {
+    group.write("POST /pipes/:id/reroutes", reroute)
+    group.write("POST /pipes/:id/cuts", cut)
+  })
 }
 
 fn reroute(
