@@ -2,8 +2,8 @@
 // the pipes that the write left to those that it found.
 import json { Json }
 import ./pipe { Cut, Pipe, Reroute }
-import ./property { Label }
-import ./survey { Length, Pieces, Survey }
+import ./property { Label, Value }
+import ./survey { Distance, Length, Pieces, Survey }
 
 pub type Kind = add | rename | record | erase | reroute | cut | delete | undo
 pub Kind is Json
@@ -17,7 +17,7 @@ pub data Change {
   second_pipe: Text? = none,  // if a cut left two, or such a cut was undone
   earlier: Earlier? = none,   // none if the pipe didn't exist before
   undoes: Int? = none,
-}
+} where second_pipe != pipe
 
 pub fn Change.pipes(self) -> List<Text> {
   if @second_pipe is some(second) { [@pipe, second] } else { [@pipe] }
@@ -77,10 +77,79 @@ pub data Earlier { first: Heading, second: Heading?, course: Course, lost: Surve
 
 // Returns none if there was no pipe before the change.
 pub fn difference(before: Pair, course: Course, take later: Pair) -> Earlier? {
+  claim (result is none) == (before.first is none)
+
+  // Where nothing moved, what's lost is just what the pipe had and no longer has.
+  claim if course is :unmoved and result is some(earlier) and before.first is some(was) {
+    every name: Text {
+      every spot: Int {
+        every value: Value {
+          has_it = (old later).first is some(now) and now.survey.at(name, spot).has(value)
+          earlier.lost.at(name, spot).has(value)
+            == (was.survey.at(name, spot).has(value) and not has_it)
+        }
+      }
+    }
+  }
+
   was = try before.first
   (kept, _) = course.moved_back(later, was.survey.length)
   (lost, gained) = (was.survey.without(kept), kept.without(was.survey))
   Earlier { first: heading_of(was), second: before.second.map(heading_of), course, lost, gained }
+}
+
+// Every value within the section is lost, and none beyond its ends.
+spec fn Earlier.loses_section(self, was: Survey, from: Int, to: Int) -> Bool {
+  every name: Text {
+    every spot: Int {
+      every value: Value {
+        is_lost = @lost.at(name, spot).has(value)
+        (if from < spot < to { is_lost == was.at(name, spot).has(value) })
+          and (if is_lost { from <= spot <= to })
+      }
+    }
+  }
+}
+
+pub proof fn reroute_loses_its_section(
+  was: Pipe,
+  from: Distance,
+  to: Distance,
+  new_length: Length,
+) {
+  require from < to <= was.survey.length
+  require was.survey.length - (to - from) + new_length <= 1_000_000_000
+
+  spec course = Course.rerouted(Reroute { from_cm: from, to_cm: to, new_length_cm: new_length })
+  spec later = Pair { first: Pipe { ..was, survey: was.survey.rerouted(from, to, new_length) } }
+  claim if difference(Pair { first: was }, course, later) returns some(earlier) {
+    earlier.loses_section(was.survey, from, to)
+  }
+}
+
+// The first piece that's left is the pipe, and any other is the second pipe.
+spec fn Pair.are_pieces(self, pieces: Pieces) -> Bool {
+  if pieces.upstream is none {
+    return identical(@first?.survey, pieces.downstream) and @second is none
+  }
+
+  identical(@first?.survey, pieces.upstream) and identical(@second?.survey, pieces.downstream)
+}
+
+pub proof fn cut_loses_its_section(
+  was: Pipe,
+  from: Distance,
+  to: Distance,
+  later: Pair,
+  new_pipe: Text?,
+) {
+  require from <= to <= was.survey.length, from < was.survey.length, to > 0
+  require later.are_pieces(was.survey.cut(from, to))
+
+  spec course = Course.cut(Cut { from_cm: from, to_cm: to, new_pipe })
+  claim if difference(Pair { first: was }, course, later) returns some(earlier) {
+    earlier.loses_section(was.survey, from, to)
+  }
 }
 
 // Returns the change's pipes as they were just before it, given them as they were just after.

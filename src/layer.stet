@@ -157,21 +157,37 @@ fn values_with(values: Values, added: Values, form: Form) -> Values {
   (values_without(values, added) + added).sorted_by(each => each.sort_key())
 }
 
+// Where only one of the two had values, those are the values now.
+pub spec fn is_filled_in(own: [Value], added: [Value], now: [Value]) -> Bool {
+  (if added.is_empty() { now == own }) and (if own.is_empty() { now == added })
+}
+
 // Adds each value of `other` at its spot. It replaces the value of a single-valued property.
 pub fn Layer.add(edit self, other: Layer) {
   require other.form == @form, other.track.length == @track.length
   claim @form == old @form and @track.length == old @track.length
+  claim every spot: Int { is_filled_in((old self).at(spot), other.at(spot), @at(spot)) }
 
   form = @form
-  @track.merge(other.track, [], (values, added) => values_with(values, added, form))
+  @track.merge(other.track, [], (values, added) => {
+    if values.is_empty() { added } else { values_with(values, added, form) }
+  })
+
+  proof runs_hold_what_spots_do(@track)
 }
 
 // Removes each value of `other` from its spot.
 pub fn Layer.remove(edit self, other: Layer) {
   require other.track.length == @track.length
   claim @form == old @form and @track.length == old @track.length
+  claim every spot: Int {
+    every value: Value {
+      @at(spot).has(value) == ((old self).at(spot).has(value) and not other.at(spot).has(value))
+    }
+  }
 
   @track.merge(other.track, [], values_without)
+  proof runs_hold_what_spots_do(@track)
 }
 
 // Lengthens the layer to `spots`, by adding `start` unknown ones before it and the rest after.

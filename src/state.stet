@@ -114,7 +114,26 @@ pub fn State.pipes_of(self, made: Change) -> Pair {
   Pair { first: @pipes.get(made.pipe), second }
 }
 
+spec fn State.is_undone(self, number: Int) -> Bool {
+  any later: Int { @changes.row(later)?.undoes == number }
+}
+
+// The change is to this pipe, and is neither an undo nor undone.
+spec fn State.is_standing_on(self, number: Int, id: Text) -> Bool {
+  @changes.row(number) is some(made)
+    and (made.pipe == id or made.second_pipe == id)
+    and made.undoes is none
+    and not @is_undone(number)
+}
+
+spec fn State.nothing_stands_after(self, number: Int, id: Text) -> Bool {
+  every later: Int { later <= number or not @is_standing_on(later, id) }
+}
+
 pub fn State.undone_by(self, number: Int) -> Int? {
+  claim (result is not none) == @is_undone(number)
+  claim if result is some(later) { @changes.row(later)?.undoes == number }
+
   @changes.all_with_key(it => it.undoes, number).keys().first()
 }
 
@@ -128,8 +147,11 @@ fn State.is_undoable(self, number: Int, made: Change) -> Bool {
 
 // Returns the newest change to this pipe that stands, if that came after change `number`.
 fn State.standing_after(self, number: Int, id: Text) -> Int? {
-  for row in @changes.all_with_key(it => it.pipe, id).after(number).reversed() {
-    if @stands(row.key(), row.value()) { return row.key() }
+  claim if result is none { @nothing_stands_after(number, id) }
+  claim if result is some(later) { later > number and @is_standing_on(later, id) }
+
+  for row in @changes.all_with_key(it => it.pipe, id).reversed() {
+    if row.key() > number and @stands(row.key(), row.value()) { return row.key() }
   }
 
   none
@@ -149,6 +171,19 @@ fn State.has_properties_lost_by(self, number: Int, made: Change) -> Bool {
 
 // Puts back the pipe that a change found, and removes a second pipe that it made. Returns the pipe.
 pub fn State.take_back(edit self, number: Int) -> Pipe {
+  // No later work is discarded, nothing is undone twice, and no other pipe is touched.
+  claim if succeeds {
+    (old @changes).row(number) is some(made)
+      and not (old self).is_undone(number)
+      and every id: Text {
+        if made.pipe == id or made.second_pipe == id {
+          (old self).nothing_stands_after(number, id)
+        } else {
+          @pipes.row(id) == (old @pipes).row(id)
+        }
+      }
+  }
+
   mistake = @changes.get(number) else fail error.not_found()
   if not @is_undoable(number, mistake) {
     fail error.conflict(

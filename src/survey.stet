@@ -113,12 +113,28 @@ pub fn Survey.padded(self, start: Distance, length: Length) -> Survey {
   longer
 }
 
+pub spec fn Survey.has_added(self, before: Survey, added: Survey, name: Text) -> Bool {
+  every spot: Int {
+    layer.is_filled_in(before.at(name, spot), added.at(name, spot), @at(name, spot))
+  }
+}
+
 // Adds each value of `other` at its spot. It replaces the value of a single-valued property.
 pub fn Survey.add(edit self, other: Survey) {
   require @lines_up_with(other)
   claim @length == old @length
+  claim every name: Text { @has_added(old self, other, name) }
 
   for name, each in other.layers {
+    invariant @length == old @length
+    invariant every key: Text {
+      if _rest.has(key) {
+        @layers.get(key) == (old @layers).get(key)
+      } else {
+        @has_added(old self, other, key)
+      }
+    }
+
     var edited = @layers.swap_remove(name) else layer.unknown(each.form, @length)
     edited.add(each)
     @put(name, edited)

@@ -116,6 +116,8 @@ pub fn Track.change(edit self, from: Size, to: Size, f: pure fn(V) -> V) {
       from <= spot < to or changed.at(spot) == @at(max(spot, @runs[first].from))
     }
 
+    invariant if i > first > 0 { changed.runs[0].value == @runs[first].value }
+
     run = @runs[i]
     (start, end) = (max(from, run.from), min(to, run.to))
     if start < end {
@@ -220,13 +222,9 @@ const most_single_changes = 100
 pub fn Track.merge(edit self, other: Track<V>, blank: V, f: pure fn(V, V) -> V) {
   require other.length == @length
   claim @length == old @length
+  claim every spot in 0..@length { other.at(spot) != blank or @at(spot) == (old self).at(spot) }
   claim every spot in 0..@length {
-    @at(spot)
-      == if other.at(spot) == blank {
-        (old self).at(spot)
-      } else {
-        f((old self).at(spot), other.at(spot))
-      }
+    other.at(spot) == blank or @at(spot) == f((old self).at(spot), other.at(spot))
   }
 
   if other.runs.size > most_single_changes {

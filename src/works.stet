@@ -254,8 +254,13 @@ fn cut_survey(whole: Survey, from: Distance, to: Distance) -> (Survey, Survey?) 
 // Takes a change back, and logs that if the change was a reroute or a cut.
 pub fn undo(edit state: State, tx: Tx, number: Int, note: Note) {
   mistake = state.changes.get(number) else fail error.not_found()
+  had_pipe = state.pipes.has(mistake.pipe)
   restored = state.take_back(number)
   if mistake.course() is :unmoved { return }
+  if not had_pipe {
+    panic("a pipe whose newest standing change is a work exists")
+  }
+
   work = Work.undo(Undo { undoes: number })
   entry = LogEntry { at: tx.now, by: tx.user_id, note, work }
   state.log.insert((mistake.pipe, restored.revision), entry)
