@@ -1,6 +1,6 @@
 #!/usr/bin/env python3
-"""Checks the built server for what a simulation can't show: real sockets and files, and the
-largest input that the limits allow.
+"""Checks the built server for what a simulation can't show: real sockets and files, data that
+an older build wrote, and the largest input that the limits allow.
 
 It runs in an empty folder, with the program's path in PROGRAM and its address in URL.
 """
@@ -11,6 +11,7 @@ import subprocess
 import time
 import urllib.error
 import urllib.request
+import zipfile
 
 ADMIN = {"name": "ada", "password": "a long password"}
 LONGEST = 1_000_000_000
@@ -18,8 +19,8 @@ token = None
 slowest = {}
 
 
-def start():
-    settings = dict(os.environ, ADMIN_NAME=ADMIN["name"], ADMIN_PASSWORD=ADMIN["password"])
+def start(data="data"):
+    settings = dict(os.environ, ADMIN_NAME=ADMIN["name"], ADMIN_PASSWORD=ADMIN["password"], DATA=data)
     server = subprocess.Popen([os.environ["PROGRAM"]], env=settings, stdout=subprocess.PIPE)
     assert server.stdout.readline(), "the server didn't start"
     return server
@@ -37,7 +38,7 @@ def call(method, path, body=None, status=200):
     except urllib.error.HTTPError as refusal:
         reply = refusal
     text = reply.read()
-    route = method + " " + re.sub("[0-9a-f]{32}", ":id", path)
+    route = method + " " + re.sub("[0-9]+", "N", re.sub("[0-9a-f]{32}", ":id", path))
     slowest[route] = max(slowest.get(route, 0), time.monotonic() - began)
     assert reply.status == status, (method, path, reply.status, text[:300])
     return json.loads(text) if text else None
@@ -117,6 +118,68 @@ def change_course(pipe):
     assert len(call("GET", f"/pipes/{half}/records")["records"]) == 5_000
 
 
+def last_change():
+    return call("GET", "/changes?limit=1")["changes"][0]["number"]
+
+
+def undo(number):
+    return call("POST", f"/changes/{number}/undo", status=201)
+
+
+def undo_mistakes(pipe, notes):
+    """Takes back the last two works on the dense pipe, and then the loss of all that it holds."""
+    cut = last_change()
+    undo(cut)
+    undo(cut - 1)
+    whole = {"revision": 4, "from_cm": 0, "to_cm": LONGEST, "new_length_cm": 1}
+    everything = {"revision": 6, "records": [{"property": "note", "from_cm": 0, "to_cm": LONGEST}]}
+    for mistake in [
+        ("POST", pipe + "/reroutes", whole, 201),
+        ("POST", pipe + "/erasures", everything),
+        ("DELETE", pipe, None, 204),
+    ]:
+        call(*mistake)
+        assert call("GET", f"/changes/{last_change()}")["lost"] == notes
+        undo(last_change())
+        assert call("GET", pipe + "/records")["records"] == notes
+
+    # The pipe's first change added it, and each of the next 100 was a batch.
+    for batches in [0, 50, 100]:
+        assert call("GET", f"{pipe}/records?as_of={batches + 1}")["records"] == notes[: batches * 100]
+
+
+def undo_deletions():
+    """Brings back the pipes that have the most properties, and the most values at a spot."""
+    for each in call("GET", "/pipes?limit=1000")["pipes"]:
+        if each["name"] in ["Wide", "Deep 0"]:
+            pipe = "/pipes/" + each["id"]
+            before = call("GET", pipe + "/records")
+            call("DELETE", pipe, status=204)
+            undo(last_change())
+            assert call("GET", pipe + "/records") == before
+            assert call("GET", f"{pipe}/records?as_of={last_change() - 2}") == before
+
+
+def go_on_from_old_data():
+    """The last build without a history added a pipe of 1,000 cm, recorded iron throughout, and
+    rerouted it from 400 to 600 with 100 cm of new pipe."""
+    pipe = "/pipes/" + call("GET", "/pipes")["pipes"][0]["id"]
+    assert call("GET", "/changes") == {"changes": [], "next": None}
+    assert [entry["work"]["type"] for entry in call("GET", pipe + "/log")["log"]] == ["reroute"]
+    call("POST", "/changes/0/undo", status=404)
+
+    def material(start, end, value):
+        return {"property": "material", "from_cm": start, "to_cm": end, "value": value}
+
+    iron = [material(0, 400, "iron"), material(500, 900, "iron")]
+    call("POST", pipe + "/records", {"revision": 1, "records": [material(0, 900, "steel")]})
+    assert call("GET", "/changes/1")["lost"] == iron
+    first = call("GET", pipe + "/records?as_of=0")
+    assert first["records"] == iron and first["pipe"]["revision"] == 1
+    assert undo(1)["number"] == 2
+    assert call("GET", pipe + "/records") == first
+
+
 server = start()
 try:
     token = call("POST", "/login", ADMIN)["token"]
@@ -131,8 +194,16 @@ try:
 
     search(dense)
     change_course(dense)
+    undo_mistakes(dense, notes)
+    undo_deletions()
     server.terminate()
     assert server.wait(10) == 0, "the server didn't stop cleanly"
+
+    with zipfile.ZipFile(os.path.join(os.path.dirname(__file__), "data", "before_history.zip")) as old:
+        old.extractall("old")
+    server, token = start("old"), None
+    token = call("POST", "/login", ADMIN)["token"]
+    go_on_from_old_data()
 finally:
     server.kill()
     for route, seconds in slowest.items():
