@@ -57,6 +57,8 @@
   read, like that of a deleted pipe.
 - A deleted property can't be brought back, so a change that got `property_gone` stands for good, and
   nothing before it on that pipe can be undone.
+- A repeated undo whose reply was too large to keep, at over about 1 MB, gets 409 `already_done`. It isn't
+  made twice, and the change's `undone_by` leads to it.
 - History is kept for good, and its storage grows with what changed, not with the size of the pipe.
 - No two pipes have the same name. Names, choices and texts are compared exactly, including their case.
 - A property's name, shape, unit, kind of values and number of values never change, and its choices

@@ -36,6 +36,41 @@ view=$(api /views '{"name":"Iron near a valve","condition":{"all":[
 api /views/$view/matches            # 1500 to 2200, and 2350 to 2500
 ```
 
+## Undo a mistake
+Every accepted write to a pipe is a numbered change. The example made three, and the fourth is a slip:
+a reroute that should end at 450 cm, and not at 4,500.
+
+```sh
+api /pipes/$pipe/reroutes '{"revision":1,"from_cm":400,"to_cm":4500,"new_length_cm":50}'
+api /pipes/$pipe                      # only 1000 cm are left
+
+api "/changes?pipe=$pipe"             # the newest is number 4, a reroute, with who made it and when
+api /changes/4                        # its request has "to_cm":4500, and it lost the iron and V17
+api "/pipes/$pipe/records?as_of=3"    # the pipe just before it
+
+api /changes/4/undo '{"note":"Typed 4500 for 450"}'
+api /pipes/$pipe/records              # 5050 cm again, with the iron and V17, at revision 3
+api /pipes/$pipe/reroutes '{"revision":3,"from_cm":400,"to_cm":450,"new_length_cm":50}'
+```
+
+- **A change** has a `number`, `at`, `by`, a `type` (add, rename, record, erase, reroute, cut, delete or
+  undo), `pipes` and `undone_by`. An undo also has `undoes`.
+- **`lost`** has the values that a change replaced, erased or removed, trimmed to the part lost, at their
+  distances before it. What only moved, even to another pipe, isn't lost.
+- **Undos step back.** A change stands unless it's an undo or has been undone, and only a pipe's newest
+  standing change can be undone. A cut has to be the newest on both its pipes.
+- **Undoing a reroute or a cut** raises the revision and adds an `undo` to the log, and a cut's second
+  pipe is removed. Undoing a deletion brings the pipe back under its old id.
+- **Data from before there was a history** opens with its pipes as of change 0, and that work can't be
+  undone. An older build won't start on data once this one has added a change, so take a backup first.
+
+| An undo gets 409 | If |
+|-|-|
+| `cannot_undo` | the change is an add or an undo, or is already undone |
+| `not_latest` | a later change stands. The message names one |
+| `taken` | the name that would come back is in use |
+| `property_gone` | it would bring back a value of a deleted property, even if that name is defined again |
+
 ## Routes
 Everyone who's signed in may read everything, and an administrator may do everything. A `?` marks a
 field that can be left out.
@@ -54,7 +89,11 @@ field that can be left out.
 | `POST /pipes/:id/erasures` | surveyor | The same. A record with no `value` erases every value there |
 | `POST /pipes/:id/reroutes` | surveyor | `revision`, `from_cm`, `to_cm`, `new_length_cm`, `note?` |
 | `POST /pipes/:id/cuts` | surveyor | `revision`, `from_cm`, `to_cm`, `new_pipe_name` if two pipes are left, `note?` |
-| `GET /pipes/:id/log` | | Its cuts and reroutes |
+| `GET /pipes/:id/log` | | Its cuts and reroutes, and the undos of those |
+| `GET /pipes/:id/records?as_of=N` | | The pipe and its records just after change N, or 404 if it didn't exist then |
+| `GET /changes`, `GET /changes?pipe=ID` | | The `changes`, newest first, even for a pipe that's gone |
+| `GET /changes/:number` | | One change, with its `request` and what it `lost` |
+| `POST /changes/:number/undo` | surveyor; administrator for a deletion | `note?`. The reply is the undo's own change |
 | `GET /pipes/:id/lengths/:name` | | A property's `known` lengths by value, and `unknown_cm` |
 | `GET /pipes/:id/gaps`, `GET /gaps` | | Where a property that must cover the pipe is unknown |
 | `GET`, `POST /views` | planner | `name`, `condition` |
@@ -64,8 +103,8 @@ field that can be left out.
 - **Values** are `{"type":"choice","choices":[…]}`, `{"type":"text"}`, or `{"type":"number"}` for whole
   numbers, which may have a `min` and a `max`.
 - **A record** has a `property`, a `value`, and either `from_cm` and `to_cm`, or `at_cm` for a point.
-- **A pipe's `revision`** starts at 0, and goes up with each cut or reroute. Send the one that you
-  measured on. Any other gets 409, since the distances may have moved.
+- **A pipe's `revision`** starts at 0, and goes up with each cut or reroute, or undo of one. Send the
+  one that you measured on. Any other gets 409, since the distances may have moved.
 - **A valve** or other point stays when two reroutes meet at it, since each leaves pipe beside it. If it
   was dug up, erase it.
 - **A pipe holds at most 10,000 values,** and a stretch counts once for each piece that overlapping
@@ -117,15 +156,25 @@ saves nothing. They take the store's word that a row reads back as it was put.
   entry describes.
 - A pipe's length changes only with its revision, which goes up by one with a new log entry. The log
   only grows.
-- Only a role that the table in src/access.stet allows can change a property, a pipe or a view.
+- Only a role that the table in src/access.stet allows can change a property, a pipe or a view. Undoing
+  a deletion takes the role that deletes, and undoing a cut is the one way that a surveyor removes a pipe.
 - A definition only gains choices, or changes whether it must cover a pipe.
 - The pipes have a version, which goes up if any pipe is added, changed or deleted, and otherwise stays
   as it is. A view that's changed gets a later version of its own.
+- No pipe is added, changed or deleted without a new entry in the history that names it. An entry has
+  the next number, the caller and the time of the write, and is never changed or removed.
+- An undo takes back a change that stands, with no later one standing on its pipes. It saves what
+  rewinding that change gives, apart from the revision, and touches no other pipe.
 
 The compiler also keeps other modules from editing the pipes except through src/state.stet, where the
-one method that replaces a survey refuses any revision but the current one. Nothing makes a new route
+one method that saves a given survey refuses any revision but the current one. Nothing makes a new route
 pass it the revision from its request, or stops one from deleting a pipe and adding it again instead.
 That's left to the route's tests.
+
+**Of working out what a change lost** (src/change.stet):
+- Where no distance moved, it's exactly the values that the pipe had and no longer has.
+- For a reroute or a cut, it's every value strictly between the section's ends, and none beyond them.
+  What's exactly at an end is only tested.
 
 **Of what's read from one pipe:**
 - Its list of records has every point and every stretch once, in order, and nothing else. A stretch
@@ -146,14 +195,21 @@ That's left to the route's tests.
   can still contradict each other.
 - Such a condition is refused only by the check of its size, which includes an empty `all` or `any`.
 
-**Only checked at every write:** that a pipe keeps each property in the shape and with the number of
-values that its definition allows; that a property in use stays; that a pipe's revision is the number
-of its log entries; that names of pipes are unique; and the limits on properties and views.
+**Only checked at every write:** that rewinding its change gives exactly the pipes that it found,
+which is what `as_of` and undo rest on; that a property says which change it was defined after; that a
+pipe keeps each property in the shape and with the number of values that its definition allows; that a
+property in use stays; that a pipe's revision is the number of its log entries; that names of pipes
+are unique; and the limits on properties and views.
 
 **Only tested:**
 - The handlers, which read a request, pass its pipe and body to those functions, and write the reply.
 - What the claims take from the code: which values a property allows, the order in which values sort,
   and the table of roles.
+- That `as_of` rewinds the right changes in the right order, and so gives what was read then.
+- That a pipe is again as a change left it once the later ones are undone, and so that undoing it then
+  restores the pipe exactly. That a fair undo is accepted, and which refusal any other gets.
+- A change's `type` and `request`, which pipes `lost` is worked out from, and that the history
+  stores no more values than were changed.
 - That a view is saved with every filter that was sent, and that a null for one is refused.
 - A pipe's quotas, a condition's size, refusing a bad definition, and accounts.
 - Paging: writing and reading a cursor, making that check, visiting each pipe once, and a page's total
@@ -162,4 +218,6 @@ of its log entries; that names of pipes are unique; and the limits on properties
 
 src/model.tests compares the replies with a model that keeps each centimeter of a small network. It
 generates batches, cuts, reroutes, stale writes, conditions and page sizes, and interrupts readings of
-a view with writes, repeated requests and restarts. test/run.py fills a pipe to its limits.
+a view with writes, repeated requests and restarts. It also generates undos, and compares every change
+and each pipe's whole past with a copy of the network that it keeps after each change. test/run.py fills
+a pipe to its limits, undoes its loss, and opens data from the last build without a history.
