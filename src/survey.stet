@@ -126,7 +126,6 @@ pub fn Survey.add(edit self, other: Survey) {
   claim every name: Text { @has_added(old self, other, name) }
 
   for name, each in other.layers {
-    invariant @length == old @length
     invariant every key: Text {
       if _rest.has(key) {
         @layers.get(key) == (old @layers).get(key)

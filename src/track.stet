@@ -136,7 +136,6 @@ fn Track.find_run(self, spot: Size) -> Size {
   require spot < @length
   claim result == @run_at(spot)
 
-  proof runs_are_apart(self)
   @runs.partition_point(run => run.to <= spot)
 }
 
@@ -236,7 +235,6 @@ pub fn Track.merge(edit self, other: Track<V>, blank: V, f: pure fn(V, V) -> V) 
   for i, run in other.runs {
     spec done = if i == 0 { 0 } else { other.runs[i - 1].to }
 
-    invariant @length == old @length
     invariant every spot in 0..@length {
       @at(spot)
         == if spot >= done or other.at(spot) == blank {
