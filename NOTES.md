@@ -1,12 +1,24 @@
 # Notes
 
+## Open questions
+The ticket on late surveys shifts a record's distances, and in three cases that alone would put what
+was seen of replaced pipe on the new pipe. Rule 4 forbids that, so it wins. Are these the answers that
+you want? Each example has a reroute from 1,000 to 1,200 with 350 cm, unless it says otherwise.
+- **A stretch that reaches across a reroute** is saved on the old pipe on each side, and the new pipe
+  stays as it is. So iron from 0 to 5,000 becomes 0 to 1,000 and 1,350 to 5,150, as it would have if it
+  had been sent in time. The other choice is to refuse it, and have the surveyor split it.
+- **A stretch that has no old pipe left,** such as 1,000 to 1,200, gets 409 `place_replaced`.
+- **A point at the very start or end of a pipe** gets 409 `place_replaced` if that end was replaced,
+  as a valve at 0 does after a reroute from 0. The reroute would have removed it.
+
 ## Rules that must always hold
 1. A single-valued property never has two values at the same spot.
 2. Touching stretches with equal values are joined.
 3. Lengths by value, including unknown, add up exactly to the pipe's length in centimeters.
 4. New pipe never inherits the material, or anything else, of the section that it replaced.
 5. What was recorded stays on the same piece of pipe. A cut or a reroute doesn't lose or shift what
-   is known of the rest, and a distance that was measured before one isn't applied after it.
+   is known of the rest, and a distance that was measured before one is never applied after it as it
+   stands. It's refused, or carried through the reroutes.
 6. A view returns every centimeter that meets its condition, and no other.
 7. Only administrators define properties, only surveyors change pipes, and only planners save views.
    An administrator may do all three, and only they may delete a pipe or undo that.
@@ -22,6 +34,8 @@
 14. An undo restores its pipes exactly, apart from the revision, or changes nothing. It never discards
     a later change that stands, or touches another pipe.
 15. No pipe changes without an entry in the history that says who did it and when.
+16. A late batch is saved whole or not at all, and one undo takes it back.
+17. No distance is shifted unless the surveyor asked for that, with `carry_forward`.
 
 ## Other rules
 - "Must cover" refuses nothing. The gaps in such a property are listed as work for surveyors, and a
@@ -32,6 +46,12 @@
 - Records are listed by property, then by where they start, and then by value. Numbers sort by size,
   and texts by their bytes.
 - A batch of records is applied in order, and is saved whole or not at all.
+- A late batch is refused for the first of these that applies: a body that can't be read (such as a
+  negative distance, or a null for `carry_forward`), a planner's role, an unknown pipe, `stale_revision`,
+  a bad record, `place_replaced`, and a pipe or a spot that's full.
+- Only the pipe's log decides whether a batch can be carried. So a record, an erasure, a rename or an
+  undone deletion doesn't stop it, and it replaces values that were recorded after it was measured.
+- An erasure, a cut or a reroute gets 400 for `carry_forward`, even if it's false.
 - Points are never joined. They may be anywhere from 0 to the pipe's length, and can't be required to
   cover a pipe. They have no lengths, and a view can test them only with `near`.
 - A cut takes out a section, which may have no length, and leaves the ends apart. So one in the middle
