@@ -3,7 +3,7 @@ import error
 import json { Json }
 import server/store
 import ./layer { Edit, Layer, Stretch }
-import ./property { Property, PropertyName, Shape, Value }
+import ./property { Form, Property, PropertyName, Shape, Value }
 import ./survey { Distance, Length, Survey }
 
 // A stretch has `from_cm` and `to_cm`, and a point has `at_cm`. Only an erasure may have no value.
@@ -120,22 +120,38 @@ pub fn apply(edit known: Survey, batch: [Record], purpose: Purpose, properties: 
       }
     }
 
-    defined = properties.get(record.property)
-      else fail refusal(i, error.bad_request("there's no such property", code: "no_such_property"))
-
-    shape = defined.form.shape
-    (from, to) =
-      record.spots(shape, known.length) else fail refusal(i, bad_place(shape, known.length))
-    change = edit_for(record.value, defined, purpose) else fail refusal(
-      i,
-      error.bad_request("give a value that the property allows", code: "bad_value"),
-    )
-
-    known.apply(record.property, defined.form, from, to, change)
+    Checked { form, from, to, change } = record.check(i, purpose, known.length, properties)
+    known.apply(record.property, form, from, to, change)
 
     // One record can add its value to many runs, so this can't wait for the end of the batch.
     check_quotas(known)
   }
+}
+
+// What a valid record does to the spots from `from` up to `to`.
+pub data Checked { form: Form, from: Size, to: Size, change: Edit }
+
+// Checks the record at this position of a batch, for a pipe of this length.
+pub fn Record.check(
+  self,
+  position: Int,
+  purpose: Purpose,
+  length: Length,
+  properties: Properties,
+) -> Checked {
+  defined = properties.get(@property) else fail refusal(
+    position,
+    error.bad_request("there's no such property", code: "no_such_property"),
+  )
+
+  shape = defined.form.shape
+  (from, to) = @spots(shape, length) else fail refusal(position, bad_place(shape, length))
+  change = edit_for(@value, defined, purpose) else fail refusal(
+    position,
+    error.bad_request("give a value that the property allows", code: "bad_value"),
+  )
+
+  Checked { form: defined.form, from, to, change }
 }
 
 fn edit_for(value: Value?, defined: Property, purpose: Purpose) -> Edit? {
