@@ -4,8 +4,8 @@ import server/scenarios { Reply, TestClient, anonymous, kill, start, wait }
 import ./main
 import ./model
 import ./scenes {
-  add_pipe, add_view, material, cut, erase, first_administrator, hire, log_in, pages, record,
-  records_json, reroute, set_up_network, undo,
+  add_pipe, add_view, material, cut, erase, first_administrator, hire, log_in, lost, pages, record,
+  records_json, refusal, reroute, set_up_network, undo,
 }
 
 with scenarios
@@ -77,8 +77,6 @@ test "a change says who made it and when, and has just the fields that were sent
     expect ada.get("/changes/3").text_at("by") != shown.text_at("by")
   })
 }
-
-fn lost(reader: TestClient, number: Int) -> Text { reader.get("/changes/{number}").json_at("lost") }
 
 test "a batch loses just the parts of the values that it replaces or erases" {
   with_server(() => {
@@ -210,8 +208,6 @@ test "an undo doesn't bring back a value of a deleted property, whatever has its
       == records_json("defect 10-20 rust, material 0-100 iron")
   })
 }
-
-fn refusal(reply: Reply) -> Text { "{reply.status()} {reply.text_at("error")}" }
 
 // Gives a reading of a pipe's records as its name, length and revision, and then the records.
 fn described(reading: Reply) -> (Text, Text) {

@@ -176,7 +176,7 @@ fn bad_place(shape: Shape, length: Length) -> error.Error {
   }
 }
 
-fn refusal(position: Int, take reason: error.Error) -> error.Error {
+pub fn refusal(position: Int, take reason: error.Error) -> error.Error {
   error.with_field(reason, "records[{position}]")
 }
 

@@ -72,8 +72,17 @@ fn findings(written: Str, revision: Int) -> Text {
   "\{\"revision\":{revision},\"records\":{records_json(written)}}"
 }
 
+pub fn late_findings(written: Str, revision: Int, carry_forward: Str = "true") -> Text {
+  "\{\"revision\":{revision},\"carry_forward\":{carry_forward},\"records\":{records_json(written)}}"
+}
+
 pub fn record(surveyor: TestClient, pipe: Str, written: Str, revision: Int = 0) -> Reply {
   surveyor.post("{pipe}/records", findings(written, revision))
+}
+
+// Sends a batch that was measured on `revision`, and asks for it to be carried forward.
+pub fn carried(surveyor: TestClient, pipe: Str, written: Str, revision: Int) -> Reply {
+  surveyor.post("{pipe}/records", late_findings(written, revision))
 }
 
 pub fn erase(surveyor: TestClient, pipe: Str, written: Str, revision: Int = 0) -> Reply {
@@ -111,6 +120,12 @@ pub fn undo(surveyor: TestClient, number: Int) -> Reply {
 pub fn recorded(reader: TestClient, pipe: Str) -> Text {
   reader.get("{pipe}/records").json_at("records")
 }
+
+pub fn lost(reader: TestClient, number: Int) -> Text {
+  reader.get("/changes/{number}").json_at("lost")
+}
+
+pub fn refusal(reply: Reply) -> Text { "{reply.status()} {reply.text_at("error")}" }
 
 // Follows `next` until it's null.
 pub fn pages(reader: TestClient, path: Str, size: Int) -> List<Reply> {

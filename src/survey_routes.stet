@@ -4,14 +4,13 @@ import json { Json }
 import server/http { Body, Request, Response, SignedIn }
 import server/verbs { Verbs }
 import ./access
-import ./change { Kind }
 import ./history
 import ./lengths { Lengths }
 import ./pipe { Pipe }
 import ./pipe_routes { Summary, summary }
-import ./records { Purpose, Record }
+import ./records { Record }
 import ./state { database }
-import ./works { Findings }
+import ./works { Findings, NewRecords }
 
 pub fn add_routes(edit router: http.Router<Text>) {
   router.read("GET /pipes/:id/records", list)
@@ -63,9 +62,16 @@ fn record(
   request: Request,
   id: Str,
   body: Body,
-  findings: Findings,
+  new: NewRecords,
 ) -> Response {
-  save(caller, request, id, body, findings, :record)
+  database.write(request, caller, (state, tx) => {
+    access.permit(tx, :survey)
+    saved = history.keep(edit state, tx, :record, id, body.bytes, it => {
+      works.record(edit it, id, new)
+    })
+
+    http.json_of(200, summary(id, saved))
+  })
 }
 
 fn erase(
@@ -75,22 +81,10 @@ fn erase(
   body: Body,
   findings: Findings,
 ) -> Response {
-  save(caller, request, id, body, findings, :erase)
-}
-
-fn save(
-  caller: SignedIn<Text>,
-  request: Request,
-  id: Str,
-  body: Body,
-  findings: Findings,
-  purpose: Purpose,
-) -> Response {
-  kind: Kind = if purpose is :record { :record } else { :erase }
   database.write(request, caller, (state, tx) => {
     access.permit(tx, :survey)
-    saved = history.keep(edit state, tx, kind, id, body.bytes, it => {
-      works.save_findings(edit it, id, findings, purpose)
+    saved = history.keep(edit state, tx, :erase, id, body.bytes, it => {
+      works.save_findings(edit it, id, findings, :erase)
     })
 
     http.json_of(200, summary(id, saved))

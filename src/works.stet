@@ -3,6 +3,8 @@
 import error
 import json { Json }
 import server/saved_state { Tx }
+import ./carry
+import ./layer { Splice }
 import ./pipe { Cut, LogEntry, MeasuredOn, Note, Pipe, Reroute, SplitOff, Undo, Work }
 import ./property { Label }
 import ./records { Batch, Purpose }
@@ -62,6 +64,43 @@ pub fn save_findings(edit state: State, id: Text, findings: Findings, purpose: P
   records.apply(edit surveyed.survey, findings.records, purpose, state.properties)
   state.save_pipe(id, surveyed, findings.revision)
   surveyed
+}
+
+pub data NewRecords { revision: MeasuredOn, records: Batch, carry_forward: Bool = false }
+pub NewRecords is Json
+
+// Records a batch that may be late, and returns the pipe as it's saved.
+pub fn record(edit state: State, id: Text, new: NewRecords) -> Pipe {
+  NewRecords { revision, records: batch, carry_forward } = new
+  if not carry_forward or state.pipes.read(id, it => it.revision) == Int(revision) {
+    return save_findings(edit state, id, Findings { revision, records: batch }, :record)
+  }
+
+  var surveyed = state.pipes.get(id) else fail error.not_found()
+  reroutes = reroutes_since(state, id, surveyed, revision) else fail error.conflict(
+    "the pipe is at revision {surveyed.revision}, and didn't get there from yours by reroutes alone, so check your distances against its log",
+    code: "stale_revision",
+  )
+
+  carry.apply(edit surveyed.survey, batch, reroutes, state.properties)
+  state.save_pipe(id, surveyed, MeasuredOn(Int(revision) + reroutes.size))
+  surveyed
+}
+
+// Returns the reroutes that took a pipe from this revision to today's, oldest first. Returns none
+// if anything else was logged, or it never had that revision.
+fn reroutes_since(state: State, id: Text, today: Pipe, measured_on: MeasuredOn) -> List<Splice>? {
+  if Int(measured_on) > today.revision { return none }
+
+  var found = List<Splice>(), length: Int = today.survey.length
+  for revision in reverse Int(measured_on)..today.revision {
+    some(:reroute(done)) = state.log.get((id, revision + 1))?.work else return none
+    Reroute { from_cm, to_cm, new_length_cm } = done
+    length -= new_length_cm - (to_cm - from_cm)
+    found.push(Splice { pipe_length: length, from: from_cm, to: to_cm, added: new_length_cm })
+  }
+
+  found.reversed()
 }
 
 pub data NewReroute {

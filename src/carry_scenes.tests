@@ -1,0 +1,130 @@
+// These tests of late surveys run the real server on a simulated network, disk and clock.
+import server/scenarios { Reply, TestClient }
+import ./main
+import ./scenes {
+  add_pipe, carried, cut, first_administrator, hire, late_findings, log_in, lost, material, record,
+  recorded, records_json, refusal, reroute, set_up_network, undo,
+}
+
+with scenarios
+
+fn with_server(scenario: fn()) {
+  scenarios.run(main.main, settings: first_administrator, scenario)
+}
+
+fn last_change(reader: TestClient) -> Int {
+  reader.get("/changes?limit=1").int_at("changes.0.number")
+}
+
+fn expect_replaced(reply: Reply, position: Int) {
+  expect refusal(reply) == "409 place_replaced" and reply.text_at("field") == "records[{position}]"
+}
+
+test "a late batch is carried through reroutes, if the surveyor asks, and through nothing else" {
+  with_server(() => {
+    ada = log_in("ada")
+    valve = `{"name":"valve","shape":"point","values":{"type":"text"}}`
+    for definition in [material, valve] { _ = ada.post("/properties", definition) }
+    (sam, pat) = (hire(ada, "sam", "surveyor"), hire(ada, "pat", "planner"))
+
+    // One reroute.
+    a = add_pipe(sam, "A", 5_000)
+    expect reroute(sam, a, 1_000, 1_200, 350).int_at("length_cm") == 5_150
+    walked = "material 0-800 iron, material 3000-5000 steel, valve 4000 V1"
+    expect refusal(record(sam, a, walked)) == "409 stale_revision"
+    expect refusal(sam.post("{a}/records", late_findings(walked, 0, "false")))
+      == "409 stale_revision"
+    saved = carried(sam, a, walked, 0)
+    expect saved.status() == 200 and saved.body == sam.get(a).body and last_change(sam) == 3
+    expect saved.int_at("revision") == 1
+    expect recorded(sam, a)
+      == records_json("material 0-800 iron, material 3150-5150 steel, valve 4150 V1")
+
+    // Two reroutes, and the history.
+    expect reroute(sam, a, 2_000, 2_500, 100, revision: 1).int_at("length_cm") == 4_750
+    more = "material 3500-3600 plastic, valve 1000 V2, valve 1200 V3"
+    expect carried(sam, a, more, 0).status() == 200
+    expect recorded(sam, a) == records_json(
+      "material 0-800 iron, material 2750-3250 steel, material 3250-3350 plastic, material 3350-4750 steel, valve 1000 V2, valve 1350 V3, valve 3750 V1"
+    )
+    change = sam.get("/changes/5")
+    expect change.text_at("type") == "record"
+    expect change.json_at("request") == late_findings(more, 0)
+    expect lost(sam, 5) == records_json("material 3250-3350 steel")
+    expect undo(sam, 5).int_at("number") == 6 and sam.get(a).int_at("revision") == 2
+    materials = "material 0-800 iron, material 2750-4750 steel"
+    expect recorded(sam, a) == records_json("{materials}, valve 3750 V1")
+
+    // Each revision has its own length.
+    expect carried(sam, a, "valve 5150 V4", 1).status() == 200
+    expect carried(sam, a, "valve 100 V5", 2).status() == 200
+    surveyed = records_json("{materials}, valve 100 V5, valve 3750 V1, valve 4750 V4")
+    expect recorded(sam, a) == surveyed
+    expect refusal(carried(sam, a, "valve 5001 V", 0)) == "400 bad_place"
+    for revision in [3, -1] {
+      expect refusal(carried(sam, a, "valve 100 V", revision)) == "409 stale_revision"
+    }
+
+    // Places that were replaced.
+    expect_replaced(carried(sam, a, "material 800-900 iron, valve 1100 V", 0), 1)
+    expect_replaced(carried(sam, a, "valve 2000 V", 0), 0)
+    expect recorded(sam, a) == surveyed and last_change(sam) == 8
+
+    // Only a surveyor's records are carried.
+    expect carried(pat, a, "valve 100 V", 0).status() == 403
+    expect sam.post("{a}/erasures", late_findings("valve 100 V5", 2)).status() == 400
+
+    // A cut stops what was measured before it.
+    expect cut(sam, a, 4_700, 4_750, revision: 2).int_at("pipe.revision") == 3
+    for revision in [0, 2] {
+      expect refusal(carried(sam, a, "valve 100 V", revision)) == "409 stale_revision"
+    }
+
+    _ = reroute(sam, a, 200, 300, 50, revision: 3)
+    expect carried(sam, a, "valve 1000 V6", 3).status() == 200 and last_change(sam) == 11
+    expect recorded(sam, a) == records_json(
+      "material 0-200 iron, material 250-750 iron, material 2700-4650 steel, valve 100 V5, valve 950 V6, valve 3700 V1"
+    )
+
+    // So does an undo.
+    b = add_pipe(sam, "B", 1_000)
+    _ = reroute(sam, b, 100, 200, 300)
+    expect undo(sam, 13).int_at("number") == 14
+    for revision in [0, 1] {
+      expect refusal(carried(sam, b, "valve 50 V", revision)) == "409 stale_revision"
+    }
+  })
+}
+
+test "a late stretch that reaches across new pipe leaves that as it is" {
+  with_server(() => {
+    sam = set_up_network(log_in("ada"))
+    a = add_pipe(sam, "A", 5_000)
+    _ = reroute(sam, a, 1_000, 1_200, 350)
+    _ = record(sam, a, "material 1000-1100 plastic", revision: 1)
+    walked = "material 0-5000 iron, defect 900-1200 rust, defect 1000-1300 dent"
+    expect carried(sam, a, walked, 0).status() == 200 and lost(sam, 4) == "[]"
+    expect recorded(sam, a) == records_json(
+      "defect 900-1000 rust, defect 1350-1450 dent, material 0-1000 iron, material 1000-1100 plastic, material 1350-5150 iron"
+    )
+  })
+}
+
+test "a late record is refused if none of its pipe is left, even if its distances could be shifted" {
+  with_server(() => {
+    sam = set_up_network(log_in("ada"))
+    a = add_pipe(sam, "A", 100)
+    for revision, (from, to) in [(0, 10), (40, 50), (50, 60), (90, 100)] {
+      _ = reroute(sam, a, from, to, 10, revision)
+    }
+
+    for gone in ["material 40-50 iron", "material 40-60 iron", "valve 0 gate", "valve 100 gate"] {
+      expect_replaced(carried(sam, a, "valve 20 gate, {gone}", 0), 1)
+    }
+
+    // A valve stays when two reroutes meet at it.
+    expect carried(sam, a, "material 0-100 iron, valve 50 gate, valve 90 ball", 0).status() == 200
+    expect recorded(sam, a)
+      == records_json("material 10-40 iron, material 60-90 iron, valve 50 gate, valve 90 ball")
+  })
+}
