@@ -1,6 +1,7 @@
 // These tests of late surveys run the real server on a simulated network, disk and clock.
 import server/scenarios { Reply, TestClient }
 import ./main
+import ./model { Deed, Finding, Small }
 import ./scenes {
   add_pipe, carried, cut, first_administrator, hire, late_findings, log_in, lost, material, record,
   recorded, records_json, refusal, reroute, set_up_network, undo,
@@ -126,5 +127,26 @@ test "a late record is refused if none of its pipe is left, even if its distance
     expect carried(sam, a, "material 0-100 iron, valve 50 gate, valve 90 ball", 0).status() == 200
     expect recorded(sam, a)
       == records_json("material 10-40 iron, material 60-90 iron, valve 50 gate, valve 90 ball")
+  })
+}
+
+// The history's own test seldom has several reroutes in a row, so each round here adds one.
+data Round { detour: (Small, Small, Small), batches: [(Small, [Finding; 2]); 4], undoes: Bool }
+
+fn Round.deeds(self) -> List<Deed> {
+  (a, b, c) = @detour
+  var deeds: List<Deed> = [:reroute(0, a, b % 4, c % 4)]
+  for (back, findings) in @batches { deeds.push(:late(0, back, findings)) }
+  if @undoes { deeds.push(:step_back(0)) }
+  deeds
+}
+
+test "a late batch records what would be left of it if it had been sent in time" (
+  surveyed: [Finding; 6],
+  rounds: [Round; 6],
+) {
+  with_server(() => {
+    ada = log_in("ada")
+    model.follow_history(surveyed, rounds.flat_map(it => it.deeds()), set_up_network(ada), ada)
   })
 }

@@ -2,8 +2,8 @@
 // each centimeter by itself, and uses none of the server's code.
 import server/scenarios { Reply, TestClient, kill, start }
 import ./scenes {
-  add_person, add_pipe, add_view, cut, erase, material, pages, record, recorded, records_json,
-  reroute, undo, view_json,
+  add_person, add_pipe, add_view, carried, cut, erase, material, pages, record, recorded,
+  records_json, reroute, undo, view_json,
 }
 
 // Distances are taken modulo the pipe's length, and are small so that steps often touch.
@@ -78,7 +78,18 @@ pub type PageSize = Int where 1 <= it <= 4
 // A property has a value on the centimeter that starts at `spot`, or at that distance for a point.
 data Fact { property: Property, spot: Int, pick: Pick }
 
-data Pipe { id: Text, name: Text, revision: Int, length: Int, facts: List<Fact> = [] }
+// A reroute of a pipe that was this long.
+data Detour { length: Int, from: Int, to: Int, new_length: Int }
+
+// `detours` has the reroutes since anything else was logged.
+data Pipe {
+  id: Text,
+  name: Text,
+  revision: Int,
+  length: Int,
+  facts: List<Fact> = [],
+  detours: List<Detour> = [],
+}
 
 fn Pipe.path(self) -> Text { "/pipes/{@id}" }
 
@@ -123,6 +134,14 @@ fn Pipe.facts_on(self, from: Int, to: Int, start: Int) -> List<Fact> {
     .map(fact => Fact { ..fact, spot: fact.spot - from + start })
 }
 
+fn Pipe.divert(edit self, detour: Detour) {
+  Detour { from, to, new_length, .. } = detour
+  @facts = @facts_on(0, from, 0) + @facts_on(to, @length, from + new_length)
+  @length += new_length - (to - from)
+  @revision += 1
+  @detours.push(detour)
+}
+
 // Sends a change as if it was measured on `revision`. Returns the reply, and the pipes that the
 // change should leave, of which there are none if it should be refused.
 fn Pipe.send(self, change: Change, revision: Int, sam: TestClient) -> (Reply, List<Pipe>) {
@@ -133,9 +152,7 @@ fn Pipe.send(self, change: Change, revision: Int, sam: TestClient) -> (Reply, Li
     :wipe(findings) => erase(sam, @path(), next.apply(findings, true), revision)
     :divert(a, b, c) => {
       (from, to) = @section(a, b)
-      next.revision += 1
-      next.length += c + 1 - (to - from)
-      next.facts = @facts_on(0, from, 0) + @facts_on(to, @length, from + c + 1)
+      next.divert(Detour { length: @length, from, to, new_length: c + 1 })
       reroute(sam, @path(), from, to, c + 1, revision)
     }
     :sever(a, b) => {
@@ -153,7 +170,14 @@ fn Pipe.sever(self, from: Int, to: Int, revision: Int, sam: TestClient) -> (Repl
   reply = cut(sam, @path(), from, to, if has_first and has_second { name } else { none }, revision)
   if to == 0 or not (has_first or has_second) { return (reply, []) }
 
-  first = Pipe { ..self, revision: @revision + 1, length: from, facts: @facts_on(0, from, 0) }
+  first = Pipe {
+    ..self,
+    revision: @revision + 1,
+    length: from,
+    facts: @facts_on(0, from, 0),
+    detours: [],
+  }
+
   var second = Pipe { ..first, length: @length - to, facts: @facts_on(to, @length, 0) }
   if from == to {
     second.facts.retain(fact => not (fact.property.is_point and fact.spot == 0))
@@ -557,6 +581,7 @@ pub type Deed =
   | change(Small, Change)
   | reroute(Small, Small, Small, Small)
   | cut(Small, Small, Small)
+  | late(Small, Small, [Finding; 2])
   | add(Pick)
   | rename(Small, Pick)
   | delete(Small)
@@ -642,6 +667,57 @@ fn Past.change(edit self, pipe: Pipe, change: Change, sam: TestClient) {
   @write(reply, kind, left.map(each => each.id), left, lost)
 }
 
+fn is_replaced(measured: Int, detours: [Detour]) -> Bool {
+  [Detour { from, to, new_length, .. }, ..] = detours else return false
+  shift = if measured <= from { 0 } else { new_length - (to - from) }
+  from < measured < to or is_replaced(measured + shift, detours[1..])
+}
+
+// Returns what would be left of a finding today if it had been sent in time, or nothing if one of
+// its distances has nowhere to go. The pipe is a blank one, as long as it was then.
+fn Pipe.facts_carried(self, finding: Finding, detours: [Detour]) -> List<Fact> {
+  var timely = copy self
+  _ = timely.apply([finding], false)
+  spots = timely.facts.map(fact => fact.spot)
+  end = spots[spots.size - 1] + if finding.property.is_point { 0 } else { 1 }
+  if is_replaced(spots[0], detours) or is_replaced(end, detours) { return [] }
+
+  for detour in detours { timely.divert(detour) }
+  timely.facts
+}
+
+// Carries a batch from a few revisions back, which may be one too many.
+fn Past.send_late(edit self, pipe: Pipe, back: Int, findings: [Finding], sam: TestClient) {
+  count = back % (pipe.detours.size + 2)
+  detours = pipe.detours.last_items(count)
+  blank = Pipe { ..pipe, length: detours.first()?.length else pipe.length, facts: [] }
+  var measured = copy blank, next = copy pipe
+  reply = carried(sam, pipe.path(), measured.apply(findings, false), pipe.revision - count)
+  if count > detours.size {
+    expect reply.status() == 409 and reply.text_at("error") == "stale_revision"
+    return
+  }
+
+  for i, finding in findings {
+    facts = blank.facts_carried(finding, detours)
+    if facts.is_empty() {
+      expect reply.status() == 409 and reply.text_at("error") == "place_replaced"
+      expect reply.text_at("field") == "records[{i}]"
+      return
+    }
+
+    for fact in facts {
+      next.facts.retain(other => {
+        other != if fact.property.is_single { Fact { ..fact, pick: other.pick } } else { fact }
+      })
+
+      next.facts.push(fact)
+    }
+  }
+
+  @write(reply, "record", [pipe.id], [next], pipe.facts_not_on(next))
+}
+
 fn Past.undo(edit self, number: Int, sam: TestClient, ada: TestClient) {
   mistake = copy @entries[number]
   if mistake.kind == "delete" { expect undo(sam, number).status() == 403 }
@@ -666,6 +742,7 @@ fn Past.undo(edit self, number: Int, sam: TestClient, ada: TestClient) {
   if @pipe(@entries.size - 1, restored.id) is some(now) {
     is_work = mistake.kind is "reroute" | "cut"
     restored.revision = now.revision + if is_work { 1 } else { 0 }
+    restored.detours = if is_work { [] } else { now.detours }
     if not is_work { lost = now.facts_not_on(restored) }
   }
 
@@ -718,6 +795,7 @@ fn Past.follow(edit self, deed: Deed, sam: TestClient, ada: TestClient) {
     :change(which, change) => @change(pipes[which % pipes.size], change, sam)
     :reroute(which, a, b, c) => @change(pipes[which % pipes.size], :divert(a, b, c), sam)
     :cut(which, a, b) => @change(pipes[which % pipes.size], :sever(a, b), sam)
+    :late(which, back, findings) => @send_late(pipes[which % pipes.size], back, findings, sam)
     :add(pick) => @add("Lane {pick}", sam)
     :rename(which, pick) => {
       renamed = Pipe { ..pipes[which % pipes.size], name: "Lane {pick}" }
