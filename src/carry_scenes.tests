@@ -1,4 +1,5 @@
 // These tests of late surveys run the real server on a simulated network, disk and clock.
+import tasks
 import server/scenarios { Reply, TestClient }
 import ./main
 import ./model { Deed, Finding, Small }
@@ -148,5 +149,123 @@ test "a late batch records what would be left of it if it had been sent in time"
   with_server(() => {
     ada = log_in("ada")
     model.follow_history(surveyed, rounds.flat_map(it => it.deeds()), set_up_network(ada), ada)
+  })
+}
+
+test "a late batch is refused for its revision, then for any bad record, then for a replaced place" {
+  with_server(() => {
+    sam = set_up_network(log_in("ada"))
+    a = add_pipe(sam, "A", 100)
+    _ = reroute(sam, a, 10, 20, 1)
+    _ = reroute(sam, a, 50, 60, 100, revision: 1)
+    for (bad, code) in [
+      ("color 0-5 red", "no_such_property"),
+      ("material 0-101 iron", "bad_place"),
+      ("material 20-10 iron", "bad_place"),
+      ("valve 0-5 gate", "bad_place"),
+      ("valve 15 wood", "bad_value"),
+      ("material 0-5", "bad_value"),
+    ] {
+      refused = carried(sam, a, "valve 15 gate, {bad}", 0)
+      expect refusal(refused) == "400 {code}" and refused.text_at("field") == "records[1]"
+      for revision in [Int.min_value(), -1, 3, Int.max_value()] {
+        expect refusal(carried(sam, a, bad, revision)) == "409 stale_revision"
+      }
+    }
+
+    // The first record is named, though the second is on the earlier reroute.
+    expect_replaced(carried(sam, a, "material 0-60 iron, valve 15 gate", 0), 0)
+    expect sam.post("{a}/records", late_findings("valve 5 gate", 2, "null")).status() == 400
+    expect carried(sam, "/pipes/nobody", "valve 5 gate", 0).status() == 404
+    expect recorded(sam, a) == "[]" and last_change(sam) == 3
+  })
+}
+
+test "a late batch that would overfill a spot saves none of its records" {
+  with_server(() => {
+    sam = set_up_network(log_in("ada"))
+    a = add_pipe(sam, "A", 100)
+    _ = record(sam, a, List.filled_by(100, i => "defect 90-91 d{i}").join(","))
+    _ = reroute(sam, a, 10, 20, 1)
+    before = recorded(sam, a)
+    overfull = "valve 5 gate, defect 0-100 rust"
+    expect refusal(carried(sam, a, overfull, 0)) == "409 spot_full"
+    expect_replaced(carried(sam, a, "{overfull}, valve 15 gate", 0), 2)
+    expect recorded(sam, a) == before and last_change(sam) == 3
+  })
+}
+
+test "only records take carry_forward" {
+  with_server(() => {
+    sam = set_up_network(log_in("ada"))
+    a = add_pipe(sam, "A", 100)
+    for revision, (route, fields) in [
+      ("reroutes", `"from_cm":1,"to_cm":2,"new_length_cm":1`),
+      ("cuts", `"from_cm":0,"to_cm":2`),
+      ("erasures", `"records":[]`),
+    ] {
+      body = "\"revision\":{revision},{fields}"
+      for flag in [true, false] {
+        expect sam.post("{a}/{route}", "\{{body},\"carry_forward\":{flag}}").status() == 400
+      }
+
+      expect sam.post("{a}/{route}", "\{{body}}").status() is 200 | 201
+    }
+  })
+}
+
+test "a late batch goes past a rename and an undone deletion, but not to before its pipe was cut off" {
+  with_server(() => {
+    ada = log_in("ada")
+    sam = set_up_network(ada)
+    b = "/pipes/{cut(sam, add_pipe(sam, "A", 100), 40, 40, "B").text_at("new_pipe.id")}"
+    _ = reroute(sam, b, 10, 20, 15, revision: 1)
+    _ = sam.patch(b, `{"name":"C"}`)
+    _ = ada.delete(b)
+    expect carried(sam, b, "valve 60 gate", 1).status() == 404
+    _ = undo(ada, 5)
+    expect refusal(carried(sam, b, "valve 60 gate", 0)) == "409 stale_revision"
+    expect carried(sam, b, "valve 60 gate", 1).status() == 200
+    expect recorded(sam, b) == records_json("valve 65 gate")
+  })
+}
+
+test "late batches and a reroute at the same time leave the same pipe in any order" {
+  with_server(() => {
+    sam = set_up_network(log_in("ada"))
+    a = add_pipe(sam, "A", 100)
+    _ = reroute(sam, a, 10, 20, 30)
+    statuses = simulate(only: [], () => tasks.map_index(3, i => match i {
+      0 => carried(sam, a, "material 0-100 iron", 0).status()
+      1 => carried(sam, a, "valve 110 gate", 1).status()
+      else => reroute(sam, a, 60, 70, 5, revision: 1).status()
+    }))
+
+    expect statuses == [200, 200, 201]
+    expect recorded(sam, a) == records_json(
+      "material 0-10 iron, material 40-60 iron, material 65-115 iron, valve 105 gate"
+    )
+  })
+}
+
+test "whatever fails, a late batch is saved whole or not at all, and one undo takes it back" {
+  with_server(() => {
+    sam = set_up_network(log_in("ada"))
+    a = add_pipe(sam, "A", 100)
+    _ = reroute(sam, a, 10, 20, 30)
+    _ = record(sam, a, "material 0-120 steel", revision: 1)
+    before = recorded(sam, a)
+    walked = "material 0-100 iron, valve 50 gate"
+    after =
+      records_json("material 0-10 iron, material 10-40 steel, material 40-120 iron, valve 70 gate")
+    retrying = sam.with_header("idempotency-key", "k")
+    reply = simulate(() => carried(retrying, a, walked, 0))
+
+    is_saved = last_change(sam) == 4
+    if reply.end is :status(200) { expect is_saved }
+    expect recorded(sam, a) == if is_saved { after } else { before }
+
+    expect carried(retrying, a, walked, 0).status() == 200 and recorded(sam, a) == after
+    expect undo(sam, 4).int_at("number") == 5 and recorded(sam, a) == before
   })
 }

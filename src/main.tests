@@ -5,8 +5,8 @@ import server/request_search
 import server/scenarios { Reply, TestClient, anonymous, kill, start }
 import ./model
 import ./scenes {
-  add_person, add_pipe, first_administrator, hire, log_in, material, cut, erase, add_view, pages,
-  view_json, old_iron_under_pavement_near_a_valve, record, recorded, records_json, reroute,
+  add_person, add_pipe, first_administrator, hire, log_in, material, cut, erase, add_view, carried,
+  pages, view_json, old_iron_under_pavement_near_a_valve, record, recorded, records_json, reroute,
   set_up_network,
 }
 
@@ -815,6 +815,7 @@ fn set_up_staff(name: Str) -> Customer {
   _ = record(surveyor, pipe, "material 0-8 iron, laid 0-9 1931, surface 0-9 pavement, valve 2 gate")
   _ = erase(surveyor, pipe, "laid 8-9")
   _ = reroute(surveyor, pipe, 3, 4, 2)
+  _ = carried(surveyor, pipe, "surface 0-9 pavement, valve 2 gate", 0)
   _ = cut(surveyor, pipe, 6, 7, "{name} Lane", revision: 1)
   _ = surveyor.patch(pipe, "\{\"name\":\"{name} Road\"}")
   _ = surveyor.post(
