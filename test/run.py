@@ -160,6 +160,31 @@ def undo_deletions():
             assert call("GET", f"{pipe}/records?as_of={last_change() - 2}") == before
 
 
+def carry(pipe, records, status=200):
+    batch = {"revision": 0, "carry_forward": True, "records": records}
+    return call("POST", pipe + "/records", batch, status)
+
+
+def send_late_batches():
+    """Carries the largest batches through many reroutes, each of which splits every record."""
+    pipe = add_pipe("Rerouted")
+    for revision in range(2_000):
+        start = revision * 100 + 10
+        section = {"revision": revision, "from_cm": start, "to_cm": start + 10, "new_length_cm": 9}
+        call("POST", pipe + "/reroutes", section, 201)
+
+    carry(pipe, [stretch("note", 0, LONGEST, i) for i in range(100)])
+    lengths = call("GET", pipe + "/lengths/note")
+    assert lengths["length_cm"] == LONGEST - 2_000 and lengths["unknown_cm"] == 2_000 * 9
+
+    defects = [stretch("defect", 0, LONGEST, i) for i in range(100)]
+    assert carry(pipe, defects, 409)["error"] == "pipe_full"
+    carry(pipe, defects[:3])
+    assert len(call("GET", pipe + "/records")["records"]) == 4 * 2_001
+    undo(last_change())
+    assert len(call("GET", pipe + "/records")["records"]) == 2_001
+
+
 def go_on_from_old_data():
     """The last build without a history added a pipe of 1,000 cm, recorded iron throughout, and
     rerouted it from 400 to 600 with 100 cm of new pipe."""
@@ -179,6 +204,10 @@ def go_on_from_old_data():
     assert undo(1)["number"] == 2
     assert call("GET", pipe + "/records") == first
 
+    carry(pipe, [material(300, 1_000, "steel")])
+    steel = [material(300, 400, "steel"), material(500, 900, "steel")]
+    assert call("GET", pipe + "/records")["records"] == [material(0, 300, "iron")] + steel
+
 
 server = start()
 try:
@@ -196,6 +225,7 @@ try:
     change_course(dense)
     undo_mistakes(dense, notes)
     undo_deletions()
+    send_late_batches()
     server.terminate()
     assert server.wait(10) == 0, "the server didn't stop cleanly"
 
