@@ -2,24 +2,148 @@
 // here is a reroute in between, and they're oldest first.
 import error
 import ./layer { Splice }
-import ./property { Shape }
+import ./property { Shape, Value }
 import ./records { Checked, Properties, Record }
 import ./region { Region, Span }
-import ./survey { Survey }
+import ./survey { Distance, Length, Survey }
 import ./track
+
+// Where a spot was before a reroute, or none if it isn't on the old pipe. A point at a joint with
+// old pipe is on that.
+spec fn spot_before(reroute: Splice, shape: Shape, spot: Int) -> Int? {
+  Splice { pipe_length, from, to, added, .. } = reroute
+  if spot < from or (shape is :point and spot == from > 0) { return spot }
+  beyond = spot - (from + added)
+  if to + beyond > pipe_length { return none }
+  if beyond > 0 or (beyond == 0 and (shape is :stretch or to < pipe_length)) { return to + beyond }
+  none
+}
+
+// That's just how a reroute moves what's already recorded.
+pub proof fn reroute_moves_spots_so(
+  was: Survey,
+  from: Distance,
+  to: Distance,
+  added: Length,
+  name: Text,
+) {
+  require from < to <= was.length, was.length - (to - from) + added <= 1_000_000_000
+
+  spec reroute = Splice { pipe_length: was.length, from, to, added }
+  spec shape = if was.has_points(name) { Shape.point } else { Shape.stretch }
+  claim if was.rerouted(from, to, added) returns now {
+    every spot in 0..=now.length {
+      now.at(name, spot)
+        == if spot_before(reroute, shape, spot) is some(earlier) {
+          was.at(name, earlier)
+        } else {
+          []
+        }
+    }
+  }
+}
+
+// Where a spot of today's pipe was before all the reroutes, or none if it has been laid since.
+pub spec fn origin(reroutes: [Splice], shape: Shape, spot: Int) -> Int? {
+  last = reroutes.last() else return spot
+  earlier = spot_before(last, shape, spot) else return none
+  origin(reroutes[..reroutes.size - 1], shape, earlier)
+}
+
+// Where a distance goes, or none if it's ever strictly inside a section that's replaced.
+pub spec fn shifted(reroutes: [Splice], measured: Int) -> Int? {
+  last = reroutes.last() else return measured
+  distance = shifted(reroutes[..reroutes.size - 1], measured) else return none
+  if distance <= last.from { return distance }
+  if distance >= last.to { distance + last.added - (last.to - last.from) } else { none }
+}
+
+// Some of the record's pipe is left, and neither end of a stretch has been replaced.
+pub spec fn has_place(record: Record, reroutes: [Splice]) -> Bool {
+  match (record.from_cm, record.to_cm, record.at_cm) {
+    (some(from), some(to), none) => is_left(reroutes, :stretch, from, to)
+    (none, none, some(at)) => is_left(reroutes, :point, at, at + 1)
+    else => false
+  }
+}
+
+spec fn is_left(reroutes: [Splice], shape: Shape, from: Int, to: Int) -> Bool {
+  (any spot: Int { came_from(reroutes, shape, spot, from, to) })
+    and (shape is :point
+      or (shifted(reroutes, from) is not none and shifted(reroutes, to) is not none))
+}
+
+spec fn came_from(reroutes: [Splice], shape: Shape, spot: Int, from: Int, to: Int) -> Bool {
+  origin(reroutes, shape, spot) is some(measured) and from <= measured < to
+}
+
+// Each record was valid on the pipe as it was measured, and still has a place.
+pub spec fn can_be_carried(
+  batch: [Record],
+  reroutes: [Splice],
+  length_today: Int,
+  properties: Properties,
+) -> Bool {
+  every record in batch {
+    record.is_valid(:record, reroutes.first()?.pipe_length else length_today, properties)
+      and has_place(record, reroutes)
+  }
+}
+
+// Each spot of old pipe has what the batch says of where it was, and new pipe is left alone.
+pub spec fn is_applied(
+  batch: [Record],
+  reroutes: [Splice],
+  properties: Properties,
+  before: Survey,
+  after: Survey,
+) -> Bool {
+  after.length == before.length and every name: Text {
+    every spot: Int {
+      every value: Value {
+        had_it = before.at(name, spot).has(value)
+        after.at(name, spot).has(value)
+          == if properties.row(name) is some(defined)
+              and origin(reroutes, defined.form.shape, spot) is some(measured) {
+                records.has_after(batch, :record, properties, name, measured, value, had_it)
+              } else {
+                had_it
+              }
+      }
+    }
+  }
+}
 
 // Records a batch on what's left of the pipe that it was measured on. If it's refused, the survey
 // may have some of its records.
 pub fn apply(edit known: Survey, batch: [Record], reroutes: [Splice], properties: Properties) {
+  spec is_fair = can_be_carried(batch, reroutes, old known.length, properties)
+  claim if succeeds {
+    is_fair and is_applied(batch, reroutes, properties, old known, known)
+  }
+
+  claim if is_fair { succeeds or records.check_quotas failed _ }
+
   measured_length = reroutes.first()?.pipe_length else known.length
   var checked = List<Checked>()
   for i, record in batch {
+    invariant checked.size == i
+    invariant every k in 0..i {
+      batch[k].is_valid(:record, measured_length, properties)
+        and checked[k].stands_for(batch[k], properties)
+    }
+
     checked.push(record.check(i, :record, measured_length, properties))
   }
 
   old_pipe = what_is_left(measured_length, reroutes)
   var places = List<List<Span>>()
   for i, each in checked {
+    invariant places.size == i
+    invariant every k in 0..i {
+      has_place(batch[k], reroutes) and is_place_of(places[k], checked[k], reroutes)
+    }
+
     place = place_today(each, reroutes, old_pipe)
     if place.is_empty() {
       reason = error.conflict("that place has been replaced by new pipe", code: "place_replaced")
@@ -29,34 +153,91 @@ pub fn apply(edit known: Survey, batch: [Record], reroutes: [Splice], properties
     places.push(place)
   }
 
-  for i, Checked { form, change, .. } in checked {
-    for span in places[i] {
-      known.apply(batch[i].property, form, span.from_cm, span.to_cm, change)
+  for i, each in checked {
+    invariant is_applied(batch[..i], reroutes, properties, old known, known)
+
+    apply_to_spans(edit known, batch[i].property, each, places[i])
+    records.check_quotas(known)
+  }
+}
+
+fn apply_to_spans(edit known: Survey, name: Text, record: Checked, place: [Span]) {
+  claim known.length == old known.length
+  claim every other: Text {
+    every spot: Int {
+      every value: Value {
+        had_it = (old known).at(other, spot).has(value)
+        known.at(other, spot).has(value)
+          == if other == name and region.covers(place, spot) {
+            layer.has_after(record.change, record.form, value, had_it)
+          } else {
+            had_it
+          }
+      }
+    }
+  }
+
+  for i, span in place {
+    invariant every other: Text {
+      every spot: Int {
+        every value: Value {
+          had_it = (old known).at(other, spot).has(value)
+          known.at(other, spot).has(value)
+            == if other == name and region.covers(place[..i], spot) {
+              layer.has_after(record.change, record.form, value, had_it)
+            } else {
+              had_it
+            }
+        }
+      }
     }
 
-    records.check_quotas(known)
+    known.apply(name, record.form, span.from_cm, span.to_cm, record.change)
+  }
+}
+
+spec fn is_old_pipe(left: Region, reroutes: [Splice]) -> Bool {
+  every spot in 0..left.length {
+    left.at(spot) == (origin(reroutes, :stretch, spot) is not none)
   }
 }
 
 // Returns the region of today's pipe that was there before the reroutes.
 fn what_is_left(measured_length: Size, reroutes: [Splice]) -> Region {
+  claim is_old_pipe(result, reroutes)
+
   var left = track.filled(measured_length, true)
-  for reroute in reroutes {
+  for i, reroute in reroutes {
+    invariant is_old_pipe(left, reroutes[..i])
+
     var next = track.empty<Bool>()
     next.append(left, 0, reroute.from)
     next.extend_to(reroute.from + reroute.added, false)
-    next.append(left, reroute.to, left.length)
+    next.append(left, reroute.to, reroute.pipe_length)
     left = next
   }
 
   left
 }
 
+spec fn is_place_of(place: [Span], measured: Checked, reroutes: [Splice]) -> Bool {
+  every spot: Int {
+    region.covers(place, spot)
+      == came_from(reroutes, measured.form.shape, spot, measured.from, measured.to)
+  }
+}
+
 // Returns the spots that a record is about today. There are none if it has nowhere to go.
 fn place_today(measured: Checked, reroutes: [Splice], old_pipe: Region) -> List<Span> {
+  proved require is_old_pipe(old_pipe, reroutes)
+  proved require measured.form.shape is :stretch or measured.to == measured.from + 1
+  claim result.is_empty() != is_left(reroutes, measured.form.shape, measured.from, measured.to)
+  claim result.is_empty() or is_place_of(result, measured, reroutes)
+
   shape = measured.form.shape
   from = distance_today(measured.from, shape, reroutes) else return []
   if shape is :point {
+    prove came_from(reroutes, shape, from, measured.from, measured.to)
     return [Span { from_cm: from, to_cm: from + 1, length_cm: 1 }]
   }
 
@@ -64,20 +245,67 @@ fn place_today(measured: Checked, reroutes: [Splice], old_pipe: Region) -> List<
   to = distance_today(measured.to, shape, reroutes) else return []
   var surveyed = track.filled(from, false)
   surveyed.append(old_pipe, from, to)
-  region.spans(surveyed)
+  place = region.spans(surveyed)
+  prove is_place_of(place, measured, reroutes)
+  prove if place.first() is some(span) {
+    came_from(reroutes, shape, span.from_cm, measured.from, measured.to)
+  }
+
+  place
+}
+
+// A point stays on its mark, and an end of a stretch keeps each spot of old pipe on the same side.
+spec fn keeps_its_place(measured: Int, today: Size?, shape: Shape, was: Int?, spot: Int) -> Bool {
+  if shape is :point { return (was == measured) == (today == spot) }
+  if today is some(end) and was is some(earlier) {
+    (earlier < measured) == (spot < end)
+  } else {
+    true
+  }
 }
 
 // Shifts a point, or an end of a stretch.
 fn distance_today(measured: Size, shape: Shape, reroutes: [Splice]) -> Size? {
-  var distance = measured
-  for reroute in reroutes {
-    Splice { pipe_length, from, to, added, .. } = reroute
-    if from < distance < to { return none }
-
-    // A point needs old pipe beside it, so it goes with an end of the pipe that's replaced.
-    if shape is :point and (distance == from == 0 or distance == to == pipe_length) { return none }
-    if distance >= to { distance += added - (to - from) }
+  claim shape is :point or result == shifted(reroutes, measured)
+  claim every spot: Int {
+    keeps_its_place(measured, result, shape, origin(reroutes, shape, spot), spot)
   }
 
-  distance
+  var today: Size? = measured
+  for i, reroute in reroutes {
+    invariant shape is :point or today == shifted(reroutes[..i], measured)
+    invariant every spot: Int {
+      keeps_its_place(measured, today, shape, origin(reroutes[..i], shape, spot), spot)
+    }
+
+    spec before = today
+    if today is some(distance) { today = distance_after(distance, shape, reroute) }
+    prove every spot: Int {
+      keeps_its_place(measured, today, shape, origin(reroutes[..i + 1], shape, spot), spot)
+    } by {
+      prove if spot_before(reroute, shape, spot) is some(earlier) {
+        origin(reroutes[..i + 1], shape, spot) == origin(reroutes[..i], shape, earlier)
+          and keeps_its_place(
+            measured,
+            before,
+            shape,
+            origin(reroutes[..i], shape, earlier),
+            earlier,
+          )
+      }
+    }
+  }
+
+  today
+}
+
+fn distance_after(distance: Size, shape: Shape, reroute: Splice) -> Size? {
+  require distance <= reroute.pipe_length
+
+  Splice { pipe_length, from, to, added, .. } = reroute
+  if from < distance < to { return none }
+
+  // A point needs old pipe beside it, so it goes with an end of the pipe that's replaced.
+  if shape is :point and (distance == from == 0 or distance == to == pipe_length) { return none }
+  if distance >= to { distance + added - (to - from) } else { distance }
 }

@@ -131,6 +131,20 @@ pub fn apply(edit known: Survey, batch: [Record], purpose: Purpose, properties: 
 // What a valid record does to the spots from `from` up to `to`.
 pub data Checked { form: Form, from: Size, to: Size, change: Edit }
 
+// This has the record's place and value, and the form of its property.
+pub spec fn Checked.stands_for(self, record: Record, properties: Properties) -> Bool {
+  is_same_place = match (record.from_cm, record.to_cm, record.at_cm) {
+    (some(from), some(to), none) => @from == from and @to == to
+    (none, none, some(at)) => @from == at and @to == at + 1
+    else => false
+  }
+
+  is_same_place
+    and properties.row(record.property)?.form == @form
+    and @change is :record(value)
+    and record.value == value
+}
+
 // Checks the record at this position of a batch, for a pipe of this length.
 pub fn Record.check(
   self,

@@ -71,6 +71,46 @@ pub NewRecords is Json
 
 // Records a batch that may be late, and returns the pipe as it's saved.
 pub fn record(edit state: State, id: Text, new: NewRecords) -> Pipe {
+  // No distance is shifted unless the surveyor asked for that, and it's of an earlier revision.
+  spec is_late = new.carry_forward and pipe_at(old state, id, new.revision) is none
+  claim if succeeds and not is_late {
+    pipe_at(old state, id, new.revision) is some(was)
+      and (every each in new.records {
+        each.is_valid(:record, was.survey.length, state.properties)
+      })
+      and records.is_applied(new.records, :record, state.properties, was.survey, result.survey)
+  }
+
+  claim if succeeds and is_late and (old state).pipes.row(id) is some(was) {
+    reroutes_since(old state, id, was, new.revision) is some(reroutes)
+      and carry.can_be_carried(new.records, reroutes, was.survey.length, state.properties)
+      and carry.is_applied(new.records, reroutes, state.properties, was.survey, result.survey)
+  }
+
+  claim if succeeds {
+    (old state).pipes.row(id) is some(was)
+      and result.name == was.name
+      and result.revision == was.revision
+      and state.pipes.row(id) == result
+      and changes_only(old state, state, id)
+      and identical(state.log, (old state).log)
+  }
+
+  claim if not is_late
+      and pipe_at(old state, id, new.revision) is some(was)
+      and every each in new.records {
+        each.is_valid(:record, was.survey.length, state.properties)
+      } {
+    succeeds or records.check_quotas failed _ or State.check_name failed _
+  }
+
+  claim if is_late
+      and (old state).pipes.row(id) is some(was)
+      and reroutes_since(old state, id, was, new.revision) returns some(reroutes)
+      and carry.can_be_carried(new.records, reroutes, was.survey.length, state.properties) {
+    succeeds or records.check_quotas failed _ or State.check_name failed _
+  }
+
   NewRecords { revision, records: batch, carry_forward } = new
   if not carry_forward or state.pipes.read(id, it => it.revision) == Int(revision) {
     return save_findings(edit state, id, Findings { revision, records: batch }, :record)
@@ -87,13 +127,44 @@ pub fn record(edit state: State, id: Text, new: NewRecords) -> Pipe {
   surveyed
 }
 
+// The splice is the reroute that led to this revision, and it leaves a pipe of this length.
+spec fn is_logged(state: State, id: Text, revision: Int, splice: Splice, length: Int) -> Bool {
+  Splice { pipe_length, from, to, added, .. } = splice
+  pipe_length - (to - from) + added == length
+    and state.log.row((id, revision))?.work
+      == Work.reroute(Reroute { from_cm: from, to_cm: to, new_length_cm: added })
+}
+
 // Returns the reroutes that took a pipe from this revision to today's, oldest first. Returns none
 // if anything else was logged, or it never had that revision.
 fn reroutes_since(state: State, id: Text, today: Pipe, measured_on: MeasuredOn) -> List<Splice>? {
+  claim (result is not none)
+    == (Int(measured_on) <= today.revision and every revision in Int(measured_on)..today.revision {
+      state.log.row((id, revision + 1))?.work is some(:reroute(_))
+    })
+
+  claim if result is some(reroutes) {
+    reroutes.size == today.revision - Int(measured_on) and every i, each in reroutes {
+      length_after = reroutes.get(i + 1)?.pipe_length else today.survey.length
+      is_logged(state, id, Int(measured_on) + i + 1, each, length_after)
+    }
+  }
+
   if Int(measured_on) > today.revision { return none }
 
   var found = List<Splice>(), length: Int = today.survey.length
   for revision in reverse Int(measured_on)..today.revision {
+    invariant found.size == today.revision - revision
+    invariant length == (found.last()?.pipe_length else today.survey.length)
+    invariant every i, each in found {
+      length_after = if i == 0 { today.survey.length } else { found[i - 1].pipe_length }
+      is_logged(state, id, today.revision - i, each, length_after)
+    }
+
+    invariant every passed in revision..today.revision {
+      state.log.row((id, passed + 1))?.work is some(:reroute(_))
+    }
+
     some(:reroute(done)) = state.log.get((id, revision + 1))?.work else return none
     Reroute { from_cm, to_cm, new_length_cm } = done
     length -= new_length_cm - (to_cm - from_cm)
