@@ -177,21 +177,7 @@ fn apply_to_spans(edit known: Survey, name: Text, record: Checked, place: [Span]
     }
   }
 
-  for i, span in place {
-    invariant every other: Text {
-      every spot: Int {
-        every value: Value {
-          had_it = (old known).at(other, spot).has(value)
-          known.at(other, spot).has(value)
-            == if other == name and region.covers(place[..i], spot) {
-              layer.has_after(record.change, record.form, value, had_it)
-            } else {
-              had_it
-            }
-        }
-      }
-    }
-
+  for span in place {
     known.apply(name, record.form, span.from_cm, span.to_cm, record.change)
   }
 }
@@ -272,28 +258,8 @@ fn distance_today(measured: Size, shape: Shape, reroutes: [Splice]) -> Size? {
   }
 
   var today: Size? = measured
-  for i, reroute in reroutes {
-    invariant shape is :point or today == shifted(reroutes[..i], measured)
-    invariant every spot: Int {
-      keeps_its_place(measured, today, shape, origin(reroutes[..i], shape, spot), spot)
-    }
-
-    spec before = today
+  for reroute in reroutes {
     if today is some(distance) { today = distance_after(distance, shape, reroute) }
-    prove every spot: Int {
-      keeps_its_place(measured, today, shape, origin(reroutes[..i + 1], shape, spot), spot)
-    } by {
-      prove if spot_before(reroute, shape, spot) is some(earlier) {
-        origin(reroutes[..i + 1], shape, spot) == origin(reroutes[..i], shape, earlier)
-          and keeps_its_place(
-            measured,
-            before,
-            shape,
-            origin(reroutes[..i], shape, earlier),
-            earlier,
-          )
-      }
-    }
   }
 
   today

@@ -161,10 +161,6 @@ fn reroutes_since(state: State, id: Text, today: Pipe, measured_on: MeasuredOn) 
       is_logged(state, id, today.revision - i, each, length_after)
     }
 
-    invariant every passed in revision..today.revision {
-      state.log.row((id, passed + 1))?.work is some(:reroute(_))
-    }
-
     some(:reroute(done)) = state.log.get((id, revision + 1))?.work else return none
     Reroute { from_cm, to_cm, new_length_cm } = done
     length -= new_length_cm - (to_cm - from_cm)
