@@ -51,6 +51,8 @@ you want? Each example has a reroute from 1,000 to 1,200 with 350 cm, unless it 
   a bad record, `place_replaced`, and a pipe or a spot that's full.
 - Only the pipe's log decides whether a batch can be carried. So a record, an erasure, a rename or an
   undone deletion doesn't stop it, and it replaces values that were recorded after it was measured.
+- A batch that's carried through more than about 15,000 reroutes may run out of CPU time. It then gets
+  422, and saves nothing.
 - An erasure, a cut or a reroute gets 400 for `carry_forward`, even if it's false.
 - Points are never joined. They may be anywhere from 0 to the pipe's length, and can't be required to
   cover a pipe. They have no lengths, and a view can test them only with `near`.

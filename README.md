@@ -71,6 +71,29 @@ api /pipes/$pipe/reroutes '{"revision":3,"from_cm":400,"to_cm":450,"new_length_c
 | `taken` | the name that would come back is in use |
 | `property_gone` | it would bring back a value of a deleted property, even if that name is defined again |
 
+## Send a late survey
+The pipe is now at revision 4. Someone walked it at revision 3, before its last reroute, and another is
+logged before they upload. With `carry_forward`, they send the distances as they measured them.
+
+```sh
+api /pipes/$pipe/reroutes '{"revision":4,"from_cm":3000,"to_cm":3200,"new_length_cm":350}'
+api /pipes/$pipe/records '{"revision":3,"carry_forward":true,"records":[
+  {"property":"material","from_cm":2500,"to_cm":5050,"value":"steel"},
+  {"property":"valve","at_cm":4000,"value":"V18"}]}'
+api /pipes/$pipe/records    # steel from 2500 to 3000 and from 3350 to 5200, and V18 at 4150
+```
+
+Each distance goes through every reroute since that revision, oldest first. One at or before a reroute's
+`from_cm` stays, and one at or after its `to_cm` moves by the change in length. New pipe inherits
+nothing, so a stretch that reaches across it is saved on each side. The batch is one `record` in the
+history, with its request as it was sent, and the revision stays.
+
+| A late batch gets | If |
+|-|-|
+| 409 `stale_revision` | anything but reroutes has been logged since, or the pipe never had that revision |
+| 400 | a record fails the usual checks, on the pipe as long as it was at that revision |
+| 409 `place_replaced` | a distance is strictly inside a section that was replaced, or none of a record's pipe is left. `field` names the first such record |
+
 ## Routes
 Everyone who's signed in may read everything, and an administrator may do everything. A `?` marks a
 field that can be left out.
@@ -85,8 +108,8 @@ field that can be left out.
 | `GET`, `PATCH`, `DELETE /properties/:name` | administrator | `must_cover?`, `add_choices?` |
 | `GET`, `POST /pipes` | surveyor | `name`, `length_cm` |
 | `GET`, `PATCH`, `DELETE /pipes/:id` | surveyor; administrator to delete | `name` |
-| `GET`, `POST /pipes/:id/records` | surveyor | `revision`, `records` |
-| `POST /pipes/:id/erasures` | surveyor | The same. A record with no `value` erases every value there |
+| `GET`, `POST /pipes/:id/records` | surveyor | `revision`, `records`, `carry_forward?` (false) |
+| `POST /pipes/:id/erasures` | surveyor | `revision`, `records`. A record with no `value` erases every value there |
 | `POST /pipes/:id/reroutes` | surveyor | `revision`, `from_cm`, `to_cm`, `new_length_cm`, `note?` |
 | `POST /pipes/:id/cuts` | surveyor | `revision`, `from_cm`, `to_cm`, `new_pipe_name` if two pipes are left, `note?` |
 | `GET /pipes/:id/log` | | Its cuts and reroutes, and the undos of those |
@@ -104,7 +127,8 @@ field that can be left out.
   numbers, which may have a `min` and a `max`.
 - **A record** has a `property`, a `value`, and either `from_cm` and `to_cm`, or `at_cm` for a point.
 - **A pipe's `revision`** starts at 0, and goes up with each cut or reroute, or undo of one. Send the
-  one that you measured on. Any other gets 409, since the distances may have moved.
+  one that you measured on. Any but the current one gets 409, since the distances may have moved,
+  unless it's for records that are carried forward.
 - **A valve** or other point stays when two reroutes meet at it, since each leaves pipe beside it. If it
   was dug up, erase it.
 - **A pipe holds at most 10,000 values,** and a stretch counts once for each piece that overlapping
@@ -147,7 +171,14 @@ saves nothing. They take the store's word that a row reads back as it was put.
 - After a reroute, new pipe has no values, except for a point at a joint with old pipe. After a
   reroute or a cut, the old pipe that's left has all that it had, at the right distances.
 - A cut saves its first piece under the pipe's id, and a second as a new pipe that replaces none.
-- Each of those is saved only if it names the pipe's current revision.
+- Each of those is saved only if it names the pipe's current revision, unless it's a batch of records
+  with `carry_forward`. So no distance is shifted without that.
+- A late batch is saved only if the log has nothing but reroutes since its revision, each record was
+  valid on the pipe as it was then, some of each one's pipe is left, and no end of a stretch was strictly
+  inside a replaced section.
+- After it, each spot of old pipe has what the batch says of the place where that spot used to be, going
+  by the rule by which a reroute moves what's recorded. Pipe that was laid since, the revision, the log
+  and other pipes are left alone.
 - These functions accept a valid request, unless the check of the quotas or of the pipe's name
   refuses it.
 
@@ -208,6 +239,7 @@ are unique; and the limits on properties and views.
 - That `as_of` rewinds the right changes in the right order, and so gives what was read then.
 - That a pipe is again as a change left it once the later ones are undone, and so that undoing it then
   restores the pipe exactly. That a fair undo is accepted, and which refusal any other gets.
+- Which refusal a late batch gets, that a refused one saves nothing, and that one undo takes it back.
 - A change's `type` and `request`, which pipes `lost` is worked out from, and that the history
   stores no more values than were changed.
 - That a view is saved with every filter that was sent, and that a null for one is refused.
@@ -218,6 +250,7 @@ are unique; and the limits on properties and views.
 
 src/model.tests compares the replies with a model that keeps each centimeter of a small network. It
 generates batches, cuts, reroutes, stale writes, conditions and page sizes, and interrupts readings of
-a view with writes, repeated requests and restarts. It also generates undos, and compares every change
-and each pipe's whole past with a copy of the network that it keeps after each change. test/run.py fills
-a pipe to its limits, undoes its loss, and opens data from the last build without a history.
+a view with writes, repeated requests and restarts. It also generates undos and late batches, and
+compares every change and each pipe's whole past with a copy of the network that it keeps after each
+change. test/run.py fills a pipe to its limits, undoes its loss, carries batches through 2,000 reroutes,
+and opens data from the last build without a history.
