@@ -157,14 +157,15 @@ are included. Old pipe might be `{"has":{"property":"laid","max":1959}}`. Leave 
 filter. A null gets 400, with a message that names the field.
 
 ## What's proved
-The proofs are about calls that return, so they don't rule out a panic, which fails that request and
-saves nothing. They take the store's word that a row reads back as it was put.
+The proofs don't rule out a panic, running out of CPU time, or failing one of the checks that are made
+at every write. Each of those fails that request and saves nothing. They take the store's word that a
+row reads back as it was put.
 
 **Of every survey:**
 - A single-valued property never has two values at a spot. The values of any other are in order and
   never repeated, so the same combination is always the same list.
 
-**Of what a surveyor's request saves** (src/works.stet):
+**Of what a batch, a reroute or a cut saves** (src/works.stet):
 - A batch changes the spots that its records name, as if they were applied in order, and no other
   spot or pipe. It's saved only if each record has a known property, a place on the pipe and an
   allowed value.
@@ -173,39 +174,37 @@ saves nothing. They take the store's word that a row reads back as it was put.
 - A cut saves its first piece under the pipe's id, and a second as a new pipe that replaces none.
 - Each of those is saved only if it names the pipe's current revision, unless it's a batch of records
   with `carry_forward`. So no distance is shifted without that.
-- A late batch is saved only if the log has nothing but reroutes since its revision, each record was
-  valid on the pipe as it was then, some of each one's pipe is left, and no end of a stretch was strictly
-  inside a replaced section.
-- After it, each spot of old pipe has what the batch says of the place where that spot used to be, going
-  by the rule by which a reroute moves what's recorded. Pipe that was laid since, the revision, the log
-  and other pipes are left alone.
-- These functions accept a valid request, unless the check of the quotas or of the pipe's name
-  refuses it.
+- A late batch is saved only if the log has nothing but reroutes since its revision, and each record
+  was valid on the pipe as it was then. Some of each record's pipe has to be left, and a stretch can't
+  start or end strictly inside a replaced section.
+- A late value lands on the piece of pipe where it was measured, wherever the reroutes have moved that.
+  Pipe that was laid since, the revision, the log and other pipes are left alone.
+- A valid batch, reroute or cut is refused only by the checks for a full pipe, a full spot or a name
+  that's in use.
 
 **Of every route, including any that's added later.** These are also checked at every write.
 - A logged reroute or cut takes its pipe to the next revision, and leaves exactly the pipes that its
   entry describes.
 - A pipe's length changes only with its revision, which goes up by one with a new log entry. The log
   only grows.
-- Only a role that the table in src/access.stet allows can change a property, a pipe or a view. Undoing
-  a deletion takes the role that deletes, and undoing a cut is the one way that a surveyor removes a pipe.
+- Only a role that src/access.stet allows can change a property, a pipe or a view, or make an undo.
+  Which roles it allows is only tested, as is the rule that only an administrator undoes a deletion.
 - A definition only gains choices, or changes whether it must cover a pipe.
 - The pipes have a version, which goes up if any pipe is added, changed or deleted, and otherwise stays
   as it is. A view that's changed gets a later version of its own.
 - No pipe is added, changed or deleted without a new entry in the history that names it. An entry has
   the next number, the caller and the time of the write, and is never changed or removed.
-- An undo takes back a change that stands, with no later one standing on its pipes. It saves what
-  rewinding that change gives, apart from the revision, and touches no other pipe.
+- A change is undone only if it stands, and no later one stands on its pipes. The undo touches no other
+  pipe. That it puts back the right name, length and records is only tested.
 
-The compiler also keeps other modules from editing the pipes except through src/state.stet, where the
-one method that saves a given survey refuses any revision but the current one. Nothing makes a new route
-pass it the revision from its request, or stops one from deleting a pipe and adding it again instead.
-That's left to the route's tests.
+A new route can edit pipes only through src/state.stet, which refuses to save a survey for any revision
+but the current one. But the route could pass the wrong revision, or delete the pipe and add it again.
+That's left to its tests.
 
 **Of working out what a change lost** (src/change.stet):
 - Where no distance moved, it's exactly the values that the pipe had and no longer has.
 - For a reroute or a cut, it's every value strictly between the section's ends, and none beyond them.
-  What's exactly at an end is only tested.
+  What's exactly at an end is only tested, and so is what's lost by undoing a reroute or a cut.
 
 **Of what's read from one pipe:**
 - Its list of records has every point and every stretch once, in order, and nothing else. A stretch
@@ -217,28 +216,30 @@ That's left to the route's tests.
 - Its gaps are as exact, and it's complete just when no property that must cover it is unknown.
 
 **Of the check that a later page of matches gets:**
-- It passes just when its cursor is that view's, has the current versions of the pipes and of the
-  view, and names a pipe that exists.
+- The page is allowed just when its `from` is that view's, has the current versions of the pipes and
+  of the view, and names a pipe that exists.
 
 **Of the check that a view gets before it's saved:**
-- A condition passes only if its properties exist, it tests points only with `near`, it lists only
-  allowed values, and some allowed value would pass each test. Each test is judged by itself, so two
-  can still contradict each other.
-- Such a condition is refused only by the check of its size, which includes an empty `all` or `any`.
+- Each test that the check finds must name a property that exists, use points only with `near`, list
+  only allowed values, and be one that some allowed value would pass. That it finds every test in a
+  condition is only tested.
+- If they all do, the condition is refused only for its size, or for an empty `all` or `any`. So two
+  tests can still contradict each other.
 
-**Only checked at every write:** that rewinding its change gives exactly the pipes that it found,
-which is what `as_of` and undo rest on; that a property says which change it was defined after; that a
-pipe keeps each property in the shape and with the number of values that its definition allows; that a
-property in use stays; that a pipe's revision is the number of its log entries; that names of pipes
-are unique; and the limits on properties and views.
+**Only checked at every write:**
+- The history's new entry is enough to rebuild its pipes exactly as they were before. `as_of` and undo
+  rest on that.
+- A pipe keeps each property in the shape, and with the number of values, that its definition allows.
+- A property that's in use stays, and each one says which change it was defined after.
+- A pipe's revision is the number of its log entries, and no two pipes have the same name.
+- The limits on the number of properties and views.
 
 **Only tested:**
 - The handlers, which read a request, pass its pipe and body to those functions, and write the reply.
-- What the claims take from the code: which values a property allows, the order in which values sort,
-  and the table of roles.
+- Which values a property allows, and the order in which values sort. The proofs take both as given.
 - That `as_of` rewinds the right changes in the right order, and so gives what was read then.
-- That a pipe is again as a change left it once the later ones are undone, and so that undoing it then
-  restores the pipe exactly. That a fair undo is accepted, and which refusal any other gets.
+- That an undo is accepted when it should be, which refusal it gets otherwise, and that undoing a
+  reroute or a cut raises the revision.
 - Which refusal a late batch gets, that a refused one saves nothing, and that one undo takes it back.
 - A change's `type` and `request`, which pipes `lost` is worked out from, and that the history
   stores no more values than were changed.
