@@ -1,16 +1,5 @@
 # Notes
 
-## Open questions
-The ticket on late surveys shifts a record's distances, and in three cases that alone would put what
-was seen of replaced pipe on the new pipe. Rule 4 forbids that, so it wins. Are these the answers that
-you want? Each example has a reroute from 1,000 to 1,200 with 350 cm, unless it says otherwise.
-- **A stretch that reaches across a reroute** is saved on the old pipe on each side, and the new pipe
-  stays as it is. So iron from 0 to 5,000 becomes 0 to 1,000 and 1,350 to 5,150, as it would have if it
-  had been sent in time. The other choice is to refuse it, and have the surveyor split it.
-- **A stretch that has no old pipe left,** such as 1,000 to 1,200, gets 409 `place_replaced`.
-- **A point at the very start or end of a pipe** gets 409 `place_replaced` if that end was replaced,
-  as a valve at 0 does after a reroute from 0. The reroute would have removed it.
-
 ## Rules that must always hold
 1. A single-valued property never has two values at the same spot.
 2. Touching stretches with equal values are joined.
@@ -49,6 +38,12 @@ you want? Each example has a reroute from 1,000 to 1,200 with 350 cm, unless it 
 - A late batch is refused for the first of these that applies: a body that can't be read (such as a
   negative distance, or a null for `carry_forward`), a planner's role, an unknown pipe, `stale_revision`,
   a bad record, `place_replaced`, and a pipe or a spot that's full.
+- A late stretch that reaches across a reroute is saved on the old pipe on each side, and the new pipe
+  stays as it is. After a reroute from 1,000 to 1,200 with 350 cm, iron from 0 to 5,000 becomes 0 to
+  1,000 and 1,350 to 5,150, as it would have if it had been sent in time.
+- A late stretch that has no old pipe left, such as 1,000 to 1,200 there, gets 409 `place_replaced`.
+- A late point at the very start or end of a pipe gets 409 `place_replaced` if that end was replaced,
+  as a valve at 0 does after a reroute from 0. The reroute would have removed it.
 - Only the pipe's log decides whether a batch can be carried. So a record, an erasure, a rename or an
   undone deletion doesn't stop it, and it replaces values that were recorded after it was measured.
 - A batch that's carried through more than about 15,000 reroutes may run out of CPU time. It then gets
