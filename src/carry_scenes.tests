@@ -4,8 +4,8 @@ import server/scenarios { Reply, TestClient }
 import ./main
 import ./model { Deed, Finding, Small }
 import ./scenes {
-  add_pipe, carried, cut, first_administrator, hire, late_findings, log_in, lost, material, record,
-  recorded, records_json, refusal, reroute, set_up_network, undo,
+  add_pipe, carried, cut, erase, first_administrator, hire, late_findings, log_in, lost, material,
+  record, recorded, records_json, refusal, reroute, set_up_network, undo,
 }
 
 with scenarios
@@ -20,6 +20,11 @@ fn last_change(reader: TestClient) -> Int {
 
 fn expect_replaced(reply: Reply, position: Int) {
   expect refusal(reply) == "409 place_replaced" and reply.text_at("field") == "records[{position}]"
+}
+
+fn expect_newer_work(reply: Reply, position: Int) {
+  expect reply.status() == 409 and reply.text_at("error") == "newer_work"
+  expect reply.text_at("field") == "records[{position}]"
 }
 
 test "a late batch is carried through reroutes, if the surveyor asks, and through nothing else" {
@@ -131,6 +136,95 @@ test "a late record is refused if none of its pipe is left, even if its distance
   })
 }
 
+test "a late batch is refused where it would change what newer work named, and only there" {
+  with_server(() => {
+    ada = log_in("ada")
+    valve = `{"name":"valve","shape":"point","values":{"type":"text"}}`
+    for definition in [material, valve] { _ = ada.post("/properties", definition) }
+    sam = hire(ada, "sam", "surveyor")
+
+    // A record and an erasure after a reroute.
+    a = add_pipe(sam, "A", 5_000)
+    _ = record(sam, a, "valve 3000 V1")
+    _ = reroute(sam, a, 1_000, 1_200, 350)
+    _ = record(sam, a, "material 3150-4150 plastic", revision: 1)
+    _ = erase(sam, a, "valve 3150 V1", revision: 1)
+    expect_newer_work(carried(sam, a, "material 0-5000 iron", 0), 0)
+    expect_newer_work(carried(sam, a, "material 0-800 iron, valve 3000 V1", 0), 1)
+    expect_replaced(carried(sam, a, "valve 3000 V1, valve 1100 V9", 0), 1)
+    expect recorded(sam, a) == records_json("material 3150-4150 plastic") and last_change(sam) == 5
+
+    // The plastic moves. A record may touch it, agree with it, or be of another property.
+    expect reroute(sam, a, 200, 300, 50, revision: 1).int_at("length_cm") == 5_100
+    expect_newer_work(carried(sam, a, "material 3999-4500 iron", 0), 0)
+    beside = "material 2000-3000 iron, material 3000-4500 plastic, valve 3500 V2"
+    expect carried(sam, a, beside, 0).status() == 200 and last_change(sam) == 7
+    expect recorded(sam, a)
+      == records_json("material 2100-3100 iron, material 3100-4600 plastic, valve 3600 V2")
+
+    // Work of the batch's own revision isn't newer, and nor is work that was undone.
+    expect carried(sam, a, "material 2000-2500 steel", 0).status() == 200
+    _ = record(sam, a, "material 4700-4800 plastic", revision: 2)
+    expect_newer_work(carried(sam, a, "material 4600-5000 iron", 0), 0)
+    expect undo(sam, 9).int_at("number") == 10
+    expect carried(sam, a, "material 4600-5000 iron", 0).status() == 200 and last_change(sam) == 11
+    expect recorded(sam, a) == records_json(
+      "material 2100-2600 steel, material 2600-3100 iron, material 3100-4600 plastic, material 4700-5100 iron, valve 3600 V2"
+    )
+  })
+}
+
+test "newer work counts wherever it named a property, even if it changed nothing there" {
+  with_server(() => {
+    sam = set_up_network(log_in("ada"))
+    a = add_pipe(sam, "A", 100)
+    _ = record(sam, a, "material 30-40 steel, defect 70-71 dent")
+    _ = reroute(sam, a, 10, 20, 10)
+    _ = record(sam, a, "material 30-40 steel", revision: 1)
+    _ = erase(sam, a, "material 50-60, defect 70-80 dent", revision: 1)
+    for late in ["material 39-41 iron", "material 59-61 iron", "defect 79-81 rust"] {
+      expect_newer_work(carried(sam, a, late, 0), 0)
+    }
+
+    // Each record is compared with the pipe as it was before the batch.
+    expect_newer_work(carried(sam, a, "material 20-50 iron, material 30-40 steel", 0), 0)
+  })
+}
+
+test "newer work keeps what's left of its place, even if it was carried forward itself" {
+  with_server(() => {
+    sam = set_up_network(log_in("ada"))
+    a = add_pipe(sam, "A", 100)
+    _ = reroute(sam, a, 0, 10, 20)
+    _ = reroute(sam, a, 0, 10, 20, revision: 1)
+    _ = carried(sam, a, "material 50-70 plastic", 1)
+    _ = reroute(sam, a, 55, 65, 1, revision: 2)
+    expect recorded(sam, a) == records_json("material 56-71 plastic")
+    for late in ["material 30-46 iron", "material 59-70 iron"] {
+      expect_newer_work(carried(sam, a, late, 0), 0)
+    }
+
+    expect carried(sam, a, "material 30-45 iron, material 60-70 iron", 0).status() == 200
+    expect carried(sam, a, "material 60-70 steel", 1).status() == 200
+  })
+}
+
+test "work on a deleted property isn't work on the one that has its name now" {
+  with_server(() => {
+    ada = log_in("ada")
+    sam = set_up_network(ada)
+    a = add_pipe(sam, "A", 100)
+    _ = reroute(sam, a, 10, 20, 10)
+    _ = record(sam, a, "valve 50 gate, valve 100 gate", revision: 1)
+    _ = erase(sam, a, "valve 50, valve 100", revision: 1)
+    expect ada.delete("/properties/valve").status() == 204
+    _ = ada.post("/properties", `{"name":"valve","shape":"stretch","values":{"type":"text"}}`)
+    _ = record(sam, a, "valve 30-40 pit", revision: 1)
+    expect_newer_work(carried(sam, a, "valve 39-100 chamber", 0), 0)
+    expect carried(sam, a, "valve 40-100 chamber", 0).status() == 200
+  })
+}
+
 // The history's own test seldom has several reroutes in a row, so each round here adds one.
 data Round { detour: (Small, Small, Small), batches: [(Small, [Finding; 2]); 4], undoes: Bool }
 
@@ -192,6 +286,9 @@ test "a late batch that would overfill a spot saves none of its records" {
     expect refusal(carried(sam, a, overfull, 0)) == "409 spot_full"
     expect_replaced(carried(sam, a, "{overfull}, valve 15 gate", 0), 2)
     expect recorded(sam, a) == before and last_change(sam) == 3
+
+    _ = record(sam, a, "valve 6 ball", revision: 1)
+    expect_newer_work(carried(sam, a, "{overfull}, valve 6 gate", 0), 2)
   })
 }
 
@@ -245,6 +342,23 @@ test "late batches and a reroute at the same time leave the same pipe in any ord
     expect recorded(sam, a) == records_json(
       "material 0-10 iron, material 40-60 iron, material 65-115 iron, valve 105 gate"
     )
+  })
+}
+
+test "newer work stays, whether a late batch that's sent at the same time comes before it or after" {
+  with_server(() => {
+    sam = set_up_network(log_in("ada"))
+    a = add_pipe(sam, "A", 100)
+    _ = reroute(sam, a, 10, 20, 30)
+    replies = simulate(only: [], () => tasks.map_index(2, i => match i {
+      0 => carried(sam, a, "material 20-100 iron", 0)
+      else => record(sam, a, "material 100-120 plastic", revision: 1)
+    }))
+
+    came_first = last_change(sam) == 4
+    if came_first { expect replies[0].status() == 200 } else { expect_newer_work(replies[0], 0) }
+    iron = if came_first { "material 40-100 iron," } else { "" }
+    expect recorded(sam, a) == records_json("{iron} material 100-120 plastic")
   })
 }
 
