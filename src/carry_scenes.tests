@@ -226,11 +226,16 @@ test "work on a deleted property isn't work on the one that has its name now" {
 }
 
 // The history's own test seldom has several reroutes in a row, so each round here adds one.
-data Round { detour: (Small, Small, Small), batches: [(Small, [Finding; 2]); 4], undoes: Bool }
+data Round {
+  detour: (Small, Small, Small),
+  erased: [Finding; 2],
+  batches: [(Small, [Finding; 2]); 4],
+  undoes: Bool,
+}
 
 fn Round.deeds(self) -> List<Deed> {
   (a, b, c) = @detour
-  var deeds: List<Deed> = [:reroute(0, a, b % 4, c % 4)]
+  var deeds: List<Deed> = [:reroute(0, a, b % 4, c % 4), :change(0, :wipe(@erased))]
   for (back, findings) in @batches { deeds.push(:late(0, back, findings)) }
   if @undoes { deeds.push(:step_back(0)) }
   deeds

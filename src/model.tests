@@ -59,6 +59,15 @@ pub type Change =
   | divert(Small, Small, Small)
   | sever(Small, Small)
 
+fn Change.findings(self) -> List<Finding> {
+  match self {
+    :survey(findings) => copy findings[..]
+    :survey_one(finding) => [finding]
+    :wipe(findings) => copy findings[..]
+    :divert(_, _, _) | :sever(_, _) => []
+  }
+}
+
 // `min` and `max` are left out for a property that has no numbers.
 pub data Test { property: Property, one_of: (Pick, Pick)?, min: Pick?, max: Pick? }
 
@@ -81,7 +90,11 @@ data Fact { property: Property, spot: Int, pick: Pick }
 // A reroute of a pipe that was this long.
 data Detour { length: Int, from: Int, to: Int, new_length: Int }
 
-// `detours` has the reroutes since anything else was logged.
+// A record or an erasure that was sent with this revision. It has a fact at each spot that it
+// named, and those move with the pipe.
+data Visit { revision: Int, named: List<Fact> }
+
+// `detours` has the reroutes since anything else was logged, and `visits` are since the last cut.
 data Pipe {
   id: Text,
   name: Text,
@@ -89,6 +102,7 @@ data Pipe {
   length: Int,
   facts: List<Fact> = [],
   detours: List<Detour> = [],
+  visits: List<Visit> = [],
 }
 
 fn Pipe.path(self) -> Text { "/pipes/{@id}" }
@@ -126,6 +140,19 @@ fn Pipe.apply(edit self, findings: [Finding], is_erasure: Bool) -> Text {
   written.join(",")
 }
 
+fn Pipe.visit(self, findings: [Finding]) -> Visit {
+  var blank = Pipe { ..self, facts: [] }
+  _ = blank.apply(findings, false)
+  Visit { revision: @revision, named: blank.facts }
+}
+
+fn Pipe.was_visited_after(self, revision: Int, fact: Fact) -> Bool {
+  @visits.any(visit => {
+    visit.revision > revision
+      and visit.named.any(it => it.property == fact.property and it.spot == fact.spot)
+  })
+}
+
 // The facts on the old pipe from `from` to `to`, moved so that it starts at `start`.
 fn Pipe.facts_on(self, from: Int, to: Int, start: Int) -> List<Fact> {
   if from == to { return [] }
@@ -134,10 +161,18 @@ fn Pipe.facts_on(self, from: Int, to: Int, start: Int) -> List<Fact> {
     .map(fact => Fact { ..fact, spot: fact.spot - from + start })
 }
 
-fn Pipe.divert(edit self, detour: Detour) {
+fn Pipe.facts_after(self, detour: Detour) -> List<Fact> {
   Detour { from, to, new_length, .. } = detour
-  @facts = @facts_on(0, from, 0) + @facts_on(to, @length, from + new_length)
-  @length += new_length - (to - from)
+  @facts_on(0, from, 0) + @facts_on(to, @length, from + new_length)
+}
+
+fn Pipe.divert(edit self, detour: Detour) {
+  @facts = @facts_after(detour)
+  @visits = @visits.map(visit => {
+    Visit { ..visit, named: Pipe { ..self, facts: visit.named }.facts_after(detour) }
+  })
+
+  @length += detour.new_length - (detour.to - detour.from)
   @revision += 1
   @detours.push(detour)
 }
@@ -161,6 +196,7 @@ fn Pipe.send(self, change: Change, revision: Int, sam: TestClient) -> (Reply, Li
     }
   }
 
+  next.visits.push(@visit(change.findings()))
   (reply, [next])
 }
 
@@ -176,6 +212,7 @@ fn Pipe.sever(self, from: Int, to: Int, revision: Int, sam: TestClient) -> (Repl
     length: from,
     facts: @facts_on(0, from, 0),
     detours: [],
+    visits: [],
   }
 
   var second = Pipe { ..first, length: @length - to, facts: @facts_on(to, @length, 0) }
@@ -686,35 +723,45 @@ fn Pipe.facts_carried(self, finding: Finding, detours: [Detour]) -> List<Fact> {
   timely.facts
 }
 
+fn expect_conflict(reply: Reply, code: Str, position: Int) {
+  expect reply.status() == 409 and reply.text_at("error") == code
+  expect reply.text_at("field") == "records[{position}]"
+}
+
 // Carries a batch from a few revisions back, which may be one too many.
 fn Past.send_late(edit self, pipe: Pipe, back: Int, findings: [Finding], sam: TestClient) {
   count = back % (pipe.detours.size + 2)
   detours = pipe.detours.last_items(count)
   blank = Pipe { ..pipe, length: detours.first()?.length else pipe.length, facts: [] }
   var measured = copy blank, next = copy pipe
-  reply = carried(sam, pipe.path(), measured.apply(findings, false), pipe.revision - count)
+  revision = pipe.revision - count
+  reply = carried(sam, pipe.path(), measured.apply(findings, false), revision)
   if count > detours.size {
     expect reply.status() == 409 and reply.text_at("error") == "stale_revision"
     return
   }
 
-  for i, finding in findings {
-    facts = blank.facts_carried(finding, detours)
-    if facts.is_empty() {
-      expect reply.status() == 409 and reply.text_at("error") == "place_replaced"
-      expect reply.text_at("field") == "records[{i}]"
-      return
-    }
-
-    for fact in facts {
-      next.facts.retain(other => {
-        other != if fact.property.is_single { Fact { ..fact, pick: other.pick } } else { fact }
-      })
-
-      next.facts.push(fact)
-    }
+  places = findings.map(finding => blank.facts_carried(finding, detours))
+  if places.find_where(facts => facts.is_empty()) is some(i) {
+    return expect_conflict(reply, "place_replaced", i)
   }
 
+  if places.find_where(facts => {
+    facts.any(fact => not pipe.facts.has(fact) and pipe.was_visited_after(revision, fact))
+  }) is some(i) {
+    return expect_conflict(reply, "newer_work", i)
+  }
+
+  named = places.flat_map(facts => facts)
+  for fact in named {
+    next.facts.retain(other => {
+      other != if fact.property.is_single { Fact { ..fact, pick: other.pick } } else { fact }
+    })
+
+    next.facts.push(fact)
+  }
+
+  next.visits.push(Visit { revision, named })
   @write(reply, "record", [pipe.id], [next], pipe.facts_not_on(next))
 }
 
@@ -786,6 +833,13 @@ fn Past.define_readings_again(edit self, ada: TestClient) {
   expect ada.delete("/properties/reading").status() == 204
   expect ada.post("/properties", reading).status() == 201
   @readings_since = @entries.size - 1
+
+  // What was named so far was another property, even if an undo goes back to then.
+  for edit entry in @entries {
+    for edit pipe in entry.left {
+      for edit visit in pipe.visits { visit.named.retain(it => it.property is not :reading) }
+    }
+  }
 }
 
 fn Past.follow(edit self, deed: Deed, sam: TestClient, ada: TestClient) {
