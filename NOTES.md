@@ -25,6 +25,7 @@
 15. No pipe changes without an entry in the history that says who did it and when.
 16. A late batch is saved whole or not at all, and one undo takes it back.
 17. No distance is shifted unless the surveyor asked for that, with `carry_forward`.
+18. A late batch never replaces a value that newer work recorded, or brings back one that it erased.
 
 ## Other rules
 - "Must cover" refuses nothing. The gaps in such a property are listed as work for surveyors, and a
@@ -37,17 +38,23 @@
 - A batch of records is applied in order, and is saved whole or not at all.
 - A late batch is refused for the first of these that applies: a body that can't be read (such as a
   negative distance, or a null for `carry_forward`), a planner's role, an unknown pipe, `stale_revision`,
-  a bad record, `place_replaced`, and a pipe or a spot that's full.
+  a bad record, `place_replaced`, `newer_work`, and a pipe or a spot that's full.
 - A late stretch that reaches across a reroute is saved on the old pipe on each side, and the new pipe
   stays as it is. After a reroute from 1,000 to 1,200 with 350 cm, iron from 0 to 5,000 becomes 0 to
   1,000 and 1,350 to 5,150, as it would have if it had been sent in time.
 - A late stretch that has no old pipe left, such as 1,000 to 1,200 there, gets 409 `place_replaced`.
 - A late point at the very start or end of a pipe gets 409 `place_replaced` if that end was replaced,
   as a valve at 0 does after a reroute from 0. The reroute would have removed it.
-- Only the pipe's log decides whether a batch can be carried. So a record, an erasure, a rename or an
-  undone deletion doesn't stop it, and it replaces values that were recorded after it was measured.
+- Only the pipe's log decides whether a late batch gets `stale_revision`. So a record, an erasure, a
+  rename or an undone deletion doesn't cause that.
+- Newer work names every spot of its records, even where it changed nothing, and whatever value it
+  gave. So where it recorded or erased one defect, a late batch can't add another.
+- For `newer_work`, each record is compared with the pipe before the batch, so it's refused even if a
+  later record of that batch would put the value back.
+- Work on a property that has been deleted isn't newer work on one that has its name now.
 - A batch that's carried through more than about 15,000 reroutes may run out of CPU time. It then gets
-  422, and saves nothing.
+  422, and saves nothing. So may one on a pipe whose newer work is over about a million records or
+  300,000 changes, or 50,000 records that 2,000 reroutes have moved since.
 - An erasure, a cut or a reroute gets 400 for `carry_forward`, even if it's false.
 - Points are never joined. They may be anywhere from 0 to the pipe's length, and can't be required to
   cover a pipe. They have no lengths, and a view can test them only with `near`.

@@ -93,6 +93,12 @@ history, with its request as it was sent, and the revision stays.
 | 409 `stale_revision` | anything but reroutes has been logged since, or the pipe never had that revision |
 | 400 | a record fails the usual checks, on the pipe as long as it was at that revision |
 | 409 `place_replaced` | a distance is strictly inside a section that was replaced, or none of a record's pipe is left. `field` names the first such record |
+| 409 `newer_work` | a record would give a spot a value that it doesn't have now, and newer work named that property there. `field` names the first such record |
+
+**Newer work** is a standing record or erasure on the pipe that was sent with a later `revision` than the
+batch's, wherever reroutes have moved its place. Trim the refused record so that it leaves that place
+out, and send the batch again. Work that was sent with the batch's own revision can't be told to be
+newer, so the batch replaces it. So it does work from before there was a history.
 
 ## Routes
 Everyone who's signed in may read everything, and an administrator may do everything. A `?` marks a

@@ -6,7 +6,7 @@ import ./property { Shape, Value }
 import ./records { Checked, Properties, Record }
 import ./region { Region, Span }
 import ./survey { Distance, Length, Survey }
-import ./track
+import ./track { Track }
 
 // Where a spot was before a reroute, or none if it isn't on the old pipe. A point at a joint with
 // old pipe is on that.
@@ -77,6 +77,11 @@ spec fn came_from(reroutes: [Splice], shape: Shape, spot: Int, from: Int, to: In
   origin(reroutes, shape, spot) is some(measured) and from <= measured < to
 }
 
+// Newer work named the spots from `from` up to `to`, after the first `reroutes_seen` reroutes.
+pub data Mention { from: Size, to: Size, reroutes_seen: Size }
+
+pub type Mentions = Map<Text, List<Mention>>  // by property
+
 // Each record was valid on the pipe as it was measured, and still has a place.
 pub spec fn can_be_carried(
   batch: [Record],
@@ -116,7 +121,13 @@ pub spec fn is_applied(
 
 // Records a batch on what's left of the pipe that it was measured on. If it's refused, the survey
 // may have some of its records.
-pub fn apply(edit known: Survey, batch: [Record], reroutes: [Splice], properties: Properties) {
+pub fn apply(
+  edit known: Survey,
+  batch: [Record],
+  reroutes: [Splice],
+  newer: Mentions,
+  properties: Properties,
+) {
   spec is_fair = can_be_carried(batch, reroutes, old known.length, properties)
   claim if succeeds {
     is_fair and is_applied(batch, reroutes, properties, old known, known)
@@ -151,6 +162,24 @@ pub fn apply(edit known: Survey, batch: [Record], reroutes: [Splice], properties
     }
 
     places.push(place)
+  }
+
+  var named = Map<Text, Track<Bool>>()
+  for i, each in checked {
+    name = batch[i].property
+    mentions = newer.get(name) else continue
+    if not named.has(name) {
+      named[name] = named_today(mentions, each.form.shape, reroutes, known.length)
+    }
+
+    if changes_any(known, name, each, places[i], named[name]) {
+      reason = error.conflict(
+        "newer work says otherwise of that place, so trim the record and send the batch again",
+        code: "newer_work",
+      )
+
+      fail records.refusal(i, reason)
+    }
   }
 
   for i, each in checked {
@@ -274,4 +303,58 @@ fn distance_after(distance: Size, shape: Shape, reroute: Splice) -> Size? {
   // A point needs old pipe beside it, so it goes with an end of the pipe that's replaced.
   if shape is :point and (distance == from == 0 or distance == to == pipe_length) { return none }
   if distance >= to { distance + added - (to - from) } else { distance }
+}
+
+// Marks the spots of today's old pipe that newer work named. New pipe between them is marked too.
+fn named_today(
+  mentions: [Mention],
+  shape: Shape,
+  reroutes: [Splice],
+  length: Length,
+) -> Track<Bool> {
+  moved = mentions.map(each => {
+    later = reroutes[each.reroutes_seen..]
+    (edge_today(each.from, shape, later), edge_today(each.to, shape, later))
+  })
+
+  // In this order, no change has to shift many later runs.
+  var named = track.filled(layer.spot_count(shape, length), false)
+  for (from, to) in moved.sorted() { named.change(from, to, _ => true) }
+
+  named
+}
+
+// Shifts the edge between two spots, so that each spot of old pipe stays on its side. Unlike an end
+// of a late record, it may be inside a section that's replaced.
+fn edge_today(measured: Size, shape: Shape, reroutes: [Splice]) -> Size {
+  var edge: Size = measured
+  for reroute in reroutes {
+    unmoved = reroute.head_end(shape)
+    if edge > unmoved {
+      edge = max(edge + reroute.added - (reroute.to - reroute.from), unmoved)
+    }
+  }
+
+  edge
+}
+
+// Whether a record would give a marked spot of its place a value that it doesn't have.
+fn changes_any(
+  known: Survey,
+  name: Text,
+  record: Checked,
+  place: [Span],
+  marked: Track<Bool>,
+) -> Bool {
+  // Most records are clear of the marks, and needn't go over the whole layer.
+  if not is_any_marked(place, marked) { return false }
+
+  :record(value) = record.change else panic("an erasure is never carried")
+  changed = known.having(name, record.form, value)
+    .combine(marked, (has_it, is_marked) => is_marked and not has_it)
+  is_any_marked(place, changed)
+}
+
+fn is_any_marked(place: [Span], marked: Track<Bool>) -> Bool {
+  place.any(span => marked.any_in(span.from_cm, span.to_cm, is_marked => is_marked))
 }

@@ -371,8 +371,9 @@ test "whatever fails, a late batch is saved whole or not at all, and one undo ta
   with_server(() => {
     sam = set_up_network(log_in("ada"))
     a = add_pipe(sam, "A", 100)
+    _ = record(sam, a, "material 0-100 steel")
     _ = reroute(sam, a, 10, 20, 30)
-    _ = record(sam, a, "material 0-120 steel", revision: 1)
+    _ = record(sam, a, "material 10-40 steel", revision: 1)
     before = recorded(sam, a)
     walked = "material 0-100 iron, valve 50 gate"
     after =
@@ -380,11 +381,11 @@ test "whatever fails, a late batch is saved whole or not at all, and one undo ta
     retrying = sam.with_header("idempotency-key", "k")
     reply = simulate(() => carried(retrying, a, walked, 0))
 
-    is_saved = last_change(sam) == 4
+    is_saved = last_change(sam) == 5
     if reply.end is :status(200) { expect is_saved }
     expect recorded(sam, a) == if is_saved { after } else { before }
 
     expect carried(retrying, a, walked, 0).status() == 200 and recorded(sam, a) == after
-    expect undo(sam, 4).int_at("number") == 5 and recorded(sam, a) == before
+    expect undo(sam, 5).int_at("number") == 6 and recorded(sam, a) == before
   })
 }

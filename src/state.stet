@@ -137,7 +137,7 @@ pub fn State.undone_by(self, number: Int) -> Int? {
   @changes.all_with_key(it => it.undoes, number).keys().first()
 }
 
-fn State.stands(self, number: Int, made: Change) -> Bool {
+pub fn State.stands(self, number: Int, made: Change) -> Bool {
   made.undoes is none and @undone_by(number) is none
 }
 

@@ -3,7 +3,7 @@ import server/store
 import ./layer { Edit, Layer, Splice, spot_count }
 import ./property { Form, Value }
 import ./region { Region }
-import ./track
+import ./track { Track }
 
 const longest_pipe = 1_000_000_000  // 10,000 km
 
@@ -164,6 +164,14 @@ pub fn Survey.unknown(self, name: Text) -> Region {
 
   found = @layers.get(name) else return track.filled(@length, true)
   found.track.map(values => values.is_empty())
+}
+
+// Marks the spots where a property has this value.
+pub fn Survey.having(self, name: Text, form: Form, value: Value) -> Track<Bool> {
+  require @agrees_on(name, form)
+
+  found = @layers.get(name) else return track.filled(spot_count(form.shape, @length), false)
+  found.track.map(values => values.has(value))
 }
 
 // Replaces the section from `from` to `to` with `new_length` of new pipe.

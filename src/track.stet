@@ -132,6 +132,13 @@ pub fn Track.change(edit self, from: Size, to: Size, f: pure fn(V) -> V) {
   @replace_runs(first, last, changed)
 }
 
+// Whether the value of any spot from `from` up to `to` passes a test.
+pub fn Track.any_in(self, from: Size, to: Size, f: pure fn(V) -> Bool) -> Bool {
+  require from < to <= @length
+
+  @runs[@find_run(from)..@find_run(to - 1) + 1].any(run => f(run.value))
+}
+
 fn Track.find_run(self, spot: Size) -> Size {
   require spot < @length
   claim result == @run_at(spot)

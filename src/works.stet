@@ -5,6 +5,7 @@ import json { Json }
 import server/saved_state { Tx }
 import ./carry
 import ./layer { Splice }
+import ./newer_work
 import ./pipe { Cut, LogEntry, MeasuredOn, Note, Pipe, Reroute, SplitOff, Undo, Work }
 import ./property { Label }
 import ./records { Batch, Purpose }
@@ -122,7 +123,8 @@ pub fn record(edit state: State, id: Text, new: NewRecords) -> Pipe {
     code: "stale_revision",
   )
 
-  carry.apply(edit surveyed.survey, batch, reroutes, state.properties)
+  newer = newer_work.find(state, id, revision, batch)
+  carry.apply(edit surveyed.survey, batch, reroutes, newer, state.properties)
   state.save_pipe(id, surveyed, MeasuredOn(Int(revision) + reroutes.size))
   surveyed
 }

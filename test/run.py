@@ -56,13 +56,13 @@ def define(name, **more):
     call("POST", "/properties", definition | more, 201)
 
 
-def add_pipe(name):
-    return "/pipes/" + call("POST", "/pipes", {"name": name, "length_cm": LONGEST}, 201)["id"]
+def add_pipe(name, length=LONGEST):
+    return "/pipes/" + call("POST", "/pipes", {"name": name, "length_cm": length}, 201)["id"]
 
 
-def record(pipe, records, status=200):
+def record(pipe, records, status=200, revision=0):
     for first in range(0, len(records), 100):
-        batch = {"revision": 0, "records": records[first : first + 100]}
+        batch = {"revision": revision, "records": records[first : first + 100]}
         reply = call("POST", pipe + "/records", batch, status)
     return reply
 
@@ -185,6 +185,25 @@ def send_late_batches():
     assert len(call("GET", pipe + "/records")["records"]) == 2_001
 
 
+def meet_newer_work():
+    """Checks the largest batch against 100,000 newer records, which reroutes have moved since."""
+    pipe = add_pipe("Resurveyed", 200_000)
+    section = {"from_cm": 0, "to_cm": 1, "new_length_cm": 2}
+
+    def notes(shift):
+        return [stretch("note", i * 100 + shift, i * 100 + shift + 10, i) for i in range(1, 1_001)]
+
+    call("POST", pipe + "/reroutes", section | {"revision": 0}, 201)
+    record(pipe, notes(1) * 100, revision=1)
+    for revision in range(1, 20):
+        call("POST", pipe + "/reroutes", section | {"revision": revision}, 201)
+
+    carry(pipe, notes(0)[:100])
+    refusal = carry(pipe, notes(0)[:99] + [stretch("note", 100_009, 200_000, 0)], 409)
+    assert (refusal["error"], refusal["field"]) == ("newer_work", "records[99]")
+    assert call("GET", pipe + "/records")["records"] == notes(20)
+
+
 def go_on_from_old_data():
     """The last build without a history added a pipe of 1,000 cm, recorded iron throughout, and
     rerouted it from 400 to 600 with 100 cm of new pipe."""
@@ -226,6 +245,7 @@ try:
     undo_mistakes(dense, notes)
     undo_deletions()
     send_late_batches()
+    meet_newer_work()
     server.terminate()
     assert server.wait(10) == 0, "the server didn't stop cleanly"
 
