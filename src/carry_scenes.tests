@@ -4,18 +4,14 @@ import server/scenarios { Reply, TestClient }
 import ./main
 import ./model { Deed, Finding, Small }
 import ./scenes {
-  add_pipe, carried, cut, erase, first_administrator, hire, late_findings, log_in, lost, material,
-  record, recorded, records_json, refusal, reroute, set_up_network, undo,
+  add_pipe, carried, cut, erase, first_administrator, hire, last_change, late_findings, log_in,
+  lost, material, record, recorded, records_json, refusal, reroute, set_up_network, undo,
 }
 
 with scenarios
 
 fn with_server(scenario: fn()) {
   scenarios.run(main.main, settings: first_administrator, scenario)
-}
-
-fn last_change(reader: TestClient) -> Int {
-  reader.get("/changes?limit=1").int_at("changes.0.number")
 }
 
 fn expect_replaced(reply: Reply, position: Int) {

@@ -121,6 +121,10 @@ pub fn recorded(reader: TestClient, pipe: Str) -> Text {
   reader.get("{pipe}/records").json_at("records")
 }
 
+pub fn last_change(reader: TestClient) -> Int {
+  reader.get("/changes?limit=1").int_at("changes.0.number")
+}
+
 pub fn lost(reader: TestClient, number: Int) -> Text {
   reader.get("/changes/{number}").json_at("lost")
 }
