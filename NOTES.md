@@ -26,6 +26,7 @@
 16. A late batch is saved whole or not at all, and one undo takes it back.
 17. No distance is shifted unless the surveyor asked for that, with `carry_forward`.
 18. A late batch never replaces a value that newer work recorded, or brings back one that it erased.
+19. A write that repeats its key within 30 days is never made twice.
 
 ## Other rules
 - "Must cover" refuses nothing. The gaps in such a property are listed as work for surveyors, and a

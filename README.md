@@ -148,8 +148,10 @@ field that can be left out.
   If any pipe or that view has changed since the first page was read, even if it was changed back, a
   later page gets 409 `stale_page`. Start again from the first page, which never gets that. Nothing else
   makes a reading stale, not even a restart, and the same `next` can be read twice.
-- **A refusal** is `{"error": code, "message": …}`. A write that repeats an `Idempotency-Key` header
-  isn't made twice.
+- **A refusal** is `{"error": code, "message": …}`.
+- **A write that repeats its `Idempotency-Key` header** within 30 days gets the first reply and changes
+  nothing, even after a restart. After that it's made again. One person can use 100,000 keys every day.
+  Keys are kept in memory, so allow about 1.5 GB for each person who does.
 
 | Condition | Holds where |
 |-|-|

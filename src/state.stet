@@ -54,6 +54,9 @@ pub State is store.Tables
 
 pub const database = saved_state.Database<State>.new()
 
+// How long an Idempotency-Key is honored, since a device can be offline for weeks.
+pub const key_days = 30
+
 // Returns a pipe, unless distances were measured on another revision, since they may now be
 // somewhere else.
 pub fn State.pipe_as_measured(self, id: Text, measured_on: MeasuredOn) -> Pipe {
