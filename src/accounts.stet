@@ -1,12 +1,14 @@
 // Logging in and out, and the accounts that administrators hand out. Nobody signs up by themselves.
 import error
 import json { Json }
+import sha256
 import server/account
 import server/http { Anyone, Created, NoLimit, Reply, Request, Response, SignedIn, Staff }
 import server/members
+import server/saved_state { Tx }
 import server/verbs { Verbs }
 import ./access { Role }
-import ./state { database }
+import ./state { database, key_days, State }
 
 pub fn add_routes(edit router: http.Router<Text>) {
   router.write("POST /logout", log_out)
@@ -34,9 +36,21 @@ data Passwords is Json { old_password: account.Password, new_password: account.P
 
 fn change_password(caller: SignedIn<Text>, request: Request, given: Passwords) -> Response {
   Passwords { old_password, new_password } = given
-  members.new_password(request, caller, old_password, new_password, database, (_, member) => {
+  key = request.header_bytes("idempotency-key")
+  members.new_password(request, caller, old_password, new_password, database, (draft, member) => {
+    if key is some(sent) { use_password_key(edit draft.state, draft.tx, sent) }
     http.json_of(200, person(member))
   })
+}
+
+// The store does this for any other write, but `members.new_password` ignores the key.
+fn use_password_key(edit state: State, tx: Tx, key: [u8]) {
+  own_key = (tx.user_id, sha256.sha256(key))
+  if state.password_keys.get(own_key) is some(used) and tx.now - used <= 24h * key_days {
+    fail error.conflict("this key has already changed your password", code: "already_done")
+  }
+
+  state.password_keys.put(own_key, tx.now)
 }
 
 data Person is Json { id: Text, name: Text, role: Role, disabled: Bool }

@@ -2,7 +2,7 @@
 import server/scenarios { Reply, TestClient, day, kill, power_loss, served_routes, start, wait }
 import ./main
 import ./scenes {
-  add_pipe, first_administrator, last_change, log_in, record, recorded, records_json,
+  add_pipe, first_administrator, hire, last_change, log_in, record, recorded, records_json,
   set_up_network, material, refusal,
 }
 
@@ -127,8 +127,15 @@ test "a change of password that's repeated weeks later doesn't replace a later o
     changed = send(ada, "PUT /me/password", "", change)
     back = `{"old_password":"another password","new_password":"ada password"}`
     expect scenarios.as_user("ada").with_login(changed).put("/me/password", back).status() == 200
-    wait(each(1m, day * 29))
+    wait(each(1m, day * 30 - 1m))
+    kill()
+    start([])
     expect refusal(send(log_in("ada"), "PUT /me/password", "", change)) == "409 already_done"
-    expect log_in("ada").get("/people").status() == 200
+
+    // The key is Ada's own, and hers again after 30 days.
+    sam = hire(log_in("ada"), "sam", "surveyor")
+    expect send(sam, "PUT /me/password", "", change.replace("ada", "sam")).status() == 200
+    wait(day * 30)
+    expect send(log_in("ada"), "PUT /me/password", "", change).status() == 200
   })
 }

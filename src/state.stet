@@ -48,6 +48,9 @@ pub type State {
   pub views: store.Table<Text, View, store.InMemory, ViewIndexes> = store.Table(),  // by id
   pub readonly pipes_version: Int = 0,  // goes up with each change to any pipe
   pub readonly changes: store.Table<Int, Change, store.InMemory, ChangeIndexes> = store.Table(),
+
+  // When a password was changed, by the person and the hash of the request's Idempotency-Key.
+  pub password_keys: store.Table<(Text, [u8; 32]), Moment> = store.Table(),
 }
 
 pub State is store.Tables
@@ -237,7 +240,7 @@ pub State is saved_state.Stored {
 
   fn rules(before: State, after: State, edit tx: Tx) {
     // A new table won't compile until it's listed here.
-    State { properties: _, pipes: _, log: _, views: _, pipes_version: _, changes: _ } = after
+    State { properties: _, pipes: _, log: _, views: _, pipes_version: _, changes: _, password_keys: _ } = after
     property_rules(before, after, edit tx)
     pipe_rules(before, after, edit tx)
     log_rules(before, after, edit tx)
