@@ -59,15 +59,6 @@ pub type Change =
   | divert(Small, Small, Small)
   | sever(Small, Small)
 
-fn Change.findings(self) -> List<Finding> {
-  match self {
-    :survey(findings) => copy findings[..]
-    :survey_one(finding) => [finding]
-    :wipe(findings) => copy findings[..]
-    :divert(_, _, _) | :sever(_, _) => []
-  }
-}
-
 // `min` and `max` are left out for a property that has no numbers.
 pub data Test { property: Property, one_of: (Pick, Pick)?, min: Pick?, max: Pick? }
 
@@ -140,10 +131,37 @@ fn Pipe.apply(edit self, findings: [Finding], is_erasure: Bool) -> Text {
   written.join(",")
 }
 
-fn Pipe.visit(self, findings: [Finding]) -> Visit {
+fn Pipe.facts_named(self, findings: [Finding]) -> List<Fact> {
   var blank = Pipe { ..self, facts: [] }
   _ = blank.apply(findings, false)
-  Visit { revision: @revision, named: blank.facts }
+  blank.facts
+}
+
+// Like `apply`, but also remembers the spots that the batch named.
+fn Pipe.visit(edit self, findings: [Finding], is_erasure: Bool) -> Text {
+  @visits.push(Visit { revision: @revision, named: @facts_named(findings) })
+  @apply(findings, is_erasure)
+}
+
+fn Pipe.is_missed_by(self, erased: Finding) -> Bool {
+  var after = copy self
+  _ = after.apply([erased], true)
+  after.facts == @facts and (erased.property.is_point or not erased.is_any_value)
+}
+
+// If a record of an erasure misses, this sees that it's refused. Returns the other records.
+fn Pipe.refuse_misses(self, erased: [Finding], sam: TestClient) -> List<Finding> {
+  if erased.find_where(each => @is_missed_by(each)) is some(i) {
+    var unsaved = copy self
+    expect_conflict(
+      erase(sam, @path(), unsaved.apply(erased, true), @revision),
+      "nothing_to_erase",
+      i,
+    )
+    expect recorded(sam, @path()) == @records()
+  }
+
+  erased.filter(each => not @is_missed_by(each))
 }
 
 fn Pipe.was_visited_after(self, revision: Int, fact: Fact) -> Bool {
@@ -182,9 +200,12 @@ fn Pipe.divert(edit self, detour: Detour) {
 fn Pipe.send(self, change: Change, revision: Int, sam: TestClient) -> (Reply, List<Pipe>) {
   var next = copy self
   reply = match change {
-    :survey(findings) => record(sam, @path(), next.apply(findings, false), revision)
-    :survey_one(finding) => record(sam, @path(), next.apply([finding], false), revision)
-    :wipe(findings) => erase(sam, @path(), next.apply(findings, true), revision)
+    :survey(findings) => record(sam, @path(), next.visit(findings, false), revision)
+    :survey_one(finding) => record(sam, @path(), next.visit([finding], false), revision)
+    :wipe(findings) => {
+      erased = if revision == @revision { @refuse_misses(findings, sam) } else { copy findings[..] }
+      erase(sam, @path(), next.visit(erased, true), revision)
+    }
     :divert(a, b, c) => {
       (from, to) = @section(a, b)
       next.divert(Detour { length: @length, from, to, new_length: c + 1 })
@@ -196,7 +217,6 @@ fn Pipe.send(self, change: Change, revision: Int, sam: TestClient) -> (Reply, Li
     }
   }
 
-  next.visits.push(@visit(change.findings()))
   (reply, [next])
 }
 

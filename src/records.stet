@@ -54,6 +54,15 @@ pub spec fn Record.is_valid(self, purpose: Purpose, length: Int, properties: Pro
   is_on_pipe and if @value is some(given) { defined.values.has(given) } else { purpose is :erase }
 }
 
+// The record names a point or a value, and no spot of its place has such a thing to erase.
+pub spec fn Record.misses(self, known: Survey) -> Bool {
+  (@at_cm is not none or @value is not none) and every spot: Int {
+    there = known.at(@property, spot)
+    not @is_about(@property, spot)
+      or if @value is some(named) { not there.has(named) } else { there.is_empty() }
+  }
+}
+
 // Whether a property has `value` at a spot after a batch, given whether it had it before.
 pub spec fn has_after(
   batch: [Record],

@@ -240,7 +240,16 @@ pub State is saved_state.Stored {
 
   fn rules(before: State, after: State, edit tx: Tx) {
     // A new table won't compile until it's listed here.
-    State { properties: _, pipes: _, log: _, views: _, pipes_version: _, changes: _, password_keys: _ } = after
+    State {
+      properties: _,
+      pipes: _,
+      log: _,
+      views: _,
+      pipes_version: _,
+      changes: _,
+      password_keys: _,
+    } = after
+
     property_rules(before, after, edit tx)
     pipe_rules(before, after, edit tx)
     log_rules(before, after, edit tx)

@@ -50,6 +50,11 @@ pub fn save_findings(edit state: State, id: Text, findings: Findings, purpose: P
       and state.pipes.row(id) == result
   }
 
+  // An accepted erasure found every point and value that it named.
+  claim if succeeds and purpose is :erase and (old state).pipes.row(id) is some(was) {
+    every record in findings.records { not record.misses(was.survey) }
+  }
+
   claim if succeeds {
     changes_only(old state, state, id) and identical(state.log, (old state).log)
   }
