@@ -27,6 +27,7 @@
 17. No distance is shifted unless the surveyor asked for that, with `carry_forward`.
 18. A late batch never replaces a value that newer work recorded, or brings back one that it erased.
 19. A write that repeats its key within 30 days is never made twice.
+20. An accepted erasure found every point and value that it named.
 
 ## Other rules
 - "Must cover" refuses nothing. The gaps in such a property are listed as work for surveyors, and a
@@ -56,6 +57,8 @@
 - A batch that's carried through more than about 15,000 reroutes may run out of CPU time. It then gets
   422, and saves nothing. So may one on a pipe whose newer work is over about a million records or
   300,000 changes, or 50,000 records that 2,000 reroutes have moved since.
+- An erasure is refused for the first of these that applies to any of its records: a bad record,
+  `nothing_to_erase`, and a full pipe.
 - An erasure, a cut or a reroute gets 400 for `carry_forward`, even if it's false.
 - Points are never joined. They may be anywhere from 0 to the pipe's length, and can't be required to
   cover a pipe. They have no lengths, and a view can test them only with `near`.

@@ -132,6 +132,9 @@ field that can be left out.
 - **Values** are `{"type":"choice","choices":[…]}`, `{"type":"text"}`, or `{"type":"number"}` for whole
   numbers, which may have a `min` and a `max`.
 - **A record** has a `property`, a `value`, and either `from_cm` and `to_cm`, or `at_cm` for a point.
+- **An erasure's record** that names a point or a value has to find something to erase, on the pipe as it
+  was before the batch. Part of a stretch is enough. Otherwise the batch gets 409 `nothing_to_erase`, and
+  `field` names the first such record. A stretch with no `value` is accepted even if nothing is there.
 - **A pipe's `revision`** starts at 0, and goes up with each cut or reroute, or undo of one. Send the
   one that you measured on. Any but the current one gets 409, since the distances may have moved,
   unless it's for records that are carried forward.

@@ -84,7 +84,8 @@ test "a batch loses just the parts of the values that it replaces or erases" {
     a = add_pipe(sam, "A", 100)
     _ = record(sam, a, "material 0-100 iron, defect 0-50 rust, defect 20-30 dent, valve 5 gate")
     _ = record(sam, a, "material 0-30 steel, material 10-40 iron, defect 0-100 pit, valve 5 ball")
-    _ = erase(sam, a, "defect 10-60, valve 6")
+    expect refusal(erase(sam, a, "defect 10-60, valve 6")) == "409 nothing_to_erase"
+    _ = erase(sam, a, "defect 10-60, laid 0-100")
     expect lost(sam, 1) == "[]" and lost(sam, 2) == "[]"
     expect lost(sam, 3) == records_json("material 0-10 iron, valve 5 gate")
     expect lost(sam, 4) == records_json("defect 10-60 pit, defect 10-50 rust, defect 20-30 dent")

@@ -137,6 +137,23 @@ pub fn apply(edit known: Survey, batch: [Record], purpose: Purpose, properties: 
   }
 }
 
+// Checks every record of an erasure, and then that none of them misses.
+pub fn check_erasure(known: Survey, batch: [Record], properties: Properties) {
+  claim succeeds == every record in batch {
+    record.is_valid(:erase, known.length, properties) and not record.misses(known)
+  }
+
+  for i, record in batch { _ = record.check(i, :erase, known.length, properties) }
+  for i, record in batch {
+    Checked { form, from, to, .. } = record.check(i, :erase, known.length, properties)
+    only_clears = form.shape is :stretch and record.value is none
+    if not (only_clears or known.has_within(record.property, from, to, record.value)) {
+      reason = error.conflict("there's no such record at that place", code: "nothing_to_erase")
+      fail refusal(i, reason)
+    }
+  }
+}
+
 // What a valid record does to the spots from `from` up to `to`.
 pub data Checked { form: Form, from: Size, to: Size, change: Edit }
 

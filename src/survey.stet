@@ -166,6 +166,18 @@ pub fn Survey.unknown(self, name: Text) -> Region {
   found.track.map(values => values.is_empty())
 }
 
+// Whether a property has a value at any spot from `from` up to `to`, and this one if it's given.
+pub fn Survey.has_within(self, name: Text, from: Size, to: Size, wanted: Value?) -> Bool {
+  claim result == any spot in from..to {
+    if wanted is some(value) { @at(name, spot).has(value) } else { not @at(name, spot).is_empty() }
+  }
+
+  found = @layers.get(name) else return false
+  found.track.any_in(from, to, values => {
+    if wanted is some(value) { values.has(value) } else { not values.is_empty() }
+  })
+}
+
 // Marks the spots where a property has this value.
 pub fn Survey.having(self, name: Text, form: Form, value: Value) -> Track<Bool> {
   require @agrees_on(name, form)

@@ -135,6 +135,12 @@ pub fn Track.change(edit self, from: Size, to: Size, f: pure fn(V) -> V) {
 // Whether the value of any spot from `from` up to `to` passes a test.
 pub fn Track.any_in(self, from: Size, to: Size, f: pure fn(V) -> Bool) -> Bool {
   require from < to <= @length
+  claim result == any spot in from..to { f(@at(spot)) }
+
+  proof runs_are_apart(self)
+  prove every i in @run_at(from)..@run_at(to - 1) + 1 {
+    from <= max(from, @runs[i].from) < to and @at(max(from, @runs[i].from)) == @runs[i].value
+  }
 
   @runs[@find_run(from)..@find_run(to - 1) + 1].any(run => f(run.value))
 }

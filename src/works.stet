@@ -62,11 +62,16 @@ pub fn save_findings(edit state: State, id: Text, findings: Findings, purpose: P
   claim if pipe_at(old state, id, findings.revision) is some(was)
       and every record in findings.records {
         record.is_valid(purpose, was.survey.length, state.properties)
+          and not (purpose is :erase and record.misses(was.survey))
       } {
     succeeds or records.check_quotas failed _ or State.check_name failed _
   }
 
   var surveyed = state.pipe_as_measured(id, findings.revision)
+  if purpose is :erase {
+    records.check_erasure(surveyed.survey, findings.records, state.properties)
+  }
+
   records.apply(edit surveyed.survey, findings.records, purpose, state.properties)
   state.save_pipe(id, surveyed, findings.revision)
   surveyed

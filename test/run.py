@@ -79,7 +79,10 @@ def fill_pipe():
     record(pipe, notes)
     assert record(pipe, [stretch("note", 20, 30, 0)], 409)["error"] == "pipe_full"
     absent = [stretch("note", 0, LONGEST, -1)] * 100
-    call("POST", pipe + "/erasures", {"revision": 0, "records": absent})
+    call("POST", pipe + "/erasures", {"revision": 0, "records": absent}, 409)
+    last = [stretch("note", 0, LONGEST, 9_999)] * 100
+    call("POST", pipe + "/erasures", {"revision": 0, "records": last})
+    record(pipe, notes[-1:])
     return pipe, notes
 
 
