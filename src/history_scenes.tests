@@ -149,6 +149,39 @@ test "a pipe's past outlasts changes to the pieces that were cut from it, and th
   })
 }
 
+test "only a pipe's records take as_of" {
+  with_server(() => {
+    ada = log_in("ada")
+    (sam, pat) = (set_up_network(ada), hire(ada, "pat", "planner"))
+    a = add_pipe(sam, "A", 5_000)
+    _ = reroute(sam, a, 1_000, 1_200, 350)
+    _ = record(sam, a, "material 0-5150 iron", revision: 1)
+    iron = add_view(pat, `{"has":{"property":"material","one_of":["iron"]}}`)
+    paths: List<Text> = [
+      a,
+      "{a}/lengths/material",
+      "{a}/gaps",
+      "{a}/log",
+      "/pipes",
+      "/gaps",
+      "/properties",
+      "/changes",
+      "/people",
+      "{iron}/matches",
+    ]
+    for path in paths {
+      for number in ["1", ""] {
+        refused = pat.get("{path}?as_of={number}")
+        expect refused.status() == 400 and refused.text_at("field") == "as_of"
+      }
+    }
+
+    expect anonymous().get("/pipes?as_of=1").status() == 401
+    past = as_of(pat, a, 1)
+    expect past.int_at("pipe.length_cm") == 5_000 and past.json_at("records") == "[]"
+  })
+}
+
 test "an undo may have a note, which goes in the log if it takes back a work" {
   with_server(() => {
     sam = set_up_network(log_in("ada"))
