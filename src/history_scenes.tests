@@ -1,6 +1,8 @@
 // These tests of the history run the real server on a simulated network, disk and clock.
 import tasks
-import server/scenarios { Reply, TestClient, anonymous, kill, start, wait }
+import server/scenarios {
+  Reply, TestClient, anonymous, fill_in_path, kill, served_routes, start, wait,
+}
 import ./main
 import ./model
 import ./scenes {
@@ -179,6 +181,51 @@ test "only a pipe's records take as_of" {
     expect anonymous().get("/pipes?as_of=1").status() == 401
     past = as_of(pat, a, 1)
     expect past.int_at("pipe.length_cm") == 5_000 and past.json_at("records") == "[]"
+  })
+}
+
+test "any reading with as_of, however that's written, is of that moment or is refused" {
+  with_server(() => {
+    ada = log_in("ada")
+    a = add_pipe(set_up_network(ada), "A", 100)
+    saved = add_view(ada, `{"unknown":"material"}`).trim_prefix("/views/")
+    params: List<Text> = [id_of(a), saved, "material", "1"]
+    paths = served_routes()
+      .filter(((method, pattern)) => method == "GET" and pattern != "/healthz")
+      .flat_map(((_, pattern)) => fill_in_path(pattern, params))
+    then = paths.map(path => ada.get(path))
+    _ = reroute(ada, a, 10, 20, 30)
+
+    for (query, is_readable) in [
+      ("as_of=1", true),
+      ("limit=0&as_of=1", true),
+      ("as%5Fof=%31", true),
+      ("as_of=", false),
+      ("as_of", false),
+      ("as_of=then", false),
+      ("as_of=1&as_of=2", false),
+    ] {
+      for i, path in paths {
+        reply = ada.get("{path}?{query}")
+        if is_readable and path.ends_with("/records") {
+          expect reply.body == then[i].body
+        } else {
+          expect reply.status() == 400 and reply.text_at("field") == "as_of"
+        }
+
+        expect ada.call("HEAD", "{path}?{query}", "").status() == reply.status()
+        expect anonymous().get("{path}?{query}").status() == 401
+      }
+    }
+
+    // Nothing else is refused for it.
+    for path in ["/healthz?as_of=1", "/pipes?was_of=1&as_off=1&from=as_of"] {
+      expect ada.get(path).status() == 200
+    }
+
+    expect ada.get("/nowhere?as_of=1").status() == 404
+      and ada.get("/logout?as_of=1").status() == 405
+    expect ada.patch("{a}?as_of=1", `{"name":"B"}`).status() == 200
   })
 }
 
