@@ -28,6 +28,7 @@
 18. A late batch never replaces a value that newer work recorded, or brings back one that it erased.
 19. A write that repeats its key within 30 days is never made twice.
 20. An accepted erasure found every point and value that it named.
+21. An accepted reading with `as_of` is of that moment.
 
 ## Other rules
 - "Must cover" refuses nothing. The gaps in such a property are listed as work for surveyors, and a
@@ -78,7 +79,8 @@
 - A change's `by` is a person's id, as in the log. Its `pipes` has a cut's first pipe and then its
   second. Its `request` is `{}` if there was no body, and only an undo has `undoes`.
 - `?pipe=` with an id that no change has gives an empty list. An empty `as_of` gets 400, and a bad
-  `as_of` gets 400 even for a pipe that never existed.
+  `as_of` gets 400 even for a pipe that never existed. So does one on a GET that doesn't take it,
+  whatever else is wrong with its query. A write ignores it.
 - An undo is refused for the first of these that applies: a planner's role, an unknown number, a
   surveyor's role for a deletion, `cannot_undo`, `not_latest`, `taken` and `property_gone`.
 - Undoing a cut adds an `undo` to the log of its first pipe only. The second pipe's log can still be

@@ -144,6 +144,8 @@ field that can be left out.
   stretches of its property divide it into. A record, or a reroute or an erasure that splits a stretch,
   gets 409 `pipe_full` if it would pass that, and the pipe goes on showing what it did. Erase whole
   records to make room, or cut the pipe in two, and then send it again.
+- **Only a pipe's records take `as_of`.** Every other GET above gives 400 with the `field` `as_of`, even
+  if it's empty.
 - **Lists** come in pages, except for people and one pipe's records or gaps. Pass `next` as `?from=`
   until it's null. `?limit=` sets a page's size. A page of matches or gaps may be empty and still have
   a `next`. Every list but a view's matches goes on across changes.

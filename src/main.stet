@@ -11,6 +11,7 @@ import server/members
 import server/saved_state
 import ./access { Role }
 import ./accounts
+import ./as_of
 import ./gap_routes
 import ./history_routes
 import ./pipe_routes
@@ -67,6 +68,7 @@ fn main() {
         http.coded_errors,
         add_routes,
         store: database.upkeep(),
+        order: as_of.OnlyForRecords {},
       )
     })
   }
