@@ -82,6 +82,54 @@ pub data Mention { from: Size, to: Size, reroutes_seen: Size }
 
 pub type Mentions = Map<Text, List<Mention>>  // by property
 
+// One of the mentions is of this spot of today's pipe.
+spec fn is_named(mentions: [Mention], reroutes: [Splice], shape: Shape, spot: Int) -> Bool {
+  any each in mentions {
+    each.reroutes_seen <= reroutes.size
+      and came_from(reroutes[each.reroutes_seen..], shape, spot, each.from, each.to)
+  }
+}
+
+// The record would give a spot a value that it doesn't have, and newer work named that spot.
+pub spec fn contradicts(
+  record: Record,
+  newer: Mentions,
+  reroutes: [Splice],
+  properties: Properties,
+  known: Survey,
+) -> Bool {
+  mentions = newer.get(record.property) else return false
+  shape = properties.row(record.property)?.form.shape else return false
+  value = record.value else return false
+  any spot: Int {
+    origin(reroutes, shape, spot) is some(measured)
+      and record.is_about(record.property, measured)
+      and is_named(mentions, reroutes, shape, spot)
+      and not known.at(record.property, spot).has(value)
+  }
+}
+
+// Wherever newer work named a property, it has lost no value and gained none.
+pub spec fn keeps_newer_work(
+  newer: Mentions,
+  reroutes: [Splice],
+  properties: Properties,
+  before: Survey,
+  after: Survey,
+) -> Bool {
+  every name: Text {
+    every spot: Int {
+      if newer.get(name) is some(mentions)
+          and properties.row(name) is some(defined)
+          and is_named(mentions, reroutes, defined.form.shape, spot) {
+        every value: Value {
+          after.at(name, spot).has(value) == before.at(name, spot).has(value)
+        }
+      }
+    }
+  }
+}
+
 // Each record was valid on the pipe as it was measured, and still has a place.
 pub spec fn can_be_carried(
   batch: [Record],
@@ -129,8 +177,16 @@ pub fn apply(
   properties: Properties,
 ) {
   spec is_fair = can_be_carried(batch, reroutes, old known.length, properties)
+    and every record in batch {
+      not contradicts(record, newer, reroutes, properties, old known)
+    }
+
   claim if succeeds {
     is_fair and is_applied(batch, reroutes, properties, old known, known)
+  }
+
+  claim if succeeds {
+    keeps_newer_work(newer, reroutes, properties, old known, known)
   }
 
   claim if is_fair { succeeds or records.check_quotas failed _ }
@@ -166,6 +222,16 @@ pub fn apply(
 
   var named = Map<Text, Track<Bool>>()
   for i, each in checked {
+    invariant every k in 0..i {
+      not contradicts(batch[k], newer, reroutes, properties, known)
+    }
+
+    invariant every name, marked in named {
+      newer.get(name) is some(mentions)
+        and properties.row(name) is some(defined)
+        and marks_named(marked, mentions, reroutes, defined.form.shape)
+    }
+
     name = batch[i].property
     mentions = newer.get(name) else continue
     if not named.has(name) {
@@ -184,6 +250,7 @@ pub fn apply(
 
   for i, each in checked {
     invariant is_applied(batch[..i], reroutes, properties, old known, known)
+    invariant keeps_newer_work(newer, reroutes, properties, old known, known)
 
     apply_to_spans(edit known, batch[i].property, each, places[i])
     records.check_quotas(known)
@@ -202,6 +269,15 @@ fn apply_to_spans(edit known: Survey, name: Text, record: Checked, place: [Span]
           } else {
             had_it
           }
+      }
+    }
+  }
+
+  // A spot that already had the value is left as it was.
+  claim every spot: Int {
+    if record.change is :record(given) and (old known).at(name, spot).has(given) {
+      every value: Value {
+        known.at(name, spot).has(value) == (old known).at(name, spot).has(value)
       }
     }
   }
@@ -305,6 +381,29 @@ fn distance_after(distance: Size, shape: Shape, reroute: Splice) -> Size? {
   if distance >= to { distance + added - (to - from) } else { distance }
 }
 
+spec fn marks_named(
+  marked: Track<Bool>,
+  mentions: [Mention],
+  reroutes: [Splice],
+  shape: Shape,
+) -> Bool {
+  every spot in 0..marked.length {
+    origin(reroutes, shape, spot) is none
+      or marked.at(spot) == is_named(mentions, reroutes, shape, spot)
+  }
+}
+
+// Pipe that was there before all the reroutes was there after any of them.
+proof fn old_pipe_stays_old(reroutes: [Splice], shape: Shape) {
+  claim every seen in 0..=reroutes.size {
+    every spot: Int {
+      origin(reroutes, shape, spot) is none or origin(reroutes[seen..], shape, spot) is not none
+    }
+  }
+
+  if not reroutes.is_empty() { old_pipe_stays_old(reroutes[..reroutes.size - 1], shape) }
+}
+
 // Marks the spots of today's old pipe that newer work named. New pipe between them is marked too.
 fn named_today(
   mentions: [Mention],
@@ -312,21 +411,50 @@ fn named_today(
   reroutes: [Splice],
   length: Length,
 ) -> Track<Bool> {
-  moved = mentions.map(each => {
+  claim marks_named(result, mentions, reroutes, shape)
+
+  proof old_pipe_stays_old(reroutes, shape)
+  var moved = List<(Size, Size)>()
+  for i, each in mentions {
+    invariant moved.size == i
+    invariant every spot: Int {
+      origin(reroutes, shape, spot) is none
+        or is_in_any(moved, spot) == is_named(mentions[..i], reroutes, shape, spot)
+    }
+
     later = reroutes[each.reroutes_seen..]
-    (edge_today(each.from, shape, later), edge_today(each.to, shape, later))
-  })
+    moved.push((edge_today(each.from, shape, later), edge_today(each.to, shape, later)))
+  }
+
+  mark(moved, layer.spot_count(shape, length))
+}
+
+spec fn is_in_any(ranges: [(Size, Size)], spot: Int) -> Bool {
+  any (from, to) in ranges { from <= spot < to }
+}
+
+fn mark(ranges: [(Size, Size)], length: Size) -> Track<Bool> {
+  claim every spot in 0..result.length { result.at(spot) == is_in_any(ranges, spot) }
 
   // In this order, no change has to shift many later runs.
-  var named = track.filled(layer.spot_count(shape, length), false)
-  for (from, to) in moved.sorted() { named.change(from, to, _ => true) }
+  in_order = ranges.sorted()
+  var marked = track.filled(length, false)
+  for i, (from, to) in in_order {
+    invariant every spot in 0..marked.length { marked.at(spot) == is_in_any(in_order[..i], spot) }
 
-  named
+    marked.change(from, to, _ => true)
+  }
+
+  marked
 }
 
 // Shifts the edge between two spots, so that each spot of old pipe stays on its side. Unlike an end
 // of a late record, it may be inside a section that's replaced.
 fn edge_today(measured: Size, shape: Shape, reroutes: [Splice]) -> Size {
+  claim every spot: Int {
+    if origin(reroutes, shape, spot) is some(earlier) { (earlier < measured) == (spot < result) }
+  }
+
   var edge: Size = measured
   for reroute in reroutes {
     unmoved = reroute.head_end(shape)
@@ -346,6 +474,14 @@ fn changes_any(
   place: [Span],
   marked: Track<Bool>,
 ) -> Bool {
+  claim result == any spot in 0..marked.length {
+    region.covers(place, spot)
+      and marked.at(spot)
+      and not (record.change is :record(value) and known.at(name, spot).has(value))
+  }
+
+  claim result or every spot: Int { not region.covers(place, spot) or 0 <= spot < marked.length }
+
   // Most records are clear of the marks, and needn't go over the whole layer.
   if not is_any_marked(place, marked) { return false }
 
@@ -356,5 +492,8 @@ fn changes_any(
 }
 
 fn is_any_marked(place: [Span], marked: Track<Bool>) -> Bool {
+  claim result == any spot in 0..marked.length { region.covers(place, spot) and marked.at(spot) }
+  claim result or every spot: Int { not region.covers(place, spot) or 0 <= spot < marked.length }
+
   place.any(span => marked.any_in(span.from_cm, span.to_cm, is_marked => is_marked))
 }

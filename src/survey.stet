@@ -181,6 +181,8 @@ pub fn Survey.has_within(self, name: Text, from: Size, to: Size, wanted: Value?)
 // Marks the spots where a property has this value.
 pub fn Survey.having(self, name: Text, form: Form, value: Value) -> Track<Bool> {
   require @agrees_on(name, form)
+  claim result.length == spot_count(form.shape, @length)
+  claim every spot in 0..result.length { result.at(spot) == @at(name, spot).has(value) }
 
   found = @layers.get(name) else return track.filled(spot_count(form.shape, @length), false)
   found.track.map(values => values.has(value))

@@ -98,6 +98,15 @@ pub fn record(edit state: State, id: Text, new: NewRecords) -> Pipe {
       and carry.is_applied(new.records, reroutes, state.properties, was.survey, result.survey)
   }
 
+  // It replaces nothing that the newer work recorded, and brings back nothing that it erased.
+  claim if succeeds
+      and is_late
+      and (old state).pipes.row(id) is some(was)
+      and reroutes_since(old state, id, was, new.revision) is some(reroutes) {
+    newer = newer_work.find(old state, id, new.revision, new.records)
+    carry.keeps_newer_work(newer, reroutes, state.properties, was.survey, result.survey)
+  }
+
   claim if succeeds {
     (old state).pipes.row(id) is some(was)
       and result.name == was.name
@@ -118,7 +127,11 @@ pub fn record(edit state: State, id: Text, new: NewRecords) -> Pipe {
   claim if is_late
       and (old state).pipes.row(id) is some(was)
       and reroutes_since(old state, id, was, new.revision) returns some(reroutes)
-      and carry.can_be_carried(new.records, reroutes, was.survey.length, state.properties) {
+      and carry.can_be_carried(new.records, reroutes, was.survey.length, state.properties)
+      and newer_work.find(old state, id, new.revision, new.records) returns newer
+      and every each in new.records {
+        not carry.contradicts(each, newer, reroutes, state.properties, was.survey)
+      } {
     succeeds or records.check_quotas failed _ or State.check_name failed _
   }
 
