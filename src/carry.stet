@@ -416,7 +416,6 @@ fn named_today(
   proof old_pipe_stays_old(reroutes, shape)
   var moved = List<(Size, Size)>()
   for i, each in mentions {
-    invariant moved.size == i
     invariant every spot: Int {
       origin(reroutes, shape, spot) is none
         or is_in_any(moved, spot) == is_named(mentions[..i], reroutes, shape, spot)
