@@ -57,7 +57,7 @@
 - Work on a property that has been deleted isn't newer work on one that has its name now.
 - A batch that's carried through more than about 15,000 reroutes may run out of CPU time. It then gets
   422, and saves nothing. So may one on a pipe whose newer work is over about a million records or
-  300,000 changes, or 50,000 records that 2,000 reroutes have moved since.
+  300,000 changes, or 100,000 records that 2,000 reroutes have moved since.
 - An erasure is refused for the first of these that applies to any of its records: a bad record,
   `nothing_to_erase`, and a full pipe.
 - An erasure, a cut or a reroute gets 400 for `carry_forward`, even if it's false.

@@ -98,7 +98,7 @@ history, with its request as it was sent, and the revision stays.
 **Newer work** is a standing record or erasure on the pipe that was sent with a later `revision` than the
 batch's, wherever reroutes have moved its place. Trim the refused record so that it leaves that place
 out, and send the batch again. Work that was sent with the batch's own revision can't be told to be
-newer, so the batch replaces it. So it does work from before there was a history.
+newer, and nor can work from before there was a history, so the batch replaces those.
 
 ## Routes
 Everyone who's signed in may read everything, and an administrator may do everything. A `?` marks a
@@ -156,7 +156,8 @@ field that can be left out.
 - **A refusal** is `{"error": code, "message": …}`.
 - **A write that repeats its `Idempotency-Key` header** within 30 days gets the first reply and changes
   nothing, even after a restart. After that it's made again. One person can use 100,000 keys every day.
-  Keys are kept in memory, so allow about 1.5 GB for each person who does.
+  Keys are kept in memory, and take about 1 GB for each person who does. One that was first sent to a
+  build that kept keys for a day still ends after that day.
 
 | Condition | Holds where |
 |-|-|
@@ -192,8 +193,11 @@ row reads back as it was put.
   start or end strictly inside a replaced section.
 - A late value lands on the piece of pipe where it was measured, wherever the reroutes have moved that.
   Pipe that was laid since, the revision, the log and other pipes are left alone.
+- Wherever the newer work that was found named a property, a late batch gives it no value and takes none
+  away, however the reroutes have moved that place. Finding that work in the history is only tested.
+- An erasure is saved only if each record that names a point or a value finds it on the pipe.
 - A valid batch, reroute or cut is refused only by the checks for a full pipe, a full spot or a name
-  that's in use.
+  that's in use, unless it's an erasure that misses, or a late batch that would change that newer work.
 
 **Of every route, including any that's added later.** These are also checked at every write.
 - A logged reroute or cut takes its pipe to the next revision, and leaves exactly the pipes that its
@@ -253,7 +257,10 @@ That's left to its tests.
 - That `as_of` rewinds the right changes in the right order, and so gives what was read then.
 - That an undo is accepted when it should be, which refusal it gets otherwise, and that undoing a
   reroute or a cut raises the revision.
-- Which refusal a late batch gets, that a refused one saves nothing, and that one undo takes it back.
+- Which refusal a late batch or an erasure gets, which record it names, that a refused one saves
+  nothing, and that one undo takes a batch back.
+- Which changes count as newer work, and reading their places from their requests.
+- That no write is made twice within 30 days of its key, and that every other GET refuses `as_of`.
 - A change's `type` and `request`, which pipes `lost` is worked out from, and that the history
   stores no more values than were changed.
 - That a view is saved with every filter that was sent, and that a null for one is refused.
@@ -266,5 +273,6 @@ src/model.tests compares the replies with a model that keeps each centimeter of 
 generates batches, cuts, reroutes, stale writes, conditions and page sizes, and interrupts readings of
 a view with writes, repeated requests and restarts. It also generates undos and late batches, and
 compares every change and each pipe's whole past with a copy of the network that it keeps after each
-change. test/run.py fills a pipe to its limits, undoes its loss, carries batches through 2,000 reroutes,
-and opens data from the last build without a history.
+change. test/run.py fills a pipe to its limits, undoes its loss, carries batches through 2,000 reroutes
+and past 100,000 newer records, and opens data from the last build without a history. test/keys.py has
+one person use 200,000 keys.

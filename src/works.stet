@@ -1,5 +1,5 @@
 // The changes that surveyors make to a saved pipe. The claims say what the tables hold afterwards,
-// and that a valid request is only refused for a quota or for a name that's in use.
+// and what a valid request may be refused for.
 import error
 import json { Json }
 import server/saved_state { Tx }
