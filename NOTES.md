@@ -92,7 +92,7 @@
 - A repeated write that has a password, which adds a person or changes one's own, gets 409
   `already_done` in place of its first reply, unless its old password is now wrong. Logging in and out
   take no key.
-, and its storage grows with what changed, not with the size of the pipe.
+- History is kept for good, and its storage grows with what changed, not with the size of the pipe.
 - No two pipes have the same name. Names, choices and texts are compared exactly, including their case.
 - A property's name, shape, unit, kind of values and number of values never change, and its choices
   only grow. It can be deleted once no pipe or view uses it.
