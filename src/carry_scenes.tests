@@ -1,33 +1,19 @@
 // These tests of late surveys run the real server on a simulated network, disk and clock.
 import tasks
 import server/scenarios { Reply, TestClient }
-import ./main
 import ./model { Deed, Finding, Small }
 import ./scenes {
-  add_pipe, carried, cut, erase, first_administrator, hire, last_change, late_findings, log_in,
+  add_pipe, carried, cut, define, erase, expect_conflict, hire, last_change, late_findings, log_in,
   lost, material, record, recorded, records_json, refusal, reroute, set_up_network, undo,
+  valve_with_text, with_server,
 }
 
 with scenarios
 
-fn with_server(scenario: fn()) {
-  scenarios.run(main.main, settings: first_administrator, scenario)
-}
-
-fn expect_replaced(reply: Reply, position: Int) {
-  expect refusal(reply) == "409 place_replaced" and reply.text_at("field") == "records[{position}]"
-}
-
-fn expect_newer_work(reply: Reply, position: Int) {
-  expect reply.status() == 409 and reply.text_at("error") == "newer_work"
-  expect reply.text_at("field") == "records[{position}]"
-}
-
 test "a late batch is carried through reroutes, if the surveyor asks, and through nothing else" {
   with_server(() => {
     ada = log_in("ada")
-    valve = `{"name":"valve","shape":"point","values":{"type":"text"}}`
-    for definition in [material, valve] { _ = ada.post("/properties", definition) }
+    define(ada, [material, valve_with_text])
     (sam, pat) = (hire(ada, "sam", "surveyor"), hire(ada, "pat", "planner"))
 
     // One reroute.
@@ -69,8 +55,8 @@ test "a late batch is carried through reroutes, if the surveyor asks, and throug
     }
 
     // Places that were replaced.
-    expect_replaced(carried(sam, a, "material 800-900 iron, valve 1100 V", 0), 1)
-    expect_replaced(carried(sam, a, "valve 2000 V", 0), 0)
+    expect_conflict(carried(sam, a, "material 800-900 iron, valve 1100 V", 0), "place_replaced", 1)
+    expect_conflict(carried(sam, a, "valve 2000 V", 0), "place_replaced", 0)
     expect recorded(sam, a) == surveyed and last_change(sam) == 8
 
     // Only a surveyor's records are carried.
@@ -122,7 +108,7 @@ test "a late record is refused if none of its pipe is left, even if its distance
     }
 
     for gone in ["material 40-50 iron", "material 40-60 iron", "valve 0 gate", "valve 100 gate"] {
-      expect_replaced(carried(sam, a, "valve 20 gate, {gone}", 0), 1)
+      expect_conflict(carried(sam, a, "valve 20 gate, {gone}", 0), "place_replaced", 1)
     }
 
     // A valve stays when two reroutes meet at it.
@@ -135,8 +121,7 @@ test "a late record is refused if none of its pipe is left, even if its distance
 test "a late batch is refused where it would change what newer work named, and only there" {
   with_server(() => {
     ada = log_in("ada")
-    valve = `{"name":"valve","shape":"point","values":{"type":"text"}}`
-    for definition in [material, valve] { _ = ada.post("/properties", definition) }
+    define(ada, [material, valve_with_text])
     sam = hire(ada, "sam", "surveyor")
 
     // A record and an erasure after a reroute.
@@ -145,14 +130,14 @@ test "a late batch is refused where it would change what newer work named, and o
     _ = reroute(sam, a, 1_000, 1_200, 350)
     _ = record(sam, a, "material 3150-4150 plastic", revision: 1)
     _ = erase(sam, a, "valve 3150 V1", revision: 1)
-    expect_newer_work(carried(sam, a, "material 0-5000 iron", 0), 0)
-    expect_newer_work(carried(sam, a, "material 0-800 iron, valve 3000 V1", 0), 1)
-    expect_replaced(carried(sam, a, "valve 3000 V1, valve 1100 V9", 0), 1)
+    expect_conflict(carried(sam, a, "material 0-5000 iron", 0), "newer_work", 0)
+    expect_conflict(carried(sam, a, "material 0-800 iron, valve 3000 V1", 0), "newer_work", 1)
+    expect_conflict(carried(sam, a, "valve 3000 V1, valve 1100 V9", 0), "place_replaced", 1)
     expect recorded(sam, a) == records_json("material 3150-4150 plastic") and last_change(sam) == 5
 
     // The plastic moves. A record may touch it, agree with it, or be of another property.
     expect reroute(sam, a, 200, 300, 50, revision: 1).int_at("length_cm") == 5_100
-    expect_newer_work(carried(sam, a, "material 3999-4500 iron", 0), 0)
+    expect_conflict(carried(sam, a, "material 3999-4500 iron", 0), "newer_work", 0)
     beside = "material 2000-3000 iron, material 3000-4500 plastic, valve 3500 V2"
     expect carried(sam, a, beside, 0).status() == 200 and last_change(sam) == 7
     expect recorded(sam, a)
@@ -161,7 +146,7 @@ test "a late batch is refused where it would change what newer work named, and o
     // Work of the batch's own revision isn't newer, and nor is work that was undone.
     expect carried(sam, a, "material 2000-2500 steel", 0).status() == 200
     _ = record(sam, a, "material 4700-4800 plastic", revision: 2)
-    expect_newer_work(carried(sam, a, "material 4600-5000 iron", 0), 0)
+    expect_conflict(carried(sam, a, "material 4600-5000 iron", 0), "newer_work", 0)
     expect undo(sam, 9).int_at("number") == 10
     expect carried(sam, a, "material 4600-5000 iron", 0).status() == 200 and last_change(sam) == 11
     expect recorded(sam, a) == records_json(
@@ -179,11 +164,15 @@ test "newer work counts wherever it named a property, even if it changed nothing
     _ = record(sam, a, "material 30-40 steel", revision: 1)
     _ = erase(sam, a, "material 50-60, defect 70-80 dent", revision: 1)
     for late in ["material 39-41 iron", "material 59-61 iron", "defect 79-81 rust"] {
-      expect_newer_work(carried(sam, a, late, 0), 0)
+      expect_conflict(carried(sam, a, late, 0), "newer_work", 0)
     }
 
     // Each record is compared with the pipe as it was before the batch.
-    expect_newer_work(carried(sam, a, "material 20-50 iron, material 30-40 steel", 0), 0)
+    expect_conflict(
+      carried(sam, a, "material 20-50 iron, material 30-40 steel", 0),
+      "newer_work",
+      0,
+    )
   })
 }
 
@@ -197,7 +186,7 @@ test "newer work keeps what's left of its place, even if it was carried forward 
     _ = reroute(sam, a, 55, 65, 1, revision: 2)
     expect recorded(sam, a) == records_json("material 56-71 plastic")
     for late in ["material 30-46 iron", "material 59-70 iron"] {
-      expect_newer_work(carried(sam, a, late, 0), 0)
+      expect_conflict(carried(sam, a, late, 0), "newer_work", 0)
     }
 
     expect carried(sam, a, "material 30-45 iron, material 60-70 iron", 0).status() == 200
@@ -216,7 +205,7 @@ test "work on a deleted property isn't work on the one that has its name now" {
     expect ada.delete("/properties/valve").status() == 204
     _ = ada.post("/properties", `{"name":"valve","shape":"stretch","values":{"type":"text"}}`)
     _ = record(sam, a, "valve 30-40 pit", revision: 1)
-    expect_newer_work(carried(sam, a, "valve 39-100 chamber", 0), 0)
+    expect_conflict(carried(sam, a, "valve 39-100 chamber", 0), "newer_work", 0)
     expect carried(sam, a, "valve 40-100 chamber", 0).status() == 200
   })
 }
@@ -269,7 +258,7 @@ test "a late batch is refused for its revision, then for any bad record, then fo
     }
 
     // The first record is named, though the second is on the earlier reroute.
-    expect_replaced(carried(sam, a, "material 0-60 iron, valve 15 gate", 0), 0)
+    expect_conflict(carried(sam, a, "material 0-60 iron, valve 15 gate", 0), "place_replaced", 0)
     expect sam.post("{a}/records", late_findings("valve 5 gate", 2, "null")).status() == 400
     expect carried(sam, "/pipes/nobody", "valve 5 gate", 0).status() == 404
     expect recorded(sam, a) == "[]" and last_change(sam) == 3
@@ -285,11 +274,11 @@ test "a late batch that would overfill a spot saves none of its records" {
     before = recorded(sam, a)
     overfull = "valve 5 gate, defect 0-100 rust"
     expect refusal(carried(sam, a, overfull, 0)) == "409 spot_full"
-    expect_replaced(carried(sam, a, "{overfull}, valve 15 gate", 0), 2)
+    expect_conflict(carried(sam, a, "{overfull}, valve 15 gate", 0), "place_replaced", 2)
     expect recorded(sam, a) == before and last_change(sam) == 3
 
     _ = record(sam, a, "valve 6 ball", revision: 1)
-    expect_newer_work(carried(sam, a, "{overfull}, valve 6 gate", 0), 2)
+    expect_conflict(carried(sam, a, "{overfull}, valve 6 gate", 0), "newer_work", 2)
   })
 }
 
@@ -357,7 +346,12 @@ test "newer work stays, whether a late batch that's sent at the same time comes 
     }))
 
     came_first = last_change(sam) == 4
-    if came_first { expect replies[0].status() == 200 } else { expect_newer_work(replies[0], 0) }
+    if came_first {
+      expect replies[0].status() == 200
+    } else {
+      expect_conflict(replies[0], "newer_work", 0)
+    }
+
     iron = if came_first { "material 40-100 iron," } else { "" }
     expect recorded(sam, a) == records_json("{iron} material 100-120 plastic")
   })

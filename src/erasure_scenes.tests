@@ -1,28 +1,17 @@
 // These tests of erasures run the real server on a simulated network, disk and clock.
 import tasks
 import server/scenarios { Reply }
-import ./main
 import ./scenes {
-  add_pipe, erase, first_administrator, hire, last_change, log_in, lost, material, record, recorded,
-  records_json, refusal, set_up_network,
+  add_pipe, define, erase, expect_conflict, hire, last_change, log_in, lost, material, record,
+  recorded, records_json, refusal, set_up_network, valve_with_text, with_server,
 }
 
 with scenarios
 
-fn with_server(scenario: fn()) {
-  scenarios.run(main.main, settings: first_administrator, scenario)
-}
-
-fn expect_miss(reply: Reply, position: Int) {
-  expect reply.status() == 409 and reply.text_at("error") == "nothing_to_erase"
-  expect reply.text_at("field") == "records[{position}]"
-}
-
 test "an erasure has to find each point and value that it names" {
   with_server(() => {
     ada = log_in("ada")
-    valve = `{"name":"valve","shape":"point","values":{"type":"text"}}`
-    for definition in [material, valve] { _ = ada.post("/properties", definition) }
+    define(ada, [material, valve_with_text])
     sam = hire(ada, "sam", "surveyor")
     b = add_pipe(sam, "B", 5_000)
     _ = record(sam, b, "material 0-5000 iron, material 1000-2000 plastic, valve 2000 V1")
@@ -35,10 +24,10 @@ test "an erasure has to find each point and value that it names" {
       "material 0-5000 steel",
       "material 0-1000 plastic",
     ] {
-      expect_miss(erase(sam, b, miss), 0)
+      expect_conflict(erase(sam, b, miss), "nothing_to_erase", 0)
     }
 
-    expect_miss(erase(sam, b, "valve 2000 V1, valve 1999 V1"), 1)
+    expect_conflict(erase(sam, b, "valve 2000 V1, valve 1999 V1"), "nothing_to_erase", 1)
     expect refusal(erase(sam, b, "valve 1999 V1, valve 5001 V1")) == "400 bad_place"
     expect recorded(sam, b) == before and last_change(sam) == 2
 
@@ -62,7 +51,7 @@ test "an erasure is refused for any bad record, then for a miss, then for a full
     for batch in [pits, long] { _ = record(sam, a, batch.join(",")) }
 
     expect refusal(erase(sam, a, "defect 900-905")) == "409 pipe_full"
-    expect_miss(erase(sam, a, "defect 900-905, valve 5, valve 6"), 1)
+    expect_conflict(erase(sam, a, "defect 900-905, valve 5, valve 6"), "nothing_to_erase", 1)
     expect refusal(erase(sam, a, "defect 900-905, valve 5, valve 6 wood")) == "400 bad_value"
   })
 }

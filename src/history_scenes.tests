@@ -3,18 +3,14 @@ import tasks
 import server/scenarios {
   Reply, TestClient, anonymous, fill_in_path, kill, served_routes, start, wait,
 }
-import ./main
 import ./model
 import ./scenes {
-  add_pipe, add_view, material, cut, erase, first_administrator, hire, log_in, lost, pages, record,
-  records_json, refusal, reroute, set_up_network, undo,
+  add_pipe, add_view, cut, define, erase, expect_conflict, hire, last_change, log_in, lost,
+  material, pages, record, records_json, refusal, reroute, set_up_network, undo, valve_with_text,
+  with_server,
 }
 
 with scenarios
-
-fn with_server(scenario: fn()) {
-  scenarios.run(main.main, settings: first_administrator, scenario)
-}
 
 fn id_of(pipe: Str) -> Text { pipe.trim_prefix("/pipes/") }
 
@@ -314,8 +310,7 @@ const coating = `{"name":"coating","shape":"stretch","values":{"type":"text"}}`
 test "mistakes are found and undone one after another, and the past stays as it was" {
   with_server(() => {
     ada = log_in("ada")
-    valve = `{"name":"valve","shape":"point","values":{"type":"text"}}`
-    for definition in [material, valve, coating] { _ = ada.post("/properties", definition) }
+    define(ada, [material, valve_with_text, coating])
     (sam, sue) = (hire(ada, "sam", "surveyor"), hire(ada, "sue", "surveyor"))
     pat = hire(ada, "pat", "planner")
     iron = add_view(pat, `{"has":{"property":"material","one_of":["iron"]}}`)

@@ -5,14 +5,12 @@ import server/request_search
 import server/scenarios { Reply, TestClient, anonymous, kill, start }
 import ./model
 import ./scenes {
-  add_person, add_pipe, first_administrator, hire, log_in, material, cut, erase, add_view, carried,
-  pages, view_json, old_iron_under_pavement_near_a_valve, record, recorded, records_json, reroute,
-  set_up_network,
+  add_person, add_pipe, add_view, carried, cut, define, erase, expect_conflict, hire, last_change,
+  log_in, material, old_iron_under_pavement_near_a_valve, pages, record, recorded, records_json,
+  refusal, reroute, set_up_network, valve_with_text, view_json, with_server,
 }
 
 with scenarios
-
-fn with_server(scenario: fn()) { scenarios.run(main, settings: first_administrator, scenario) }
 
 test "a property is defined once, and survives a crash" {
   with_server(() => {
@@ -144,7 +142,7 @@ test "one bad record refuses its whole batch" {
       ("defect 0-5 7", "bad_value"),
     ] {
       refused = record(sam, pipe, "laid 0-1000 1931, {bad}")
-      expect refused.status() == 400 and refused.text_at("error") == code
+      expect refusal(refused) == "400 {code}"
       expect refused.text_at("field") == "records[1]"
     }
 
@@ -402,14 +400,8 @@ const iron = `{"has":{"property":"material","one_of":["iron"]}}`
 
 // Adds pipes A and B, each with 1,000 cm of iron. Returns their paths, and that of a view of iron.
 fn set_up_iron(ada: TestClient) -> (Text, Text, Text) {
-  for definition in [
-    material.replace(`,"plastic"`, ""),
-    `{"name":"laid","shape":"stretch","values":{"type":"number"}}`,
-    `{"name":"valve","shape":"point","values":{"type":"text"}}`,
-  ] {
-    expect ada.post("/properties", definition).status() == 201
-  }
-
+  laid = `{"name":"laid","shape":"stretch","values":{"type":"number"}}`
+  define(ada, [material.replace(`,"plastic"`, ""), laid, valve_with_text])
   (a, b) = (add_pipe(ada, "A", 1_000), add_pipe(ada, "B", 1_000))
   for pipe in [a, b] {
     expect record(ada, pipe, "material 0-1000 iron").status() == 200
@@ -424,9 +416,7 @@ fn page_after(reader: TestClient, saved: Str, page: Reply) -> Reply {
   reader.get("{saved}/matches?limit=1&from={page.text_at("next")}")
 }
 
-fn is_stale(page: Reply) -> Bool {
-  page.status() == 409 and page.text_at("error") == "stale_page"
-}
+fn is_stale(page: Reply) -> Bool { page.status() != 200 and refusal(page) == "409 stale_page" }
 
 // Gives a page's one pipe and its length, as in "A 400".
 fn found_on(page: Reply) -> Text {
@@ -617,7 +607,7 @@ test "a view is refused if its limits leave no value that the property allows" {
       `{"has":{"property":"laid","one_of":[1931],"min":1950}}`,
     ] {
       for refused in [ada.post("/views", view_json(mistake)), ada.put(saved, view_json(mistake))] {
-        expect refused.status() == 400 and refused.text_at("error") == "bad_condition"
+        expect refusal(refused) == "400 bad_condition"
       }
     }
   })
@@ -805,10 +795,7 @@ fn set_up_staff(name: Str) -> Customer {
   _ = ada.post("/properties", material.replace("material", "{name}_lining"))
   _ = ada.patch("/properties/{name}_lining", `{"add_choices":["resin"]}`)
   _ = ada.patch("/properties/{name}_lining", `{"must_cover":false}`)
-  _ = ada.post(
-    "/properties",
-    `{"name":"NAME_tap","shape":"point","values":{"type":"text"}}`.replace("NAME", name),
-  )
+  _ = ada.post("/properties", valve_with_text.replace("valve", "{name}_tap"))
   surveyor = hire(ada, "{name}_surveyor", "surveyor")
   planner = hire(ada, "{name}_planner", "planner")
   pipe = add_pipe(surveyor, "{name} Street", 10)
@@ -818,10 +805,7 @@ fn set_up_staff(name: Str) -> Customer {
   _ = carried(surveyor, pipe, "surface 0-9 pavement, valve 2 gate", 0)
   _ = cut(surveyor, pipe, 6, 7, "{name} Lane", revision: 1)
   _ = surveyor.patch(pipe, "\{\"name\":\"{name} Road\"}")
-  _ = surveyor.post(
-    "/changes/{surveyor.get("/changes").int_at("changes.0.number")}/undo",
-    `{"note":"Typo"}`,
-  )
+  _ = surveyor.post("/changes/{last_change(surveyor)}/undo", `{"note":"Typo"}`)
   _ = planner.put(
     add_view(planner, `{"unknown":"laid"}`),
     view_json(old_iron_under_pavement_near_a_valve),

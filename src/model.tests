@@ -2,8 +2,8 @@
 // each centimeter by itself, and uses none of the server's code.
 import server/scenarios { Reply, TestClient, kill, start }
 import ./scenes {
-  add_person, add_pipe, add_view, carried, cut, erase, material, pages, record, recorded,
-  records_json, reroute, undo, view_json,
+  add_person, add_pipe, add_view, carried, cut, erase, expect_conflict, last_change, material,
+  pages, record, recorded, records_json, refusal, reroute, undo, view_json,
 }
 
 // Distances are taken modulo the pipe's length, and are small so that steps often touch.
@@ -447,7 +447,7 @@ fn Network.follow(edit self, step: Step, sam: TestClient, administrator: TestCli
     :change_stale(which, change) => {
       pipe = @pipes[which % @pipes.size]
       (reply, _) = pipe.send(change, pipe.revision + if which < 10 { -1 } else { 1 }, sam)
-      expect reply.status() == 409 and reply.text_at("error") == "stale_revision"
+      expect refusal(reply) == "409 stale_revision"
       expect recorded(sam, pipe.path()) == pipe.records()
       false
     }
@@ -603,7 +603,7 @@ fn Bookmark.compare(self, sam: TestClient) {
   if reply.status() == 200 {
     expect reply.body == @body and @fate is not :changed
   } else {
-    expect reply.status() == 409 and reply.text_at("error") == "stale_page"
+    expect refusal(reply) == "409 stale_page"
     expect @fate is not :left_alone
   }
 }
@@ -692,7 +692,7 @@ fn Past.is_taken(self, ids: [Text], saved: [Pipe]) -> Bool {
 // Checks the reply to a write that replaces the pipes with these ids, and adds it if it's a change.
 fn Past.write(edit self, reply: Reply, kind: Str, ids: [Text], saved: [Pipe], lost: [Fact]) {
   if @is_taken(ids, saved) {
-    expect reply.status() == 409 and reply.text_at("error") == "taken"
+    expect refusal(reply) == "409 taken"
     return
   }
 
@@ -743,11 +743,6 @@ fn Pipe.facts_carried(self, finding: Finding, detours: [Detour]) -> List<Fact> {
   timely.facts
 }
 
-fn expect_conflict(reply: Reply, code: Str, position: Int) {
-  expect reply.status() == 409 and reply.text_at("error") == code
-  expect reply.text_at("field") == "records[{position}]"
-}
-
 // Carries a batch from a few revisions back, which may be one too many.
 fn Past.send_late(edit self, pipe: Pipe, back: Int, findings: [Finding], sam: TestClient) {
   count = back % (pipe.detours.size + 2)
@@ -757,7 +752,7 @@ fn Past.send_late(edit self, pipe: Pipe, back: Int, findings: [Finding], sam: Te
   revision = pipe.revision - count
   reply = carried(sam, pipe.path(), measured.apply(findings, false), revision)
   if count > detours.size {
-    expect reply.status() == 409 and reply.text_at("error") == "stale_revision"
+    expect refusal(reply) == "409 stale_revision"
     return
   }
 
@@ -790,7 +785,7 @@ fn Past.undo(edit self, number: Int, sam: TestClient, ada: TestClient) {
   if mistake.kind == "delete" { expect undo(sam, number).status() == 403 }
   reply = undo(if mistake.kind == "delete" { ada } else { sam }, number)
   if mistake.kind == "add" or not @stands(number) {
-    expect reply.status() == 409 and reply.text_at("error") == "cannot_undo"
+    expect refusal(reply) == "409 cannot_undo"
     return
   }
 
@@ -799,7 +794,7 @@ fn Past.undo(edit self, number: Int, sam: TestClient, ada: TestClient) {
   })
 
   if not in_the_way.is_empty() {
-    expect reply.status() == 409 and reply.text_at("error") == "not_latest"
+    expect refusal(reply) == "409 not_latest"
     expect in_the_way.any(later => reply.text_at("message").contains("change {later} "))
     return
   }
@@ -815,7 +810,7 @@ fn Past.undo(edit self, number: Int, sam: TestClient, ada: TestClient) {
 
   is_gone = number <= @readings_since and mistake.lost.any(fact => fact.property is :reading)
   if is_gone and not @is_taken(mistake.ids, [restored]) {
-    expect reply.status() == 409 and reply.text_at("error") == "property_gone"
+    expect refusal(reply) == "409 property_gone"
     return
   }
 
@@ -928,7 +923,7 @@ pub fn follow_history(surveyed: [Finding; 6], deeds: [Deed], sam: TestClient, ad
   start([])
   numbers = past.numbers()
   for number in numbers { past.compare_change(number, sam) }
-  expect sam.get("/changes?limit=1").int_at("changes.0.number") == numbers.size
+  expect last_change(sam) == numbers.size
   for id in Set.of(past.entries.flat_map(entry => entry.ids)) {
     listed = sam.get("/changes?pipe={id}&limit=1000")
     expect List.filled_by(listed.int_at("changes.size"), i => listed.int_at("changes.{i}.number"))

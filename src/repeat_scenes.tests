@@ -1,16 +1,11 @@
 // These tests of repeated writes run the real server on a simulated network, disk and clock.
 import server/scenarios { Reply, TestClient, day, kill, power_loss, served_routes, start, wait }
-import ./main
 import ./scenes {
-  add_pipe, first_administrator, hire, last_change, log_in, record, recorded, records_json,
-  set_up_network, material, refusal,
+  add_pipe, define, expect_conflict, hire, last_change, log_in, material, record, recorded,
+  records_json, refusal, set_up_network, valve_with_text, with_server,
 }
 
 with scenarios
-
-fn with_server(scenario: fn()) {
-  scenarios.run(main.main, settings: first_administrator, scenario)
-}
 
 test "a batch that's repeated weeks later gets its first reply, and leaves newer records alone" {
   with_server(() => {

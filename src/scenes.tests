@@ -1,8 +1,12 @@
 // Helpers for the tests that run the real server on a simulated network, disk and clock.
 import json
 import server/scenarios { Reply, TestClient, anonymous, as_user }
+import ./main
 
-pub const first_administrator: List<Text> = ["ADMIN_NAME=ada", "ADMIN_PASSWORD=ada password"]
+// Starts an empty server, whose administrator is Ada.
+pub fn with_server(scenario: fn()) {
+  scenarios.run(main.main, settings: ["ADMIN_NAME=ada", "ADMIN_PASSWORD=ada password"], scenario)
+}
 
 pub fn log_in(name: Str) -> TestClient {
   as_user(name)
@@ -25,6 +29,14 @@ pub const material = `
     "values":{"type":"choice","choices":["iron","steel","plastic"]}}
   `
 
+pub const valve_with_text = `{"name":"valve","shape":"point","values":{"type":"text"}}`
+
+pub fn define(administrator: TestClient, definitions: [Str]) {
+  for definition in definitions {
+    expect administrator.post("/properties", definition).status() == 201
+  }
+}
+
 // Returns the new pipe's path.
 pub fn add_pipe(surveyor: TestClient, name: Str, length: Int) -> Text {
   added = surveyor.post("/pipes", json.object().put("name", name).put("length_cm", length).finish())
@@ -33,15 +45,13 @@ pub fn add_pipe(surveyor: TestClient, name: Str, length: Int) -> Text {
 
 // Defines the sample properties, and returns a surveyor.
 pub fn set_up_network(administrator: TestClient) -> TestClient {
-  for definition in [
+  define(administrator, [
     material,
     `{"name":"surface","shape":"stretch","values":{"type":"choice","choices":["pavement","grass"]}}`,
     `{"name":"laid","shape":"stretch","unit":"year","values":{"type":"number","min":1800}}`,
     `{"name":"defect","shape":"stretch","single_valued":false,"values":{"type":"text"}}`,
     `{"name":"valve","shape":"point","values":{"type":"choice","choices":["gate","ball"]}}`,
-  ] {
-    expect administrator.post("/properties", definition).status() == 201
-  }
+  ])
 
   hire(administrator, "sam", "surveyor")
 }
@@ -130,6 +140,11 @@ pub fn lost(reader: TestClient, number: Int) -> Text {
 }
 
 pub fn refusal(reply: Reply) -> Text { "{reply.status()} {reply.text_at("error")}" }
+
+// The batch was refused with 409 and this code, for the record at this position.
+pub fn expect_conflict(reply: Reply, code: Str, position: Int) {
+  expect refusal(reply) == "409 {code}" and reply.text_at("field") == "records[{position}]"
+}
 
 // Follows `next` until it's null.
 pub fn pages(reader: TestClient, path: Str, size: Int) -> List<Reply> {

@@ -124,12 +124,11 @@ test "a definition only gains choices, or changes whether it must cover a pipe" 
     (from_year, Property { ..from_year, unit: "day" }, false),
     (note, Property { ..note, form: Form { ..note.form, single_valued: false } }, false),
   ] {
-    var before = State {}, tx = saved_state.fake_tx("ann", Moment.epoch(), Role.administrator.rank)
+    var before = State {}
     before.properties.put("a", was)
     var after = copy before
     after.properties.put("a", now)
-    saved_state.run_rules(before, after, edit tx)
-    expect (tx.broken_rule is none) == is_fair
+    expect (first_broken(:administrator, before, after) is none) == is_fair
   }
 }
 
@@ -242,12 +241,11 @@ test "a cut isn't logged without its pieces, or a piece without its cut" {
 test "a work isn't logged on a pipe that stays at its revision" {
   var before = sample()
   before.pipes.put("q", Pipe { name: "Mill Lane", survey: Survey(100) })
-  var after = copy before, tx = saved_state.fake_tx("ann", Moment.epoch(), each(Role.all).rank)
+  var after = copy before
 
   // Nothing is known of the pipe, so it would look the same after this reroute.
   after.log.put(("q", 0), entry)
-  saved_state.run_rules(before, after, edit tx)
-  expect tx.broken_rule is not none
+  expect first_broken(each(Role.all), before, after) is not none
 }
 
 test "a pipe and its log only move on together, by one revision and for a surveyor" {
