@@ -65,3 +65,14 @@ test "of surveyors who erase one valve at the same time, only one is told that i
     expect statuses.sorted() == [200, 409, 409] and recorded(sam, a) == "[]"
   })
 }
+
+test "an erasure whose value is null erases nothing" {
+  with_server(() => {
+    sam = set_up_network(log_in("ada"))
+    pipe = add_pipe(sam, "High Street", 100)
+    _ = record(sam, pipe, "valve 5 gate")
+    erasure = `{"revision":0,"records":[{"property":"valve","at_cm":5,"value":null}]}`
+    expect sam.post("{pipe}/erasures", erasure).status() == 400
+    expect recorded(sam, pipe) == records_json("valve 5 gate")
+  })
+}

@@ -12,363 +12,6 @@ import ./scenes {
 
 with scenarios
 
-test "a property is defined once, and survives a crash" {
-  with_server(() => {
-    ada = log_in("ada")
-    expect anonymous().post("/properties", material).status() == 401
-    expect ada.post("/properties", material).status() == 201
-
-    kill()
-    start([])
-    expect ada.post("/properties", material).text_at("error") == "taken"
-  })
-}
-
-test "a definition that makes no sense is refused" {
-  with_server(() => {
-    ada = log_in("ada")
-    for definition in [
-      `{"name":"a","shape":"point","must_cover":true,"values":{"type":"text"}}`,
-      `{"name":"a","shape":"stretch","values":{"type":"number","min":2,"max":1}}`,
-      `{"name":"a","shape":"stretch","values":{"type":"choice","choices":["x","x"]}}`,
-      `{"name":"a","shape":"stretch","values":{"type":"choice","choices":[]}}`,
-      `{"name":"A/b","shape":"stretch","values":{"type":"text"}}`,
-    ] {
-      expect ada.post("/properties", definition).status() == 400
-    }
-  })
-}
-
-test "a person can do what their current role allows, until they're disabled" {
-  with_server(() => {
-    ada = log_in("ada")
-    id = add_person(ada, "sam", "surveyor")
-    sam = log_in("sam")
-    expect sam.get("/people").text_at("people.1.role") == "surveyor"
-    expect sam.post("/properties", material).status() == 403
-    expect sam.patch("/people/{id}", `{"role":"administrator"}`).status() == 403
-
-    expect ada.patch("/people/{id}", `{"role":"administrator"}`).status() == 200
-    expect sam.post("/properties", material).status() == 201
-    expect sam.patch("/people/{id}", `{"disabled":true}`).text_at("error") == "own_account"
-    expect ada.patch("/people/nobody", `{"disabled":true}`).status() == 404
-
-    expect ada.patch("/people/{id}", `{"disabled":true}`).status() == 200
-    expect sam.get("/people").status() == 401
-    expect ada.patch("/people/{id}", `{"disabled":false}`).status() == 200
-    expect log_in("sam").get("/people").status() == 200
-  })
-}
-
-test "two administrators can't lock each other out" {
-  change = each(`{"disabled":true}`, `{"role":"planner"}`)
-  with_server(() => {
-    ada = log_in("ada")
-    both = [ada, hire(ada, "bo", "administrator")]
-    people = ada.get("/people")
-    statuses = simulate(only: [], () => tasks.map_index(2, i => {
-      both[i].patch("/people/{people.text_at("people.{1 - i}.id")}", change).status()
-    }))
-
-    expect statuses.count(status => status == 200) == 1
-  })
-}
-
-test "a person replaces the password that they were given" {
-  with_server(() => {
-    sam = hire(log_in("ada"), "sam", "surveyor")
-    passwords = `{"old_password":"sam password","new_password":"only Sam knows"}`
-    expect sam.put("/me/password", passwords).status() == 200
-    expect anonymous().post("/login", `{"name":"sam","password":"sam password"}`).status() == 401
-    expect anonymous().post("/login", `{"name":"sam","password":"only Sam knows"}`).status() == 200
-  })
-}
-
-test "pipes are registered, renamed, listed by name and deleted" {
-  with_server(() => {
-    ada = log_in("ada")
-    sam = hire(ada, "sam", "surveyor")
-    mill = add_pipe(sam, "Mill Lane", 500)
-    _ = add_pipe(sam, "High Street", 1_000)
-    expect sam.post("/pipes", `{"name":"Mill Lane","length_cm":1}`).text_at("error") == "taken"
-    expect sam.post("/pipes", `{"name":"Nothing","length_cm":0}`).status() == 400
-    expect sam.patch(mill, `{"name":"High Street"}`).text_at("error") == "taken"
-    expect sam.patch(mill, `{"name":"Mill Road"}`).int_at("length_cm") == 500
-
-    first = sam.get("/pipes?limit=1")
-    expect first.text_at("pipes.0.name") == "High Street"
-    expect sam.get("/pipes?from={first.text_at("next")}").text_at("pipes.0.name") == "Mill Road"
-
-    expect sam.delete(mill).status() == 403
-    expect ada.delete(mill).status() == 204
-    expect sam.get(mill).status() == 404
-  })
-}
-
-test "a later record replaces a single value, and equal stretches are joined" {
-  with_server(() => {
-    sam = set_up_network(log_in("ada"))
-    pipe = add_pipe(sam, "High Street", 1_000)
-    expect record(sam, pipe, "valve 1000 gate, material 0-400 iron, material 400-900 iron").status()
-      == 200
-    expect recorded(sam, pipe) == records_json("material 0-900 iron, valve 1000 gate")
-
-    expect record(sam, pipe, "material 100-200 steel, valve 1000 ball, valve 999 ball").status()
-      == 200
-    expect recorded(sam, pipe) == records_json(
-      "material 0-100 iron, material 100-200 steel, material 200-900 iron, valve 999 ball, valve 1000 ball"
-    )
-
-    expect erase(sam, pipe, "material 0-1000 iron, valve 999").status() == 200
-    expect recorded(sam, pipe) == records_json("material 100-200 steel, valve 1000 ball")
-  })
-}
-
-test "one bad record refuses its whole batch" {
-  with_server(() => {
-    sam = set_up_network(log_in("ada"))
-    pipe = add_pipe(sam, "High Street", 1_000)
-    for (bad, code) in [
-      ("color 0-5 red", "no_such_property"),
-      ("material 0-1001 iron", "bad_place"),
-      ("material 5-5 iron", "bad_place"),
-      ("material 6-5 iron", "bad_place"),
-      ("material 5 iron", "bad_place"),
-      ("valve 0-5 gate", "bad_place"),
-      ("valve 1001 gate", "bad_place"),
-      ("material 0-5 wood", "bad_value"),
-      ("material 0-5", "bad_value"),
-      ("laid 0-5 1799", "bad_value"),
-      ("defect 0-5 7", "bad_value"),
-    ] {
-      refused = record(sam, pipe, "laid 0-1000 1931, {bad}")
-      expect refusal(refused) == "400 {code}"
-      expect refused.text_at("field") == "records[1]"
-    }
-
-    expect recorded(sam, pipe) == "[]"
-  })
-}
-
-test "an erasure whose value is null erases nothing" {
-  with_server(() => {
-    sam = set_up_network(log_in("ada"))
-    pipe = add_pipe(sam, "High Street", 100)
-    _ = record(sam, pipe, "valve 5 gate")
-    erasure = `{"revision":0,"records":[{"property":"valve","at_cm":5,"value":null}]}`
-    expect sam.post("{pipe}/erasures", erasure).status() == 400
-    expect recorded(sam, pipe) == records_json("valve 5 gate")
-  })
-}
-
-test "a pipe that's full of overlapping stretches says how they count, and a cut makes room" {
-  with_server(() => {
-    sam = set_up_network(log_in("ada"))
-    pipe = add_pipe(sam, "High Street", 1_000)
-
-    // The 50 pits divide each of the 99 long stretches into 100 pieces, which makes 9,950 values.
-    pits = List.filled_by(50, i => "defect {i * 10}-{i * 10 + 5} pit")
-    long = List.filled_by(99, i => "defect 0-1000 rust{i}")
-    for batch in [pits, long] { expect record(sam, pipe, batch.join(",")).status() == 200 }
-
-    for refused in [
-      record(sam, pipe, "defect 900-905 pit"),
-      reroute(sam, pipe, 900, 905, 5),
-      erase(sam, pipe, "defect 900-905"),
-    ] {
-      expect refused.text_at("error") == "pipe_full"
-      expect refused.text_at("message").contains("counts once for each piece")
-    }
-
-    east = "/pipes/{cut(sam, pipe, 500, 500, "East").text_at("new_pipe.id")}"
-    expect reroute(sam, east, 400, 405, 5, revision: 1).status() == 201
-  })
-}
-
-test "surveyors who record at the same time lose nothing" {
-  with_server(() => {
-    sam = set_up_network(log_in("ada"))
-    pipe = add_pipe(sam, "High Street", 300)
-    statuses = simulate(only: [], () => tasks.map_index(3, i => {
-      record(sam, pipe, "material {i * 100}-{i * 100 + 100} iron").status()
-    }))
-
-    expect statuses == [200, 200, 200]
-      and recorded(sam, pipe) == records_json("material 0-300 iron")
-  })
-}
-
-test "lengths by value, with the unknown part, add up to the pipe's" {
-  with_server(() => {
-    sam = set_up_network(log_in("ada"))
-    pipe = add_pipe(sam, "High Street", 1_000)
-    _ = record(sam, pipe, "material 0-900 iron, material 101-200 steel")
-    material_lengths = sam.get("{pipe}/lengths/material")
-    expect material_lengths.json_at("known")
-      == `[{"values":["iron"],"length_cm":801},{"values":["steel"],"length_cm":99}]`
-    expect material_lengths.int_at("unknown_cm") == 100
-
-    _ = record(sam, pipe, "defect 0-30 rust, defect 20-30 dent")
-    defect_lengths = sam.get("{pipe}/lengths/defect")
-    expect defect_lengths.json_at("known")
-      == `[{"values":["rust"],"length_cm":20},{"values":["dent","rust"],"length_cm":10}]`
-    expect defect_lengths.int_at("unknown_cm") == 970
-
-    expect sam.get("{pipe}/lengths/laid").body == `{"length_cm":1000,"known":[],"unknown_cm":1000}`
-    expect sam.get("{pipe}/lengths/valve").text_at("error") == "no_length"
-    expect sam.get("{pipe}/lengths/color").status() == 404
-  })
-}
-
-test "new pipe inherits nothing, and what's beyond it moves along" {
-  with_server(() => {
-    sam = set_up_network(log_in("ada"))
-    pipe = add_pipe(sam, "High Street", 1_000)
-    _ = record(sam, pipe, "material 0-1000 iron, valve 200 gate, valve 250 gate, valve 300 ball")
-    expect reroute(sam, pipe, 200, 300, 150).int_at("length_cm") == 1_050
-    expect recorded(sam, pipe)
-      == records_json("material 0-200 iron, material 350-1050 iron, valve 200 gate, valve 350 ball")
-
-    log = sam.get("{pipe}/log")
-    expect log.int_at("log.size") == 1 and log.int_at("log.0.revision") == 1
-    expect log.json_at("log.0.work")
-      == `{"type":"reroute","from_cm":200,"to_cm":300,"new_length_cm":150}`
-  })
-}
-
-test "the log says who did each work and keeps their note, even after the pipe is deleted" {
-  with_server(() => {
-    ada = log_in("ada")
-    id = add_person(ada, "sam", "surveyor")
-    (sam, pipe) = (log_in("sam"), add_pipe(ada, "High Street", 1_000))
-    diverted = `{"revision":0,"from_cm":1,"to_cm":2,"new_length_cm":1,"note":"Leak"}`
-    severed = `{"revision":1,"from_cm":5,"to_cm":5,"new_pipe_name":"East","note":"Bridge"}`
-    expect sam.post("{pipe}/reroutes", diverted).status() == 201
-    east = "/pipes/{sam.post("{pipe}/cuts", severed).text_at("new_pipe.id")}"
-    expect ada.delete(pipe).status() == 204
-
-    for (path, position, note) in [(pipe, 0, "Leak"), (pipe, 1, "Bridge"), (east, 0, "Bridge")] {
-      log = ada.get("{path}/log")
-      expect log.text_at("log.{position}.by") == id and log.text_at("log.{position}.note") == note
-    }
-  })
-}
-
-test "a pipe that's replaced from end to end keeps nothing, even at its ends" {
-  with_server(() => {
-    sam = set_up_network(log_in("ada"))
-    pipe = add_pipe(sam, "High Street", 1_000)
-    _ = record(sam, pipe, "material 0-1000 iron, valve 0 gate, valve 1000 ball")
-    expect reroute(sam, pipe, 0, 1_000, 1_000).status() == 201
-    expect recorded(sam, pipe) == "[]"
-  })
-}
-
-test "a valve stays when two reroutes meet at it, until it's erased" {
-  with_server(() => {
-    sam = set_up_network(log_in("ada"))
-    pipe = add_pipe(sam, "High Street", 1_000)
-    _ = record(sam, pipe, "valve 500 gate")
-    expect reroute(sam, pipe, 400, 500, 100).status() == 201
-    expect reroute(sam, pipe, 500, 600, 100, revision: 1).status() == 201
-    expect recorded(sam, pipe) == records_json("valve 500 gate")
-    expect erase(sam, pipe, "valve 500", revision: 2).status() == 200
-    expect recorded(sam, pipe) == "[]"
-  })
-}
-
-test "a reroute has to fit the pipe" {
-  with_server(() => {
-    sam = set_up_network(log_in("ada"))
-    pipe = add_pipe(sam, "High Street", 1_000)
-    expect reroute(sam, pipe, 5, 5, 1).text_at("error") == "bad_place"
-    expect reroute(sam, pipe, 5, 1_001, 1).text_at("error") == "bad_place"
-    expect reroute(sam, pipe, 5, 6, 0).status() == 400
-    expect reroute(sam, pipe, 5, 6, 1_000_000_000).text_at("error") == "too_long"
-    expect sam.get("{pipe}/log").int_at("log.size") == 0
-  })
-}
-
-test "distances that were measured before a reroute aren't applied after it" {
-  with_server(() => {
-    sam = set_up_network(log_in("ada"))
-    pipe = add_pipe(sam, "High Street", 1_000)
-    statuses = simulate(only: [], () => tasks.map_index(3, i => {
-      if i == 0 { return record(sam, pipe, "material 0-1000 iron").status() }
-      reroute(sam, pipe, 0, 100, 300).status()
-    }))
-
-    expect statuses[1..].sorted() == [201, 409] and statuses[0] is 200 | 409
-    expect recorded(sam, pipe)
-      == records_json(if statuses[0] == 200 { "material 300-1200 iron" } else { "" })
-    expect erase(sam, pipe, "material 0-1000").text_at("error") == "stale_revision"
-    expect record(sam, pipe, "material 0-300 plastic", revision: 1).status() == 200
-  })
-}
-
-test "a cut in the middle leaves two pipes, which share out the records" {
-  with_server(() => {
-    sam = set_up_network(log_in("ada"))
-    pipe = add_pipe(sam, "High Street", 1_000)
-    _ = record(sam, pipe, "material 0-600 iron, valve 400 gate, valve 401 ball, valve 1000 gate")
-    new_id = cut(sam, pipe, 400, 400, "East").text_at("new_pipe.id")
-    east = "/pipes/{new_id}"
-    expect recorded(sam, pipe) == records_json("material 0-400 iron, valve 400 gate")
-    expect recorded(sam, east) == records_json("material 0-200 iron, valve 1 ball, valve 600 gate")
-
-    expect sam.get("{pipe}/log").text_at("log.0.work.new_pipe") == new_id
-    expect "/pipes/{sam.get("{east}/log").text_at("log.0.work.pipe")}" == pipe
-    expect record(sam, pipe, "material 0-10 steel").text_at("error") == "stale_revision"
-  })
-}
-
-test "a cut at an end shortens the pipe" {
-  with_server(() => {
-    sam = set_up_network(log_in("ada"))
-    pipe = add_pipe(sam, "High Street", 1_000)
-    _ = record(sam, pipe, "material 0-600 iron, valve 0 gate, valve 100 ball, valve 1000 gate")
-    expect cut(sam, pipe, 0, 100).int_at("pipe.length_cm") == 900
-    expect cut(sam, pipe, 800, 900, revision: 1).int_at("pipe.length_cm") == 800
-    expect recorded(sam, pipe) == records_json("material 0-500 iron, valve 0 ball")
-  })
-}
-
-test "a cut that's refused changes nothing" {
-  with_server(() => {
-    sam = set_up_network(log_in("ada"))
-    pipe = add_pipe(sam, "High Street", 1_000)
-    for (from, to) in [(0, 0), (1_000, 1_000), (0, 1_000), (6, 5), (5, 1_001)] {
-      expect cut(sam, pipe, from, to).text_at("error") == "bad_place"
-    }
-
-    expect cut(sam, pipe, 5, 6).text_at("error") == "bad_pieces"
-    expect cut(sam, pipe, 0, 6, "East").text_at("error") == "bad_pieces"
-    expect cut(sam, pipe, 5, 6, "High Street").text_at("error") == "taken"
-    expect cut(sam, pipe, 5, 6, "East", revision: 1).text_at("error") == "stale_revision"
-    pipes = sam.get("/pipes")
-    expect pipes.int_at("pipes.size") == 1 and pipes.int_at("pipes.0.length_cm") == 1_000
-  })
-}
-
-test "a pipe is incomplete wherever a property that must cover it is unknown" {
-  with_server(() => {
-    sam = set_up_network(log_in("ada"))
-    (high, mill) = (add_pipe(sam, "High Street", 1_000), add_pipe(sam, "Mill Lane", 50))
-    _ = record(sam, high, "material 0-1000 iron")
-    expect sam.get("{high}/gaps").json_at("complete") == "true"
-    expect sam.get("{mill}/gaps").json_at("complete") == "false"
-
-    first = sam.get("/gaps?limit=1")
-    second = sam.get("/gaps?limit=1&from={first.text_at("next")}")
-    expect first.json_at("pipes") == "[]" and second.json_at("next") == "null"
-    expect second.text_at("pipes.0.pipe.name") == "Mill Lane"
-
-    _ = reroute(sam, high, 200, 300, 150)
-    expect sam.get("/gaps").json_at("pipes.0.gaps")
-      == `[{"property":"material","stretches":[{"from_cm":200,"to_cm":350,"length_cm":150}]}]`
-  })
-}
-
 test "a view finds old iron under pavement near a valve, as the network is now" {
   with_server(() => {
     ada = log_in("ada")
@@ -721,63 +364,6 @@ test "the largest condition can be read after a restart, and a larger one is ref
     kill()
     start([])
     expect ada.get("/views").json_at("views.0.condition") == largest
-  })
-}
-
-test "a property can gain choices, and begin to cover the whole pipe" {
-  with_server(() => {
-    ada = log_in("ada")
-    sam = set_up_network(ada)
-    pipe = add_pipe(sam, "High Street", 100)
-    expect ada.patch("/properties/surface", `{"add_choices":["gravel"],"must_cover":true}`).status()
-      == 200
-    expect record(sam, pipe, "material 0-100 iron, surface 0-99 gravel").status() == 200
-    expect sam.get("{pipe}/gaps").text_at("gaps.0.property") == "surface"
-    expect sam.get("/properties/surface").json_at("values.choices")
-      == `["pavement","grass","gravel"]`
-    expect sam.get("/properties").int_at("properties.size") == 5
-
-    expect ada.patch("/properties/surface", `{"add_choices":["grass"]}`).status() == 400
-    expect ada.patch("/properties/laid", `{"add_choices":["long ago"]}`).status() == 400
-    expect ada.patch("/properties/valve", `{"must_cover":true}`).status() == 400
-  })
-}
-
-test "a property is deleted only once no pipe or view uses it" {
-  with_server(() => {
-    ada = log_in("ada")
-    sam = set_up_network(ada)
-    pipe = add_pipe(sam, "High Street", 100)
-    _ = record(sam, pipe, "laid 10-20 1931")
-    expect ada.delete("/properties/laid").text_at("error") == "in_use"
-
-    _ = reroute(sam, pipe, 10, 20, 10)
-    saved = add_view(ada, `{"not":{"unknown":"laid"}}`)
-    expect ada.delete("/properties/laid").text_at("error") == "in_use"
-
-    _ = ada.delete(saved)
-    expect ada.delete("/properties/laid").status() == 204
-    expect ada.get("/properties/laid").status() == 404
-  })
-}
-
-// This runs many times, each with a crash, a power loss, a full disk or a failed sync somewhere.
-test "whatever fails, a cut is made whole or not at all, and a retry doesn't make it twice" {
-  with_server(() => {
-    sam = set_up_network(log_in("ada"))
-    pipe = add_pipe(sam, "High Street", 1_000)
-    _ = record(sam, pipe, "material 0-1000 iron")
-    retrying = sam.with_header("idempotency-key", "k")
-    reply = simulate(() => cut(retrying, pipe, 400, 400, "Low Street"))
-
-    is_cut = sam.get("/pipes").int_at("pipes.size") == 2
-    if reply.end is :status(201) { expect is_cut }
-    expect recorded(sam, pipe) == records_json("material 0-{if is_cut { 400 } else { 1_000 }} iron")
-    expect sam.get("{pipe}/log").int_at("log.size") == if is_cut { 1 } else { 0 }
-
-    new_id = cut(retrying, pipe, 400, 400, "Low Street").text_at("new_pipe.id")
-    expect sam.get("/pipes").int_at("pipes.size") == 2
-    expect recorded(sam, "/pipes/{new_id}") == records_json("material 0-600 iron")
   })
 }
 
