@@ -171,3 +171,27 @@ pub const old_iron_under_pavement_near_a_valve = `
     {"has":{"property":"surface","one_of":["pavement"]}},
     {"near":{"within_cm":500,"of":{"property":"valve"}}}]}
   `
+
+pub const has_iron = `{"has":{"property":"material","one_of":["iron"]}}`
+
+// Adds pipes A and B, each with 1,000 cm of iron. Returns their paths, and that of a view of iron.
+pub fn set_up_iron(ada: TestClient) -> (Text, Text, Text) {
+  laid = `{"name":"laid","shape":"stretch","values":{"type":"number"}}`
+  define(ada, [material.replace(`,"plastic"`, ""), laid, valve_with_text])
+  (a, b) = (add_pipe(ada, "A", 1_000), add_pipe(ada, "B", 1_000))
+  for pipe in [a, b] {
+    expect record(ada, pipe, "material 0-1000 iron").status() == 200
+  }
+
+  (a, b, add_view(ada, has_iron))
+}
+
+// Gives a page's one pipe and its length, as in "A 400".
+pub fn found_on(page: Reply) -> Text {
+  "{page.text_at("pipes.0.pipe.name")} {page.int_at("page_length_cm")}"
+}
+
+// Reads a view one pipe at a time, and gives what it found, as in "A 400, B 700".
+pub fn new_reading(reader: TestClient, saved: Str) -> Text {
+  pages(reader, "{saved}/matches", 1).map(found_on).join(", ")
+}
