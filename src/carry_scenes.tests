@@ -1,7 +1,7 @@
 // These tests of late surveys run the real server on a simulated network, disk and clock.
 import tasks
-import server/scenarios { Reply, TestClient }
-import ./model { Deed, Finding, Small }
+import server/scenarios
+import ./model { Deed, Record, Small }
 import ./scenes {
   add_pipe, carried, cut, define, erase, expect_conflict, hire, last_change, late_findings, log_in,
   lost, material, record, recorded, records_json, refusal, reroute, set_up_network, undo,
@@ -212,22 +212,22 @@ test "work on a deleted property isn't work on the one that has its name now" {
 
 // The history's own test seldom has several reroutes in a row, so each round here adds one.
 data Round {
-  detour: (Small, Small, Small),
-  erased: [Finding; 2],
-  batches: [(Small, [Finding; 2]); 4],
+  reroute: (Small, Small, Small),
+  erased: [Record; 2],
+  batches: [(Small, [Record; 2]); 4],
   undoes: Bool,
 }
 
 fn Round.deeds(self) -> List<Deed> {
-  (a, b, c) = @detour
-  var deeds: List<Deed> = [:reroute(0, a, b % 4, c % 4), :change(0, :wipe(@erased))]
-  for (back, findings) in @batches { deeds.push(:late(0, back, findings)) }
+  (a, b, c) = @reroute
+  var deeds: List<Deed> = [:reroute(0, a, b % 4, c % 4), :write(0, :erase(@erased))]
+  for (back, records) in @batches { deeds.push(:late(0, back, records)) }
   if @undoes { deeds.push(:step_back(0)) }
   deeds
 }
 
 test "a late batch records what would be left of it if it had been sent in time" (
-  surveyed: [Finding; 6],
+  surveyed: [Record; 6],
   rounds: [Round; 6],
 ) {
   with_server(() => {

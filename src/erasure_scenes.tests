@@ -1,6 +1,6 @@
 // These tests of erasures run the real server on a simulated network, disk and clock.
 import tasks
-import server/scenarios { Reply }
+import server/scenarios
 import ./scenes {
   add_pipe, define, erase, expect_conflict, hire, last_change, log_in, lost, material, record,
   recorded, records_json, refusal, set_up_network, valve_with_text, with_server,

@@ -5,9 +5,8 @@ import server/scenarios {
 }
 import ./model
 import ./scenes {
-  add_pipe, add_view, cut, define, erase, expect_conflict, hire, last_change, log_in, lost,
-  material, pages, record, records_json, refusal, reroute, set_up_network, undo, valve_with_text,
-  with_server,
+  add_pipe, add_view, cut, define, erase, hire, log_in, lost, material, pages, record, records_json,
+  refusal, reroute, set_up_network, undo, valve_with_text, with_server,
 }
 
 with scenarios
@@ -286,10 +285,10 @@ test "an undo doesn't bring back a value of a deleted property, whatever has its
   })
 }
 
-// Gives a reading of a pipe's records as its name, length and revision, and then the records.
-fn described(reading: Reply) -> (Text, Text) {
-  (length, revision) = (reading.int_at("pipe.length_cm"), reading.int_at("pipe.revision"))
-  ("{reading.text_at("pipe.name")} {length} r{revision}", reading.json_at("records"))
+// Gives a listing of a pipe's records as its name, length and revision, and then the records.
+fn described(listing: Reply) -> (Text, Text) {
+  (length, revision) = (listing.int_at("pipe.length_cm"), listing.int_at("pipe.revision"))
+  ("{listing.text_at("pipe.name")} {length} r{revision}", listing.json_at("records"))
 }
 
 fn today(reader: TestClient, pipe: Str) -> (Text, Text) { described(reader.get("{pipe}/records")) }
@@ -449,7 +448,7 @@ test "whatever fails, an undo is made whole or not at all, and a retry doesn't m
 }
 
 test "changes, undos and every pipe's past agree with a model that keeps whole copies" (
-  surveyed: [model.Finding; 6],
+  surveyed: [model.Record; 6],
   deeds: [model.Deed; 40],
 ) {
   with_server(() => {

@@ -1,14 +1,13 @@
 // These tests send requests to every route of the real server, on a simulated network, disk and
 // clock. The tests of each subject are in its own file, such as src/view_scenes.tests.
-import tasks
 import server/access_test { Customer }
 import server/request_search
-import server/scenarios { Reply, TestClient, anonymous, kill, start }
+import server/scenarios
 import ./model
 import ./scenes {
-  add_person, add_pipe, add_view, carried, cut, define, erase, expect_conflict, hire, last_change,
-  log_in, material, old_iron_under_pavement_near_a_valve, pages, record, recorded, records_json,
-  refusal, reroute, set_up_network, valve_with_text, view_json, with_server,
+  add_pipe, add_view, carried, cut, erase, hire, last_change, log_in, material,
+  old_iron_under_pavement_near_a_valve, record, reroute, set_up_network, valve_with_text, view_json,
+  with_server,
 }
 
 with scenarios

@@ -14,7 +14,7 @@ pub table Property | is_point: Bool | is_single: Bool | must_cover: Bool {
   defect           | false          | false           | false
   laid             | false          | true            | true
   material         | false          | true            | true
-  reading          | true           | false           | false
+  pressure         | true           | false           | false
   valve            | true           | true            | false
 }
 
@@ -26,38 +26,38 @@ fn Property.word(self, pick: Pick) -> Str {
     :defect => ["crack", "dent", "rust"]
     :laid => ["1900", "1931", "1960"]
     :material => ["iron", "plastic", "steel"]
-    :reading => ["-5", "9", "10"]
+    :pressure => ["-5", "9", "10"]
     :valve => ["ball", "gate", "plug"]
   }
 
   words[pick]
 }
 
-fn Property.has_numbers(self) -> Bool { self is :laid | :reading }
+fn Property.has_numbers(self) -> Bool { self is :laid | :pressure }
 
 fn Property.json(self, pick: Pick) -> Text {
   if @has_numbers() { @word(pick) } else { "\"{@word(pick)}\"" }
 }
 
-const reading =
-  `{"name":"reading","shape":"point","single_valued":false,"values":{"type":"number"}}`
+const pressure =
+  `{"name":"pressure","shape":"point","single_valued":false,"values":{"type":"number"}}`
 
 // Adds what the model needs to the sample properties.
 fn set_up_properties(administrator: TestClient) {
-  expect administrator.post("/properties", reading).status() == 201
+  expect administrator.post("/properties", pressure).status() == 201
   expect administrator.patch("/properties/laid", `{"must_cover":true}`).status() == 200
   expect administrator.patch("/properties/valve", `{"add_choices":["plug"]}`).status() == 200
 }
 
 // An erasure with `is_any_value` leaves out the value.
-pub data Finding { property: Property, a: Small, b: Small, pick: Pick, is_any_value: Bool }
+pub data Record { property: Property, a: Small, b: Small, pick: Pick, is_any_value: Bool }
 
-pub type Change =
-  | survey([Finding; 6])
-  | survey_one(Finding)
-  | wipe([Finding; 2])
-  | divert(Small, Small, Small)
-  | sever(Small, Small)
+pub type Write =
+  | record([Record; 6])
+  | record_one(Record)
+  | erase([Record; 2])
+  | reroute(Small, Small, Small)
+  | cut(Small, Small)
 
 // `min` and `max` are left out for a property that has no numbers.
 pub data Test { property: Property, one_of: (Pick, Pick)?, min: Pick?, max: Pick? }
@@ -69,7 +69,7 @@ pub data Group<Part> { first: Part, second: Part?, needs_all: Bool, is_negated: 
 pub type Condition = Group<Group<Leaf>>
 
 // The first number picks a pipe.
-pub type Step = change(Small, Change) | change_stale(Small, Change) | delete(Small)
+pub type Step = write(Small, Write) | write_stale(Small, Write) | delete(Small)
 
 // After its step, each turn changes the view, and reads the network in pages of this many pipes.
 pub data Turn { step: Step, condition: Condition, page_size: PageSize }
@@ -79,21 +79,21 @@ pub type PageSize = Int where 1 <= it <= 4
 data Fact { property: Property, spot: Int, pick: Pick }
 
 // A reroute of a pipe that was this long.
-data Detour { length: Int, from: Int, to: Int, new_length: Int }
+data Reroute { length: Int, from: Int, to: Int, new_length: Int }
 
 // A record or an erasure that was sent with this revision. It has a fact at each spot that it
 // named, and those move with the pipe.
-data Visit { revision: Int, named: List<Fact> }
+data Batch { revision: Int, named: List<Fact> }
 
-// `detours` has the reroutes since anything else was logged, and `visits` are since the last cut.
+// `reroutes` has the reroutes since anything else was logged, and `batches` are since the last cut.
 data Pipe {
   id: Text,
   name: Text,
   revision: Int,
   length: Int,
   facts: List<Fact> = [],
-  detours: List<Detour> = [],
-  visits: List<Visit> = [],
+  reroutes: List<Reroute> = [],
+  batches: List<Batch> = [],
 }
 
 fn Pipe.path(self) -> Text { "/pipes/{@id}" }
@@ -109,9 +109,9 @@ fn Pipe.section(self, a: Int, b: Int) -> (Int, Int) {
 }
 
 // Applies a batch, and returns it as it's written for the server.
-fn Pipe.apply(edit self, findings: [Finding], is_erasure: Bool) -> Text {
+fn Pipe.apply(edit self, records: [Record], is_erasure: Bool) -> Text {
   var written = List<Text>()
-  for Finding { property, a, b, pick, is_any_value } in findings {
+  for Record { property, a, b, pick, is_any_value } in records {
     at = a % (@length + 1)
     (from, to) = if property.is_point { (at, at + 1) } else { @section(a, b) }
     clears = if is_erasure { is_any_value } else { property.is_single }
@@ -131,26 +131,26 @@ fn Pipe.apply(edit self, findings: [Finding], is_erasure: Bool) -> Text {
   written.join(",")
 }
 
-fn Pipe.facts_named(self, findings: [Finding]) -> List<Fact> {
+fn Pipe.facts_named(self, records: [Record]) -> List<Fact> {
   var blank = Pipe { ..self, facts: [] }
-  _ = blank.apply(findings, false)
+  _ = blank.apply(records, false)
   blank.facts
 }
 
 // Like `apply`, but also remembers the spots that the batch named.
-fn Pipe.visit(edit self, findings: [Finding], is_erasure: Bool) -> Text {
-  @visits.push(Visit { revision: @revision, named: @facts_named(findings) })
-  @apply(findings, is_erasure)
+fn Pipe.apply_and_remember(edit self, records: [Record], is_erasure: Bool) -> Text {
+  @batches.push(Batch { revision: @revision, named: @facts_named(records) })
+  @apply(records, is_erasure)
 }
 
-fn Pipe.is_missed_by(self, erased: Finding) -> Bool {
+fn Pipe.is_missed_by(self, erased: Record) -> Bool {
   var after = copy self
   _ = after.apply([erased], true)
   after.facts == @facts and (erased.property.is_point or not erased.is_any_value)
 }
 
 // If a record of an erasure misses, this sees that it's refused. Returns the other records.
-fn Pipe.refuse_misses(self, erased: [Finding], sam: TestClient) -> List<Finding> {
+fn Pipe.refuse_misses(self, erased: [Record], sam: TestClient) -> List<Record> {
   if erased.find_where(each => @is_missed_by(each)) is some(i) {
     var unsaved = copy self
     expect_conflict(
@@ -164,10 +164,10 @@ fn Pipe.refuse_misses(self, erased: [Finding], sam: TestClient) -> List<Finding>
   erased.filter(each => not @is_missed_by(each))
 }
 
-fn Pipe.was_visited_after(self, revision: Int, fact: Fact) -> Bool {
-  @visits.any(visit => {
-    visit.revision > revision
-      and visit.named.any(it => it.property == fact.property and it.spot == fact.spot)
+fn Pipe.is_named_after(self, revision: Int, fact: Fact) -> Bool {
+  @batches.any(batch => {
+    batch.revision > revision
+      and batch.named.any(it => it.property == fact.property and it.spot == fact.spot)
   })
 }
 
@@ -179,48 +179,48 @@ fn Pipe.facts_on(self, from: Int, to: Int, start: Int) -> List<Fact> {
     .map(fact => Fact { ..fact, spot: fact.spot - from + start })
 }
 
-fn Pipe.facts_after(self, detour: Detour) -> List<Fact> {
-  Detour { from, to, new_length, .. } = detour
+fn Pipe.facts_after(self, work: Reroute) -> List<Fact> {
+  Reroute { from, to, new_length, .. } = work
   @facts_on(0, from, 0) + @facts_on(to, @length, from + new_length)
 }
 
-fn Pipe.divert(edit self, detour: Detour) {
-  @facts = @facts_after(detour)
-  @visits = @visits.map(visit => {
-    Visit { ..visit, named: Pipe { ..self, facts: visit.named }.facts_after(detour) }
+fn Pipe.reroute(edit self, work: Reroute) {
+  @facts = @facts_after(work)
+  @batches = @batches.map(batch => {
+    Batch { ..batch, named: Pipe { ..self, facts: batch.named }.facts_after(work) }
   })
 
-  @length += detour.new_length - (detour.to - detour.from)
+  @length += work.new_length - (work.to - work.from)
   @revision += 1
-  @detours.push(detour)
+  @reroutes.push(work)
 }
 
-// Sends a change as if it was measured on `revision`. Returns the reply, and the pipes that the
-// change should leave, of which there are none if it should be refused.
-fn Pipe.send(self, change: Change, revision: Int, sam: TestClient) -> (Reply, List<Pipe>) {
+// Sends a write as if it was measured on `revision`. Returns the reply, and the pipes that the
+// write should leave, of which there are none if it should be refused.
+fn Pipe.send(self, write: Write, revision: Int, sam: TestClient) -> (Reply, List<Pipe>) {
   var next = copy self
-  reply = match change {
-    :survey(findings) => record(sam, @path(), next.visit(findings, false), revision)
-    :survey_one(finding) => record(sam, @path(), next.visit([finding], false), revision)
-    :wipe(findings) => {
-      erased = if revision == @revision { @refuse_misses(findings, sam) } else { copy findings[..] }
-      erase(sam, @path(), next.visit(erased, true), revision)
+  reply = match write {
+    :record(records) => record(sam, @path(), next.apply_and_remember(records, false), revision)
+    :record_one(sent) => record(sam, @path(), next.apply_and_remember([sent], false), revision)
+    :erase(records) => {
+      erased = if revision == @revision { @refuse_misses(records, sam) } else { copy records[..] }
+      erase(sam, @path(), next.apply_and_remember(erased, true), revision)
     }
-    :divert(a, b, c) => {
+    :reroute(a, b, c) => {
       (from, to) = @section(a, b)
-      next.divert(Detour { length: @length, from, to, new_length: c + 1 })
+      next.reroute(Reroute { length: @length, from, to, new_length: c + 1 })
       reroute(sam, @path(), from, to, c + 1, revision)
     }
-    :sever(a, b) => {
+    :cut(a, b) => {
       from = a % @length
-      return @sever(from, from + b % min(3, @length - from + 1), revision, sam)
+      return @send_cut(from, from + b % min(3, @length - from + 1), revision, sam)
     }
   }
 
   (reply, [next])
 }
 
-fn Pipe.sever(self, from: Int, to: Int, revision: Int, sam: TestClient) -> (Reply, List<Pipe>) {
+fn Pipe.send_cut(self, from: Int, to: Int, revision: Int, sam: TestClient) -> (Reply, List<Pipe>) {
   (has_first, has_second) = (from > 0, to < @length)
   name = "{@name}.{@revision}"
   reply = cut(sam, @path(), from, to, if has_first and has_second { name } else { none }, revision)
@@ -231,8 +231,8 @@ fn Pipe.sever(self, from: Int, to: Int, revision: Int, sam: TestClient) -> (Repl
     revision: @revision + 1,
     length: from,
     facts: @facts_on(0, from, 0),
-    detours: [],
-    visits: [],
+    reroutes: [],
+    batches: [],
   }
 
   var second = Pipe { ..first, length: @length - to, facts: @facts_on(to, @length, 0) }
@@ -432,11 +432,11 @@ fn Network.add(edit self, name: Str, length: Int, sam: TestClient) {
 // Takes the step on both the model and the server, and returns whether a write was accepted.
 fn Network.follow(edit self, step: Step, sam: TestClient, administrator: TestClient) -> Bool {
   match step {
-    :change(which, change) => {
+    :write(which, write) => {
       i = which % @pipes.size
-      (reply, left) = @pipes[i].send(change, @pipes[i].revision, sam)
-      works = change is :divert(_, _, _) | :sever(_, _)
-      expect reply.status() == if left.is_empty() { 400 } else if works { 201 } else { 200 }
+      (reply, left) = @pipes[i].send(write, @pipes[i].revision, sam)
+      is_work = write is :reroute(_, _, _) | :cut(_, _)
+      expect reply.status() == if left.is_empty() { 400 } else if is_work { 201 } else { 200 }
       for k, each in left {
         each.compare(sam)
         if k == 0 { @pipes[i] = each } else { @pipes.push(each) }
@@ -444,9 +444,9 @@ fn Network.follow(edit self, step: Step, sam: TestClient, administrator: TestCli
 
       not left.is_empty()
     }
-    :change_stale(which, change) => {
+    :write_stale(which, write) => {
       pipe = @pipes[which % @pipes.size]
-      (reply, _) = pipe.send(change, pipe.revision + if which < 10 { -1 } else { 1 }, sam)
+      (reply, _) = pipe.send(write, pipe.revision + if which < 10 { -1 } else { 1 }, sam)
       expect refusal(reply) == "409 stale_revision"
       expect recorded(sam, pipe.path()) == pipe.records()
       false
@@ -635,20 +635,20 @@ pub fn interrupt_readings(events: [Event], sam: TestClient, ada: TestClient) {
 // Something that's done to a network with a history. A first number picks a pipe or a change, and a
 // Pick is one of a few names, so that they're often in use.
 pub type Deed =
-  | change(Small, Change)
+  | write(Small, Write)
   | reroute(Small, Small, Small, Small)
   | cut(Small, Small, Small)
-  | late(Small, Small, [Finding; 2])
+  | late(Small, Small, [Record; 2])
   | add(Pick)
   | rename(Small, Pick)
   | delete(Small)
   | undo_any(Small)
   | step_back(Small)
   | step_back_on(Small)
-  | define_readings_again
+  | define_pressure_again
 
 // A change, with a whole copy of the network that it left. `lost` has the values of its first pipe.
-data Entry {
+data Change {
   kind: Text,
   ids: List<Text>,
   lost: List<Fact>,
@@ -657,20 +657,20 @@ data Entry {
   undone_by: Int? = none,
 }
 
-// `entries` is by number, so the first is the empty network. Changes up to `readings_since` had an
-// older definition of readings.
-data Past { entries: List<Entry>, readings_since: Int = 0 }
+// `changes` is by number, so the first is the empty network. Changes up to `pressure_since` had an
+// older definition of pressure.
+data History { changes: List<Change>, pressure_since: Int = 0 }
 
-fn Past.numbers(self) -> List<Int> { List.filled_by(@entries.size - 1, i => i + 1) }
+fn History.numbers(self) -> List<Int> { List.filled_by(@changes.size - 1, i => i + 1) }
 
-fn Past.pipes(self) -> List<Pipe> { @entries[@entries.size - 1].left }
+fn History.pipes(self) -> List<Pipe> { @changes[@changes.size - 1].left }
 
-fn Past.pipe(self, number: Int, id: Str) -> Pipe? {
-  @entries[number].left.first_where(pipe => pipe.id == id)
+fn History.pipe(self, number: Int, id: Str) -> Pipe? {
+  @changes[number].left.first_where(pipe => pipe.id == id)
 }
 
-fn Past.stands(self, number: Int) -> Bool {
-  @entries[number].undoes is none and @entries[number].undone_by is none
+fn History.stands(self, number: Int) -> Bool {
+  @changes[number].undoes is none and @changes[number].undone_by is none
 }
 
 fn Pipe.facts_not_on(self, other: Pipe) -> List<Fact> {
@@ -684,13 +684,20 @@ fn Pipe.facts_dug_up(self, from: Int, to: Int) -> List<Fact> {
 }
 
 // Whether pipes that replace those with these ids would have another pipe's name.
-fn Past.is_taken(self, ids: [Text], saved: [Pipe]) -> Bool {
+fn History.is_taken(self, ids: [Text], saved: [Pipe]) -> Bool {
   names = (@pipes().filter(pipe => not ids.has(pipe.id)) + saved).map(pipe => pipe.name)
   Set.of(names).size < names.size
 }
 
 // Checks the reply to a write that replaces the pipes with these ids, and adds it if it's a change.
-fn Past.write(edit self, reply: Reply, kind: Str, ids: [Text], saved: [Pipe], lost: [Fact]) {
+fn History.expect_change(
+  edit self,
+  reply: Reply,
+  kind: Str,
+  ids: [Text],
+  saved: [Pipe],
+  lost: [Fact],
+) {
   if @is_taken(ids, saved) {
     expect refusal(reply) == "409 taken"
     return
@@ -698,71 +705,71 @@ fn Past.write(edit self, reply: Reply, kind: Str, ids: [Text], saved: [Pipe], lo
 
   expect reply.status() is 200..=204
   left = @pipes().filter(pipe => not ids.has(pipe.id)) + saved
-  @entries.push(Entry { kind, ids, lost, left })
+  @changes.push(Change { kind, ids, lost, left })
 }
 
-fn Past.change(edit self, pipe: Pipe, change: Change, sam: TestClient) {
-  (reply, left) = pipe.send(change, pipe.revision, sam)
+fn History.write(edit self, pipe: Pipe, write: Write, sam: TestClient) {
+  (reply, left) = pipe.send(write, pipe.revision, sam)
   if left.is_empty() {
     expect reply.status() == 400
     return
   }
 
-  (kind, lost) = match change {
-    :survey(_) | :survey_one(_) => ("record", pipe.facts_not_on(left[0]))
-    :wipe(_) => ("erase", pipe.facts_not_on(left[0]))
-    :divert(a, b, _) => {
+  (kind, lost) = match write {
+    :record(_) | :record_one(_) => ("record", pipe.facts_not_on(left[0]))
+    :erase(_) => ("erase", pipe.facts_not_on(left[0]))
+    :reroute(a, b, _) => {
       (from, to) = pipe.section(a, b)
       ("reroute", pipe.facts_dug_up(from, to))
     }
-    :sever(a, _) => {
+    :cut(a, _) => {
       from = a % pipe.length
       ("cut", pipe.facts_dug_up(from, from + pipe.length - left.sum(piece => piece.length)))
     }
   }
 
-  @write(reply, kind, left.map(each => each.id), left, lost)
+  @expect_change(reply, kind, left.map(each => each.id), left, lost)
 }
 
-fn is_replaced(measured: Int, detours: [Detour]) -> Bool {
-  [Detour { from, to, new_length, .. }, ..] = detours else return false
+fn is_replaced(measured: Int, reroutes: [Reroute]) -> Bool {
+  [Reroute { from, to, new_length, .. }, ..] = reroutes else return false
   shift = if measured <= from { 0 } else { new_length - (to - from) }
-  from < measured < to or is_replaced(measured + shift, detours[1..])
+  from < measured < to or is_replaced(measured + shift, reroutes[1..])
 }
 
-// Returns what would be left of a finding today if it had been sent in time, or nothing if one of
+// Returns what would be left of a record today if it had been sent in time, or nothing if one of
 // its distances has nowhere to go. The pipe is a blank one, as long as it was then.
-fn Pipe.facts_carried(self, finding: Finding, detours: [Detour]) -> List<Fact> {
+fn Pipe.facts_carried(self, sent: Record, reroutes: [Reroute]) -> List<Fact> {
   var timely = copy self
-  _ = timely.apply([finding], false)
+  _ = timely.apply([sent], false)
   spots = timely.facts.map(fact => fact.spot)
-  end = spots[spots.size - 1] + if finding.property.is_point { 0 } else { 1 }
-  if is_replaced(spots[0], detours) or is_replaced(end, detours) { return [] }
+  end = spots[spots.size - 1] + if sent.property.is_point { 0 } else { 1 }
+  if is_replaced(spots[0], reroutes) or is_replaced(end, reroutes) { return [] }
 
-  for detour in detours { timely.divert(detour) }
+  for each in reroutes { timely.reroute(each) }
   timely.facts
 }
 
 // Carries a batch from a few revisions back, which may be one too many.
-fn Past.send_late(edit self, pipe: Pipe, back: Int, findings: [Finding], sam: TestClient) {
-  count = back % (pipe.detours.size + 2)
-  detours = pipe.detours.last_items(count)
-  blank = Pipe { ..pipe, length: detours.first()?.length else pipe.length, facts: [] }
+fn History.send_late(edit self, pipe: Pipe, back: Int, records: [Record], sam: TestClient) {
+  count = back % (pipe.reroutes.size + 2)
+  reroutes = pipe.reroutes.last_items(count)
+  blank = Pipe { ..pipe, length: reroutes.first()?.length else pipe.length, facts: [] }
   var measured = copy blank, next = copy pipe
   revision = pipe.revision - count
-  reply = carried(sam, pipe.path(), measured.apply(findings, false), revision)
-  if count > detours.size {
+  reply = carried(sam, pipe.path(), measured.apply(records, false), revision)
+  if count > reroutes.size {
     expect refusal(reply) == "409 stale_revision"
     return
   }
 
-  places = findings.map(finding => blank.facts_carried(finding, detours))
+  places = records.map(sent => blank.facts_carried(sent, reroutes))
   if places.find_where(facts => facts.is_empty()) is some(i) {
     return expect_conflict(reply, "place_replaced", i)
   }
 
   if places.find_where(facts => {
-    facts.any(fact => not pipe.facts.has(fact) and pipe.was_visited_after(revision, fact))
+    facts.any(fact => not pipe.facts.has(fact) and pipe.is_named_after(revision, fact))
   }) is some(i) {
     return expect_conflict(reply, "newer_work", i)
   }
@@ -776,12 +783,12 @@ fn Past.send_late(edit self, pipe: Pipe, back: Int, findings: [Finding], sam: Te
     next.facts.push(fact)
   }
 
-  next.visits.push(Visit { revision, named })
-  @write(reply, "record", [pipe.id], [next], pipe.facts_not_on(next))
+  next.batches.push(Batch { revision, named })
+  @expect_change(reply, "record", [pipe.id], [next], pipe.facts_not_on(next))
 }
 
-fn Past.undo(edit self, number: Int, sam: TestClient, ada: TestClient) {
-  mistake = copy @entries[number]
+fn History.undo(edit self, number: Int, sam: TestClient, ada: TestClient) {
+  mistake = copy @changes[number]
   if mistake.kind == "delete" { expect undo(sam, number).status() == 403 }
   reply = undo(if mistake.kind == "delete" { ada } else { sam }, number)
   if mistake.kind == "add" or not @stands(number) {
@@ -790,7 +797,7 @@ fn Past.undo(edit self, number: Int, sam: TestClient, ada: TestClient) {
   }
 
   in_the_way = @numbers().filter(later => {
-    later > number and @stands(later) and @entries[later].ids.any(id => mistake.ids.has(id))
+    later > number and @stands(later) and @changes[later].ids.any(id => mistake.ids.has(id))
   })
 
   if not in_the_way.is_empty() {
@@ -801,89 +808,95 @@ fn Past.undo(edit self, number: Int, sam: TestClient, ada: TestClient) {
 
   var restored = @pipe(number - 1, mistake.ids[0]) else panic("it wasn't an add")
   var lost = List<Fact>()
-  if @pipe(@entries.size - 1, restored.id) is some(now) {
+  if @pipe(@changes.size - 1, restored.id) is some(now) {
     is_work = mistake.kind is "reroute" | "cut"
     restored.revision = now.revision + if is_work { 1 } else { 0 }
-    restored.detours = if is_work { [] } else { now.detours }
+    restored.reroutes = if is_work { [] } else { now.reroutes }
     if not is_work { lost = now.facts_not_on(restored) }
   }
 
-  is_gone = number <= @readings_since and mistake.lost.any(fact => fact.property is :reading)
+  is_gone = number <= @pressure_since and mistake.lost.any(fact => fact.property is :pressure)
   if is_gone and not @is_taken(mistake.ids, [restored]) {
     expect refusal(reply) == "409 property_gone"
     return
   }
 
-  own = @entries.size
-  @write(reply, "undo", mistake.ids, [restored], lost)
+  own = @changes.size
+  @expect_change(reply, "undo", mistake.ids, [restored], lost)
   if reply.status() != 201 { return }
-  @entries[own].undoes = number
-  @entries[number].undone_by = own
+  @changes[own].undoes = number
+  @changes[number].undone_by = own
 }
 
 // Tries to undo the last few changes that stand, of those that pass a test.
-fn Past.step_back(edit self, count: Int, sam: TestClient, ada: TestClient, f: fn(Entry) -> Bool) {
-  standing = @numbers().filter(number => @stands(number) and f(@entries[number]))
+fn History.step_back(
+  edit self,
+  count: Int,
+  sam: TestClient,
+  ada: TestClient,
+  f: fn(Change) -> Bool,
+) {
+  standing = @numbers().filter(number => @stands(number) and f(@changes[number]))
   for number in reverse standing.last_items(count) { @undo(number, sam, ada) }
 }
 
-fn Past.add(edit self, name: Str, sam: TestClient) {
+fn History.add(edit self, name: Str, sam: TestClient) {
   reply = sam.post("/pipes", "\{\"name\":\"{name}\",\"length_cm\":12}")
   id = if reply.status() == 201 { reply.text_at("id") } else { "" }
-  @write(reply, "add", [id], [Pipe { id, name, revision: 0, length: 12 }], [])
+  @expect_change(reply, "add", [id], [Pipe { id, name, revision: 0, length: 12 }], [])
 }
 
-fn Past.define_readings_again(edit self, ada: TestClient) {
+fn History.define_pressure_again(edit self, ada: TestClient) {
   for pipe in @pipes() {
     (gone, facts) = (
-      pipe.facts.filter(it => it.property is :reading),
-      pipe.facts.filter(it => it.property is not :reading),
+      pipe.facts.filter(it => it.property is :pressure),
+      pipe.facts.filter(it => it.property is not :pressure),
     )
     if gone.is_empty() { continue }
-    written = gone.map(fact => "reading {fact.spot}").join(",")
+    written = gone.map(fact => "pressure {fact.spot}").join(",")
     reply = erase(ada, pipe.path(), written, pipe.revision)
-    @write(reply, "erase", [pipe.id], [Pipe { ..pipe, facts }], gone)
+    @expect_change(reply, "erase", [pipe.id], [Pipe { ..pipe, facts }], gone)
   }
 
-  expect ada.delete("/properties/reading").status() == 204
-  expect ada.post("/properties", reading).status() == 201
-  @readings_since = @entries.size - 1
+  expect ada.delete("/properties/pressure").status() == 204
+  expect ada.post("/properties", pressure).status() == 201
+  @pressure_since = @changes.size - 1
 
   // What was named so far was another property, even if an undo goes back to then.
-  for edit entry in @entries {
-    for edit pipe in entry.left {
-      for edit visit in pipe.visits { visit.named.retain(it => it.property is not :reading) }
+  for edit change in @changes {
+    for edit pipe in change.left {
+      for edit batch in pipe.batches { batch.named.retain(it => it.property is not :pressure) }
     }
   }
 }
 
-fn Past.follow(edit self, deed: Deed, sam: TestClient, ada: TestClient) {
+fn History.follow(edit self, deed: Deed, sam: TestClient, ada: TestClient) {
   pipes = @pipes()
   if pipes.is_empty() { return @add("Mill Lane", sam) }
   match deed {
-    :change(which, change) => @change(pipes[which % pipes.size], change, sam)
-    :reroute(which, a, b, c) => @change(pipes[which % pipes.size], :divert(a, b, c), sam)
-    :cut(which, a, b) => @change(pipes[which % pipes.size], :sever(a, b), sam)
-    :late(which, back, findings) => @send_late(pipes[which % pipes.size], back, findings, sam)
+    :write(which, write) => @write(pipes[which % pipes.size], write, sam)
+    :reroute(which, a, b, c) => @write(pipes[which % pipes.size], :reroute(a, b, c), sam)
+    :cut(which, a, b) => @write(pipes[which % pipes.size], :cut(a, b), sam)
+    :late(which, back, records) => @send_late(pipes[which % pipes.size], back, records, sam)
     :add(pick) => @add("Lane {pick}", sam)
     :rename(which, pick) => {
       renamed = Pipe { ..pipes[which % pipes.size], name: "Lane {pick}" }
       reply = sam.patch(renamed.path(), "\{\"name\":\"{renamed.name}\"}")
-      @write(reply, "rename", [renamed.id], [renamed], [])
+      @expect_change(reply, "rename", [renamed.id], [renamed], [])
     }
     :delete(which) => {
       pipe = pipes[which % pipes.size]
-      @write(ada.delete(pipe.path()), "delete", [pipe.id], [], pipe.facts)
+      @expect_change(ada.delete(pipe.path()), "delete", [pipe.id], [], pipe.facts)
     }
-    :undo_any(back) => @undo(max(@entries.size - 1 - back, 1), sam, ada)
+    :undo_any(back) => @undo(max(@changes.size - 1 - back, 1), sam, ada)
     :step_back(count) => @step_back(count % 4 + 1, sam, ada, _ => true)
     :step_back_on(which) =>
-      @step_back(3, sam, ada, entry => entry.ids.has(pipes[which % pipes.size].id))
-    :define_readings_again => @define_readings_again(ada)
+      @step_back(3, sam, ada, change => change.ids.has(pipes[which % pipes.size].id))
+    :define_pressure_again => @define_pressure_again(ada)
   }
 }
 
-fn expect_reading(reply: Reply, wanted: Pipe?) {
+fn expect_listing(reply: Reply, wanted: Pipe?) {
   if wanted is some(pipe) {
     expect reply.body == "\{\"pipe\":{pipe.summary()},\"records\":{pipe.records()}}"
   } else {
@@ -895,41 +908,41 @@ fn or_null(number: Int?) -> Text {
   if number is some(given) { "{given}" } else { "null" }
 }
 
-fn Past.compare_change(self, number: Int, sam: TestClient) {
-  (entry, shown) = (@entries[number], sam.get("/changes/{number}"))
-  expect shown.text_at("type") == entry.kind
-  expect shown.json_at("pipes") == array(entry.ids.map(id => "\"{id}\""))
-  expect shown.json_at("undone_by") == or_null(entry.undone_by)
-  if entry.undoes is some(undone) { expect shown.int_at("undoes") == undone }
+fn History.compare_change(self, number: Int, sam: TestClient) {
+  (change, shown) = (@changes[number], sam.get("/changes/{number}"))
+  expect shown.text_at("type") == change.kind
+  expect shown.json_at("pipes") == array(change.ids.map(id => "\"{id}\""))
+  expect shown.json_at("undone_by") == or_null(change.undone_by)
+  if change.undoes is some(undone) { expect shown.int_at("undoes") == undone }
 
-  was = @pipe(number - 1, entry.ids[0])
+  was = @pipe(number - 1, change.ids[0])
   expect shown.json_at("lost")
-    == (was.map(pipe => Pipe { ..pipe, facts: entry.lost }.records()) else "[]")
+    == (was.map(pipe => Pipe { ..pipe, facts: change.lost }.records()) else "[]")
 }
 
 // Compares today's pipes after each deed, and at the end every change and each pipe's whole past.
-pub fn follow_history(surveyed: [Finding; 6], deeds: [Deed], sam: TestClient, ada: TestClient) {
+pub fn follow_history(surveyed: [Record; 6], deeds: [Deed], sam: TestClient, ada: TestClient) {
   set_up_properties(ada)
-  var past = Past { entries: [Entry { kind: "", ids: [], lost: [], left: [] }] }
-  past.add("High Street", sam)
-  past.follow(:change(0, :survey(surveyed)), sam, ada)
+  var history = History { changes: [Change { kind: "", ids: [], lost: [], left: [] }] }
+  history.add("High Street", sam)
+  history.follow(:write(0, :record(surveyed)), sam, ada)
   for deed in deeds {
-    past.follow(deed, sam, ada)
-    expect sam.get("/pipes").int_at("pipes.size") == past.pipes().size
-    for pipe in past.pipes() { expect_reading(sam.get("{pipe.path()}/records"), pipe) }
+    history.follow(deed, sam, ada)
+    expect sam.get("/pipes").int_at("pipes.size") == history.pipes().size
+    for pipe in history.pipes() { expect_listing(sam.get("{pipe.path()}/records"), pipe) }
   }
 
   kill()
   start([])
-  numbers = past.numbers()
-  for number in numbers { past.compare_change(number, sam) }
+  numbers = history.numbers()
+  for number in numbers { history.compare_change(number, sam) }
   expect last_change(sam) == numbers.size
-  for id in Set.of(past.entries.flat_map(entry => entry.ids)) {
+  for id in Set.of(history.changes.flat_map(change => change.ids)) {
     listed = sam.get("/changes?pipe={id}&limit=1000")
     expect List.filled_by(listed.int_at("changes.size"), i => listed.int_at("changes.{i}.number"))
-      == numbers.filter(number => past.entries[number].ids.has(id)).reversed()
-    for number in 0..past.entries.size {
-      expect_reading(sam.get("/pipes/{id}/records?as_of={number}"), past.pipe(number, id))
+      == numbers.filter(number => history.changes[number].ids.has(id)).reversed()
+    for number in 0..history.changes.size {
+      expect_listing(sam.get("/pipes/{id}/records?as_of={number}"), history.pipe(number, id))
     }
   }
 }

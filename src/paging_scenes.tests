@@ -2,8 +2,8 @@
 import tasks
 import server/scenarios { Reply, TestClient, kill, start }
 import ./scenes {
-  add_person, add_pipe, add_view, cut, erase, found_on, has_iron, log_in, material, new_reading,
-  record, refusal, reroute, set_up_iron, set_up_network, view_json, with_server,
+  add_person, add_pipe, add_view, cut, erase, found_on, has_iron, log_in, new_reading, record,
+  refusal, reroute, set_up_iron, set_up_network, view_json, with_server,
 }
 
 with scenarios

@@ -1,8 +1,8 @@
 // These tests of repeated writes run the real server on a simulated network, disk and clock.
 import server/scenarios { Reply, TestClient, day, kill, power_loss, served_routes, start, wait }
 import ./scenes {
-  add_pipe, define, expect_conflict, hire, last_change, log_in, material, record, recorded,
-  records_json, refusal, set_up_network, valve_with_text, with_server,
+  add_pipe, hire, last_change, log_in, material, record, recorded, records_json, refusal,
+  set_up_network, with_server,
 }
 
 with scenarios

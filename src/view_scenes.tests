@@ -1,7 +1,7 @@
 // These tests of views run the real server on a simulated network, disk and clock.
 import server/scenarios { kill, start }
 import ./scenes {
-  add_pipe, add_view, cut, has_iron, hire, log_in, material, new_reading,
+  add_pipe, add_view, cut, has_iron, hire, log_in, new_reading,
   old_iron_under_pavement_near_a_valve, record, refusal, reroute, set_up_iron, set_up_network,
   view_json, with_server,
 }
