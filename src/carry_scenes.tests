@@ -1,7 +1,8 @@
 // These tests of late surveys run the real server on a simulated network, disk and clock.
 import tasks
 import server/scenarios
-import ./model { Deed, Record, Small }
+import ./model { Deed }
+import ./model/pipe { Record, Small }
 import ./scenes {
   add_pipe, carried, cut, define, erase, expect_conflict, hire, last_change, late_findings, log_in,
   lost, material, record, recorded, records_json, refusal, reroute, set_up_network, undo,

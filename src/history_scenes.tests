@@ -4,6 +4,7 @@ import server/scenarios {
   Reply, TestClient, anonymous, fill_in_path, kill, served_routes, start, wait,
 }
 import ./model
+import ./model/pipe { Record }
 import ./scenes {
   add_pipe, add_view, cut, define, erase, hire, log_in, lost, material, pages, record, records_json,
   refusal, reroute, set_up_network, undo, valve_with_text, with_server,
@@ -448,7 +449,7 @@ test "whatever fails, an undo is made whole or not at all, and a retry doesn't m
 }
 
 test "changes, undos and every pipe's past agree with a model that keeps whole copies" (
-  surveyed: [model.Record; 6],
+  surveyed: [Record; 6],
   deeds: [model.Deed; 40],
 ) {
   with_server(() => {

@@ -1,42 +1,10 @@
-// A slow, plain model of a network, to compare the server's replies with. It keeps each value on
-// each centimeter by itself, and uses none of the server's code.
+// These drivers compare the server with the model in src/model/.
 import server/scenarios { Reply, TestClient, kill, start }
+import ./model/condition { Condition, Leaf, condition_json, matching, only }
+import ./model/pipe { Batch, Fact, Pick, Pipe, Property, Record, Reroute, Small, array, spans }
 import ./scenes {
   add_person, add_pipe, add_view, carried, cut, erase, expect_conflict, last_change, material,
-  pages, record, recorded, records_json, refusal, reroute, undo, view_json,
-}
-
-// Distances are taken modulo the pipe's length, and are small so that steps often touch.
-pub type Small = Int where 0 <= it <= 12
-
-// These are in order of their names, as the server lists them.
-pub table Property | is_point: Bool | is_single: Bool | must_cover: Bool {
-  defect           | false          | false           | false
-  laid             | false          | true            | true
-  material         | false          | true            | true
-  pressure         | true           | false           | false
-  valve            | true           | true            | false
-}
-
-// One of a property's three values. They're in ascending order.
-pub type Pick = Int where 0 <= it <= 2
-
-fn Property.word(self, pick: Pick) -> Str {
-  words: [Str; 3] = match self {
-    :defect => ["crack", "dent", "rust"]
-    :laid => ["1900", "1931", "1960"]
-    :material => ["iron", "plastic", "steel"]
-    :pressure => ["-5", "9", "10"]
-    :valve => ["ball", "gate", "plug"]
-  }
-
-  words[pick]
-}
-
-fn Property.has_numbers(self) -> Bool { self is :laid | :pressure }
-
-fn Property.json(self, pick: Pick) -> Text {
-  if @has_numbers() { @word(pick) } else { "\"{@word(pick)}\"" }
+  pages, record, recorded, refusal, reroute, undo, view_json,
 }
 
 const pressure =
@@ -49,9 +17,6 @@ fn set_up_properties(administrator: TestClient) {
   expect administrator.patch("/properties/valve", `{"add_choices":["plug"]}`).status() == 200
 }
 
-// An erasure with `is_any_value` leaves out the value.
-pub data Record { property: Property, a: Small, b: Small, pick: Pick, is_any_value: Bool }
-
 pub type Write =
   | record([Record; 6])
   | record_one(Record)
@@ -59,95 +24,12 @@ pub type Write =
   | reroute(Small, Small, Small)
   | cut(Small, Small)
 
-// `min` and `max` are left out for a property that has no numbers.
-pub data Test { property: Property, one_of: (Pick, Pick)?, min: Pick?, max: Pick? }
-
-pub type Leaf = has(Test) | near(Small, Test) | unknown(Property)
-
-// `all` or `any` of some parts, with `not` around it or without.
-pub data Group<Part> { first: Part, second: Part?, needs_all: Bool, is_negated: Bool }
-pub type Condition = Group<Group<Leaf>>
-
 // The first number picks a pipe.
 pub type Step = write(Small, Write) | write_stale(Small, Write) | delete(Small)
 
 // After its step, each turn changes the view, and reads the network in pages of this many pipes.
 pub data Turn { step: Step, condition: Condition, page_size: PageSize }
 pub type PageSize = Int where 1 <= it <= 4
-
-// A property has a value on the centimeter that starts at `spot`, or at that distance for a point.
-data Fact { property: Property, spot: Int, pick: Pick }
-
-// A reroute of a pipe that was this long.
-data Reroute { length: Int, from: Int, to: Int, new_length: Int }
-
-// A record or an erasure that was sent with this revision. It has a fact at each spot that it
-// named, and those move with the pipe.
-data Batch { revision: Int, named: List<Fact> }
-
-// `reroutes` has the reroutes since anything else was logged, and `batches` are since the last cut.
-data Pipe {
-  id: Text,
-  name: Text,
-  revision: Int,
-  length: Int,
-  facts: List<Fact> = [],
-  reroutes: List<Reroute> = [],
-  batches: List<Batch> = [],
-}
-
-fn Pipe.path(self) -> Text { "/pipes/{@id}" }
-
-fn Pipe.picks(self, property: Property, spot: Int) -> List<Pick> {
-  picks: List<Pick> = [0, 1, 2]
-  picks.filter(pick => @facts.has(Fact { property, spot, pick }))
-}
-
-fn Pipe.section(self, a: Int, b: Int) -> (Int, Int) {
-  from = a % @length
-  (from, from + 1 + b % (@length - from))
-}
-
-// Applies a batch, and returns it as it's written for the server.
-fn Pipe.apply(edit self, records: [Record], is_erasure: Bool) -> Text {
-  var written = List<Text>()
-  for Record { property, a, b, pick, is_any_value } in records {
-    at = a % (@length + 1)
-    (from, to) = if property.is_point { (at, at + 1) } else { @section(a, b) }
-    clears = if is_erasure { is_any_value } else { property.is_single }
-    @facts.retain(fact => {
-      not (fact.property == property and from <= fact.spot < to and (clears or fact.pick == pick))
-    })
-
-    if not is_erasure {
-      for spot in from..to { @facts.push(Fact { property, spot, pick }) }
-    }
-
-    place = if property.is_point { "{at}" } else { "{from}-{to}" }
-    value = if is_erasure and is_any_value { "" } else { property.word(pick) }
-    written.push("{property.name} {place} {value}")
-  }
-
-  written.join(",")
-}
-
-fn Pipe.facts_named(self, records: [Record]) -> List<Fact> {
-  var blank = Pipe { ..self, facts: [] }
-  _ = blank.apply(records, false)
-  blank.facts
-}
-
-// Like `apply`, but also remembers the spots that the batch named.
-fn Pipe.apply_and_remember(edit self, records: [Record], is_erasure: Bool) -> Text {
-  @batches.push(Batch { revision: @revision, named: @facts_named(records) })
-  @apply(records, is_erasure)
-}
-
-fn Pipe.is_missed_by(self, erased: Record) -> Bool {
-  var after = copy self
-  _ = after.apply([erased], true)
-  after.facts == @facts and (erased.property.is_point or not erased.is_any_value)
-}
 
 // If a record of an erasure misses, this sees that it's refused. Returns the other records.
 fn Pipe.refuse_misses(self, erased: [Record], sam: TestClient) -> List<Record> {
@@ -162,37 +44,6 @@ fn Pipe.refuse_misses(self, erased: [Record], sam: TestClient) -> List<Record> {
   }
 
   erased.filter(each => not @is_missed_by(each))
-}
-
-fn Pipe.is_named_after(self, revision: Int, fact: Fact) -> Bool {
-  @batches.any(batch => {
-    batch.revision > revision
-      and batch.named.any(it => it.property == fact.property and it.spot == fact.spot)
-  })
-}
-
-// The facts on the old pipe from `from` to `to`, moved so that it starts at `start`.
-fn Pipe.facts_on(self, from: Int, to: Int, start: Int) -> List<Fact> {
-  if from == to { return [] }
-  @facts
-    .filter(fact => from <= fact.spot < to or (fact.property.is_point and fact.spot == to))
-    .map(fact => Fact { ..fact, spot: fact.spot - from + start })
-}
-
-fn Pipe.facts_after(self, work: Reroute) -> List<Fact> {
-  Reroute { from, to, new_length, .. } = work
-  @facts_on(0, from, 0) + @facts_on(to, @length, from + new_length)
-}
-
-fn Pipe.reroute(edit self, work: Reroute) {
-  @facts = @facts_after(work)
-  @batches = @batches.map(batch => {
-    Batch { ..batch, named: Pipe { ..self, facts: batch.named }.facts_after(work) }
-  })
-
-  @length += work.new_length - (work.to - work.from)
-  @revision += 1
-  @reroutes.push(work)
 }
 
 // Sends a write as if it was measured on `revision`. Returns the reply, and the pipes that the
@@ -244,165 +95,6 @@ fn Pipe.send_cut(self, from: Int, to: Int, revision: Int, sam: TestClient) -> (R
   if not has_first { return (reply, [second]) }
   id = if reply.status() == 201 { reply.text_at("new_pipe.id") } else { "" }
   (reply, [first, Pipe { ..second, id, name, revision: 1 }])
-}
-
-// Returns the longest stretches whose centimeters all pass.
-fn Pipe.stretches(self, passes: fn(Int) -> Bool) -> List<(Int, Int)> {
-  var found = List<(Int, Int)>()
-  for spot in 0..@length {
-    if not passes(spot) { continue }
-    if edit found.last() is some(last) and last.1 == spot {
-      last.1 += 1
-    } else {
-      found.push((spot, spot + 1))
-    }
-  }
-
-  found
-}
-
-fn array(items: [Text]) -> Text { "[{items.join(",")}]" }
-
-fn spans(stretches: [(Int, Int)]) -> Text {
-  array(
-    stretches.map(((from, to)) => "\{\"from_cm\":{from},\"to_cm\":{to},\"length_cm\":{to - from}}")
-  )
-}
-
-fn Pipe.summary(self) -> Text {
-  "\{\"id\":\"{@id}\",\"name\":\"{@name}\",\"length_cm\":{@length},\"revision\":{@revision}}"
-}
-
-fn Pipe.records(self) -> Text {
-  var found = List<(Int, Int, Int, Text)>()
-  for Fact { property, spot, pick } in @facts {
-    var place = "{spot}"
-    if not property.is_point {
-      stretches = @stretches(each => @facts.has(Fact { property, spot: each, pick }))
-      (_, to) = stretches.first_where(((from, _)) => from == spot) else continue
-      place = "{spot}-{to}"
-    }
-
-    found.push((Int(property), spot, pick, "{property.name} {place} {property.word(pick)}"))
-  }
-
-  records_json(found.sorted().map(each => each.3).join(","))
-}
-
-fn Pipe.lengths(self, property: Property) -> Text {
-  var counts = Map<Text, Int>(), unknown = 0
-  for spot in 0..@length {
-    values = @picks(property, spot).map(pick => property.json(pick))
-    if values.is_empty() { unknown += 1 } else { counts.increment(array(values)) }
-  }
-
-  known = array(counts.map((values, count) => "\{\"values\":{values},\"length_cm\":{count}}"))
-  "\{\"length_cm\":{@length},\"known\":{known},\"unknown_cm\":{unknown}}"
-}
-
-fn Pipe.gaps(self) -> List<Text> {
-  Property.all.filter_map(property => {
-    unknown = @stretches(spot => @picks(property, spot).is_empty())
-    if unknown.is_empty() or not property.must_cover { return none }
-    "\{\"property\":\"{property.name}\",\"stretches\":{spans(unknown)}}"
-  })
-}
-
-fn Pipe.coverage(self) -> Text {
-  "\{\"pipe\":{@summary()},\"complete\":{@gaps().is_empty()},\"gaps\":{array(@gaps())}}"
-}
-
-// Returns the least and the greatest pick that the test allows, if it has those limits.
-fn Test.limits(self) -> (Pick?, Pick?) {
-  if not @property.has_numbers() { return (none, none) }
-  if @min is some(low) and @max is some(high) and low > high { (high, low) } else { (@min, @max) }
-}
-
-fn Test.accepts(self, fact: Fact) -> Bool {
-  (low, high) = @limits()
-  is_listed = if @one_of is some((a, b)) { fact.pick == a or fact.pick == b } else { true }
-  fact.property == @property and is_listed and (low else 0) <= fact.pick <= (high else 2)
-}
-
-fn Test.json(self) -> Text {
-  (low, high) = @limits()
-  var fields = "\"property\":\"{@property.name}\""
-  if @one_of is some((a, b)) {
-    fields += ",\"one_of\":{array(Set.of([a, b]).map(pick => @property.json(pick)))}"
-  }
-
-  if low is some(pick) { fields += ",\"min\":{@property.json(pick)}" }
-  if high is some(pick) { fields += ",\"max\":{@property.json(pick)}" }
-  "\{{fields}}"
-}
-
-// Only `near` can name points, so it stands in for the others.
-fn Leaf.allowed(self) -> Leaf {
-  match self {
-    :has(tested) if tested.property.is_point => :near(0, tested)
-    :unknown(property) if property.is_point =>
-      :near(1, Test { property, one_of: none, min: none, max: none })
-    else => self
-  }
-}
-
-fn Leaf.holds_at(self, pipe: Pipe, spot: Int) -> Bool {
-  match @allowed() {
-    :has(tested) => pipe.facts.any(fact => fact.spot == spot and tested.accepts(fact))
-    :unknown(property) => pipe.picks(property, spot).is_empty()
-    :near(reach, tested) => pipe.facts.any(fact => {
-      // Both ends of the centimeter have to be within reach.
-      end = if fact.property.is_point { fact.spot } else { fact.spot + 1 }
-      tested.accepts(fact)
-        and [spot, spot + 1].all(at => max(fact.spot - at, at - end) <= reach % 4 + 1)
-    })
-  }
-}
-
-// A view is refused if it has a test that no value passes.
-fn Leaf.is_hopeless(self) -> Bool {
-  match self {
-    :has(tested) | :near(_, tested) => {
-      picks: List<Pick> = [0, 1, 2]
-      not picks.any(pick => tested.accepts(Fact { property: tested.property, spot: 0, pick }))
-    }
-    :unknown(_) => false
-  }
-}
-
-fn Leaf.json(self) -> Text {
-  match @allowed() {
-    :has(tested) => "\{\"has\":{tested.json()}}"
-    :unknown(property) => "\{\"unknown\":\"{property.name}\"}"
-    :near(reach, tested) => "\{\"near\":\{\"within_cm\":{reach % 4 + 1},\"of\":{tested.json()}}}"
-  }
-}
-
-fn only<Part>(take part: Part) -> Group<Part> {
-  Group { first: part, second: none, needs_all: true, is_negated: false }
-}
-
-fn Group.holds(self, part_holds: fn(Part) -> Bool) -> Bool {
-  first = part_holds(@first)
-  second = if @second is some(part) { part_holds(part) } else { first }
-  @is_negated != if @needs_all { first and second } else { first or second }
-}
-
-fn Group.has_part(self, f: fn(Part) -> Bool) -> Bool {
-  f(@first) or (@second is some(part) and f(part))
-}
-
-fn Group.json(self, part_json: fn(Part) -> Text) -> Text {
-  var parts = part_json(@first)
-  if @second is some(part) { parts += ",{part_json(part)}" }
-  joined = "\{\"{if @needs_all { "all" } else { "any" }}\":[{parts}]}"
-  if @is_negated { "\{\"not\":{joined}}" } else { joined }
-}
-
-fn condition_json(whole: Condition) -> Text { whole.json(group => group.json(leaf => leaf.json())) }
-
-fn Pipe.matching(self, wanted: Condition) -> List<(Int, Int)> {
-  @stretches(spot => wanted.holds(group => group.holds(leaf => leaf.holds_at(self, spot))))
 }
 
 fn Pipe.compare(self, sam: TestClient) {
@@ -475,7 +167,7 @@ fn Network.compare_matches(self, size: PageSize, sam: TestClient) -> List<Reply>
   for i, page in @pipes.chunks(size).list() {
     var listed = List<Text>(), total = 0
     for pipe in page {
-      found = pipe.matching(@wanted)
+      found = matching(pipe, @wanted)
       if found.is_empty() { continue }
       length = found.sum(((from, to)) => to - from)
       listed.push(
@@ -673,16 +365,6 @@ fn History.stands(self, number: Int) -> Bool {
   @changes[number].undoes is none and @changes[number].undone_by is none
 }
 
-fn Pipe.facts_not_on(self, other: Pipe) -> List<Fact> {
-  @facts.filter(fact => not other.facts.has(fact))
-}
-
-// A point at an end of a section stays if there's old pipe beside it.
-fn Pipe.facts_dug_up(self, from: Int, to: Int) -> List<Fact> {
-  kept = @facts_on(0, from, 0) + @facts_on(to, @length, to)
-  @facts.filter(fact => not kept.has(fact))
-}
-
 // Whether pipes that replace those with these ids would have another pipe's name.
 fn History.is_taken(self, ids: [Text], saved: [Pipe]) -> Bool {
   names = (@pipes().filter(pipe => not ids.has(pipe.id)) + saved).map(pipe => pipe.name)
@@ -729,25 +411,6 @@ fn History.write(edit self, pipe: Pipe, write: Write, sam: TestClient) {
   }
 
   @expect_change(reply, kind, left.map(each => each.id), left, lost)
-}
-
-fn is_replaced(measured: Int, reroutes: [Reroute]) -> Bool {
-  [Reroute { from, to, new_length, .. }, ..] = reroutes else return false
-  shift = if measured <= from { 0 } else { new_length - (to - from) }
-  from < measured < to or is_replaced(measured + shift, reroutes[1..])
-}
-
-// Returns what would be left of a record today if it had been sent in time, or nothing if one of
-// its distances has nowhere to go. The pipe is a blank one, as long as it was then.
-fn Pipe.facts_carried(self, sent: Record, reroutes: [Reroute]) -> List<Fact> {
-  var timely = copy self
-  _ = timely.apply([sent], false)
-  spots = timely.facts.map(fact => fact.spot)
-  end = spots[spots.size - 1] + if sent.property.is_point { 0 } else { 1 }
-  if is_replaced(spots[0], reroutes) or is_replaced(end, reroutes) { return [] }
-
-  for each in reroutes { timely.reroute(each) }
-  timely.facts
 }
 
 // Carries a batch from a few revisions back, which may be one too many.
