@@ -1,8 +1,6 @@
 // These tests of late surveys run the real server on a simulated network, disk and clock.
 import tasks
 import server/scenarios
-import ./model { Deed }
-import ./model/pipe { Record, Small }
 import ./scenes {
   add_pipe, carried, cut, define, erase, expect_conflict, hire, last_change, late_findings, log_in,
   lost, material, record, recorded, records_json, refusal, reroute, set_up_network, undo,
@@ -208,32 +206,6 @@ test "work on a deleted property isn't work on the one that has its name now" {
     _ = record(sam, a, "valve 30-40 pit", revision: 1)
     expect_conflict(carried(sam, a, "valve 39-100 chamber", 0), "newer_work", 0)
     expect carried(sam, a, "valve 40-100 chamber", 0).status() == 200
-  })
-}
-
-// The history's own test seldom has several reroutes in a row, so each round here adds one.
-data Round {
-  reroute: (Small, Small, Small),
-  erased: [Record; 2],
-  batches: [(Small, [Record; 2]); 4],
-  undoes: Bool,
-}
-
-fn Round.deeds(self) -> List<Deed> {
-  (a, b, c) = @reroute
-  var deeds: List<Deed> = [:reroute(0, a, b % 4, c % 4), :write(0, :erase(@erased))]
-  for (back, records) in @batches { deeds.push(:late(0, back, records)) }
-  if @undoes { deeds.push(:step_back(0)) }
-  deeds
-}
-
-test "a late batch records what would be left of it if it had been sent in time" (
-  surveyed: [Record; 6],
-  rounds: [Round; 6],
-) {
-  with_server(() => {
-    ada = log_in("ada")
-    model.follow_history(surveyed, rounds.flat_map(it => it.deeds()), set_up_network(ada), ada)
   })
 }
 

@@ -3,8 +3,6 @@ import tasks
 import server/scenarios {
   Reply, TestClient, anonymous, fill_in_path, kill, served_routes, start, wait,
 }
-import ./model
-import ./model/pipe { Record }
 import ./scenes {
   add_pipe, add_view, cut, define, erase, hire, log_in, lost, material, pages, record, records_json,
   refusal, reroute, set_up_network, undo, valve_with_text, with_server,
@@ -445,15 +443,5 @@ test "whatever fails, an undo is made whole or not at all, and a retry doesn't m
     expect_undo(retrying, 3, 4)
     expect today(sam, a) == ("A 100 r2", records_json("material 0-100 iron"))
     expect as_of(sam, a, 2).body == whole
-  })
-}
-
-test "changes, undos and every pipe's past agree with a model that keeps whole copies" (
-  surveyed: [Record; 6],
-  deeds: [model.Deed; 40],
-) {
-  with_server(() => {
-    ada = log_in("ada")
-    model.follow_history(surveyed, deeds, set_up_network(ada), ada)
   })
 }

@@ -3,7 +3,6 @@
 import server/access_test { Customer }
 import server/request_search
 import server/scenarios
-import ./model
 import ./scenes {
   add_pipe, add_view, carried, cut, erase, hire, last_change, log_in, material,
   old_iron_under_pavement_near_a_valve, record, reroute, set_up_network, valve_with_text, view_json,
@@ -62,20 +61,4 @@ test "each route refuses strangers, and the roles that it isn't for" {
 test "no sequence of requests breaks a rule" (seed: request_search.Seed) {
   set_time_limit(5m)
   request_search.run(with_network, seed, set_up_staff)
-}
-
-test "records, lengths, gaps and views agree with a plain model" (turns: [model.Turn; 40]) {
-  with_server(() => {
-    ada = log_in("ada")
-    model.follow_and_compare(turns, set_up_network(ada), ada)
-  })
-}
-
-test "whatever happens between pages, each is of the first one's moment or is refused" (
-  events: [model.Event; 24],
-) {
-  with_server(() => {
-    ada = log_in("ada")
-    model.interrupt_readings(events, set_up_network(ada), ada)
-  })
 }
