@@ -1,20 +1,22 @@
 // This driver makes and undoes changes and sends late batches, and compares the whole history.
 import server/scenarios { Reply, TestClient, kill, start }
 import ../scenes {
-  carried, cut, erase, expect_conflict, last_change, log_in, refusal, reroute, set_up_network, undo,
-  with_server,
+  carried, erase, expect_conflict, last_change, log_in, refusal, set_up_network, undo, with_server,
 }
 import ./pipe { Batch, Fact, Pick, Pipe, Record, Small, array }
-import ./writes { Write, pressure, set_up_properties }
+import ./writes { Write, pressure, send_add, send_rename, set_up_properties }
 
 with scenarios
 
-// Something that's done to a network with a history. A first number picks a pipe or a change, and a
-// Pick is one of a few names, so that they're often in use.
-type Deed =
+// A first number picks a pipe or a change. A Pick is one of a few names, so that they're often in
+// use.
+type Step =
   | write(Small, Write)
-  | reroute(Small, Small, Small, Small)
-  | cut(Small, Small, Small)
+
+  // `write` can be either of these too. They're here again so that they're drawn more often, since
+  // late batches need reroutes, and undos and the past are hardest where distances move.
+  | extra_reroute(Small, Small, Small, Small)
+  | extra_cut(Small, Small, Small)
   | late(Small, Small, [Record; 2])
   | add(Pick)
   | rename(Small, Pick)
@@ -189,9 +191,8 @@ fn History.step_back(
 }
 
 fn History.add(edit self, name: Str, sam: TestClient) {
-  reply = sam.post("/pipes", "\{\"name\":\"{name}\",\"length_cm\":12}")
-  id = if reply.status() == 201 { reply.text_at("id") } else { "" }
-  @expect_change(reply, "add", [id], [Pipe { id, name, revision: 0, length: 12 }], [])
+  (reply, added) = send_add(name, 12, sam)
+  @expect_change(reply, "add", [added.id], [added], [])
 }
 
 fn History.define_pressure_again(edit self, ada: TestClient) {
@@ -218,18 +219,17 @@ fn History.define_pressure_again(edit self, ada: TestClient) {
   }
 }
 
-fn History.follow(edit self, deed: Deed, sam: TestClient, ada: TestClient) {
+fn History.follow(edit self, step: Step, sam: TestClient, ada: TestClient) {
   pipes = @pipes()
   if pipes.is_empty() { return @add("Mill Lane", sam) }
-  match deed {
+  match step {
     :write(which, write) => @write(pipes[which % pipes.size], write, sam)
-    :reroute(which, a, b, c) => @write(pipes[which % pipes.size], :reroute(a, b, c), sam)
-    :cut(which, a, b) => @write(pipes[which % pipes.size], :cut(a, b), sam)
+    :extra_reroute(which, a, b, c) => @write(pipes[which % pipes.size], :reroute(a, b, c), sam)
+    :extra_cut(which, a, b) => @write(pipes[which % pipes.size], :cut(a, b), sam)
     :late(which, back, records) => @send_late(pipes[which % pipes.size], back, records, sam)
     :add(pick) => @add("Lane {pick}", sam)
     :rename(which, pick) => {
-      renamed = Pipe { ..pipes[which % pipes.size], name: "Lane {pick}" }
-      reply = sam.patch(renamed.path(), "\{\"name\":\"{renamed.name}\"}")
+      (reply, renamed) = send_rename(pipes[which % pipes.size], "Lane {pick}", sam)
       @expect_change(reply, "rename", [renamed.id], [renamed], [])
     }
     :delete(which) => {
@@ -268,14 +268,14 @@ fn History.compare_change(self, number: Int, sam: TestClient) {
     == (was.map(pipe => Pipe { ..pipe, facts: change.lost }.records()) else "[]")
 }
 
-// Compares today's pipes after each deed, and at the end every change and each pipe's whole past.
-fn follow_history(surveyed: [Record; 6], deeds: [Deed], sam: TestClient, ada: TestClient) {
+// Compares today's pipes after each step, and at the end every change and each pipe's whole past.
+fn follow_history(surveyed: [Record; 6], steps: [Step], sam: TestClient, ada: TestClient) {
   set_up_properties(ada)
   var history = History { changes: [Change { kind: "", ids: [], lost: [], left: [] }] }
   history.add("High Street", sam)
   history.follow(:write(0, :record(surveyed)), sam, ada)
-  for deed in deeds {
-    history.follow(deed, sam, ada)
+  for step in steps {
+    history.follow(step, sam, ada)
     expect sam.get("/pipes").int_at("pipes.size") == history.pipes().size
     for pipe in history.pipes() { expect_listing(sam.get("{pipe.path()}/records"), pipe) }
   }
@@ -297,15 +297,15 @@ fn follow_history(surveyed: [Record; 6], deeds: [Deed], sam: TestClient, ada: Te
 
 test "changes, undos and every pipe's past agree with a model that keeps whole copies" (
   surveyed: [Record; 6],
-  deeds: [Deed; 40],
+  steps: [Step; 40],
 ) {
   with_server(() => {
     ada = log_in("ada")
-    follow_history(surveyed, deeds, set_up_network(ada), ada)
+    follow_history(surveyed, steps, set_up_network(ada), ada)
   })
 }
 
-// The history's own test seldom has several reroutes in a row, so each round here adds one.
+// The test above seldom has several reroutes in a row, so each round here adds one.
 data Round {
   reroute: (Small, Small, Small),
   erased: [Record; 2],
@@ -313,12 +313,12 @@ data Round {
   undoes: Bool,
 }
 
-fn Round.deeds(self) -> List<Deed> {
+fn Round.steps(self) -> List<Step> {
   (a, b, c) = @reroute
-  var deeds: List<Deed> = [:reroute(0, a, b % 4, c % 4), :write(0, :erase(@erased))]
-  for (back, records) in @batches { deeds.push(:late(0, back, records)) }
-  if @undoes { deeds.push(:step_back(0)) }
-  deeds
+  var steps: List<Step> = [:write(0, :reroute(a, b % 4, c % 4)), :write(0, :erase(@erased))]
+  for (back, records) in @batches { steps.push(:late(0, back, records)) }
+  if @undoes { steps.push(:step_back(0)) }
+  steps
 }
 
 test "a late batch records what would be left of it if it had been sent in time" (
@@ -327,6 +327,6 @@ test "a late batch records what would be left of it if it had been sent in time"
 ) {
   with_server(() => {
     ada = log_in("ada")
-    follow_history(surveyed, rounds.flat_map(it => it.deeds()), set_up_network(ada), ada)
+    follow_history(surveyed, rounds.flat_map(it => it.steps()), set_up_network(ada), ada)
   })
 }

@@ -1,11 +1,11 @@
 // This driver changes a network and a view, and compares all that can be read of them.
 import server/scenarios { Reply, TestClient }
 import ../scenes {
-  add_pipe, add_view, log_in, pages, recorded, refusal, set_up_network, view_json, with_server,
+  add_view, log_in, pages, recorded, refusal, set_up_network, view_json, with_server,
 }
 import ./condition { Condition, Leaf, condition_json, matching, only }
 import ./pipe { Pipe, Property, Small, array, spans }
-import ./writes { Write, set_up_properties }
+import ./writes { Write, send_add, set_up_properties }
 
 with scenarios
 
@@ -36,8 +36,9 @@ pub fn Network.new(sam: TestClient, administrator: TestClient) -> Network {
 }
 
 pub fn Network.add(edit self, name: Str, length: Int, sam: TestClient) {
-  id = add_pipe(sam, name, length).trim_prefix("/pipes/")
-  @pipes.push(Pipe { id, name, revision: 0, length })
+  (reply, added) = send_add(name, length, sam)
+  expect reply.status() == 201
+  @pipes.push(added)
 }
 
 // Takes the step on both the model and the server, and returns whether a write was accepted.

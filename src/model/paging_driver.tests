@@ -6,15 +6,16 @@ import ../scenes {
 import ./condition { Condition, condition_json }
 import ./network_driver { Network, Step }
 import ./pipe { Pipe, Small }
+import ./writes { send_add, send_rename }
 
 with scenarios
 
 // Something that happens between two pages of the view. A number picks a pipe.
-type Event =
-  | work(Step)
-  | add
+type Interruption =
+  | step(Step)
+  | add_with_new_name
   | add_and_delete
-  | rename(Small)
+  | rename_to_new_name(Small)
   | rename_as_another
   | change_view(Condition)
   | change_view_and_back
@@ -35,30 +36,38 @@ fn Network.contents(self) -> List<Text> {
 }
 
 // Each of these has a key, so it's only made the first time.
-fn Network.send_keyed_requests(self, ada: TestClient) -> Text {
+fn Network.send_keyed_requests(self, ada: TestClient) -> Pipe {
   saved = ada.with_header("idempotency-key", "view").put(@view, view_json(`{"unknown":"material"}`))
   expect saved.status() == 200
-  add_pipe(ada.with_header("idempotency-key", "pipe"), "Keyed", 5).trim_prefix("/pipes/")
+  (reply, added) = send_add("Keyed", 5, ada.with_header("idempotency-key", "pipe"))
+  expect reply.status() == 201
+  added
 }
 
-// Makes the event happen. `word` is a name that hasn't been used.
-fn Network.undergo(edit self, event: Event, word: Str, sam: TestClient, ada: TestClient) -> Fate {
+// Makes the interruption happen. `word` is a name that hasn't been used.
+fn Network.undergo(
+  edit self,
+  interruption: Interruption,
+  word: Str,
+  sam: TestClient,
+  ada: TestClient,
+) -> Fate {
   before = @contents()
   var is_written = false
-  match event {
-    :work(step) => is_written = @follow(step, sam, ada)
-    :add => @add(word, 4, sam)
+  match interruption {
+    :step(step) => is_written = @follow(step, sam, ada)
+    :add_with_new_name => @add(word, 4, sam)
     :add_and_delete => {
       expect ada.delete(add_pipe(sam, word, 4)).status() == 204
       return :changed
     }
-    :rename(which) => {
-      edit pipe = @pipes[which % @pipes.size]
-      pipe.name = word
-      expect sam.patch(pipe.path(), "\{\"name\":\"{word}\"}").status() == 200
+    :rename_to_new_name(which) => {
+      i = which % @pipes.size
+      (reply, renamed) = send_rename(@pipes[i], word, sam)
+      expect reply.status() == 200
+      @pipes[i] = renamed
     }
-    :rename_as_another =>
-      expect sam.patch(@pipes[0].path(), "\{\"name\":\"{@pipes[1].name}\"}").status() == 409
+    :rename_as_another => expect send_rename(@pipes[0], @pipes[1].name, sam).0.status() == 409
     :change_view(condition) => is_written = @change_view(condition, ada)
     :change_view_and_back => {
       for written in [`{"unknown":"surface"}`, condition_json(@wanted)] {
@@ -102,23 +111,18 @@ fn Bookmark.compare(self, sam: TestClient) {
   }
 }
 
-// Begins a reading before each event, and after it goes on with every reading so far.
-fn interrupt_readings(events: [Event], sam: TestClient, ada: TestClient) {
+// Begins a reading before each interruption, and after it goes on with every reading so far.
+fn interrupt_readings(interruptions: [Interruption], sam: TestClient, ada: TestClient) {
   var network = Network(sam, ada), bookmarks = List<Bookmark>()
-  network.pipes.push(Pipe {
-    id: network.send_keyed_requests(ada),
-    name: "Keyed",
-    revision: 0,
-    length: 5,
-  })
+  network.pipes.push(network.send_keyed_requests(ada))
 
-  for turn, event in events {
+  for turn, interruption in interruptions {
     replies = network.compare_matches(1, sam)
     i = turn % (replies.size - 1)
     path = "{network.view}/matches?limit=1&from={replies[i].text_at("next")}"
     bookmarks.push(Bookmark { path, body: replies[i + 1].body })
 
-    fate = network.undergo(event, "word{turn}", sam, ada)
+    fate = network.undergo(interruption, "word{turn}", sam, ada)
     for edit bookmark in bookmarks {
       if fate is not :left_alone and bookmark.fate is not :changed { bookmark.fate = fate }
       bookmark.compare(sam)
@@ -127,10 +131,10 @@ fn interrupt_readings(events: [Event], sam: TestClient, ada: TestClient) {
 }
 
 test "whatever happens between pages, each is of the first one's moment or is refused" (
-  events: [Event; 24],
+  interruptions: [Interruption; 24],
 ) {
   with_server(() => {
     ada = log_in("ada")
-    interrupt_readings(events, set_up_network(ada), ada)
+    interrupt_readings(interruptions, set_up_network(ada), ada)
   })
 }

@@ -1,4 +1,7 @@
-// The writes that every driver makes, on both the server and the model.
+// The writes that the drivers share. Each is sent to the server and made on the model.
+//
+// A driver has its own list of steps, which only chooses among these and its own actions. The lists
+// aren't merged, because a test draws from all of a list's cases, so those set its odds.
 import server/scenarios { Reply, TestClient }
 import ../scenes { cut, erase, expect_conflict, record, recorded, reroute }
 import ./pipe { Pipe, Record, Reroute, Small }
@@ -13,6 +16,7 @@ pub fn set_up_properties(administrator: TestClient) {
   expect administrator.patch("/properties/valve", `{"add_choices":["plug"]}`).status() == 200
 }
 
+// A write that names a revision. A Small is a distance or a length.
 pub type Write =
   | record([Record; 6])
   | record_one(Record)
@@ -89,4 +93,16 @@ fn Pipe.send_cut(self, from: Int, to: Int, revision: Int, sam: TestClient) -> (R
   if not has_first { return (reply, [second]) }
   id = if reply.status() == 201 { reply.text_at("new_pipe.id") } else { "" }
   (reply, [first, Pipe { ..second, id, name, revision: 1 }])
+}
+
+// Returns the reply, and the pipe that should be added unless its name is in use.
+pub fn send_add(name: Str, length: Int, sam: TestClient) -> (Reply, Pipe) {
+  reply = sam.post("/pipes", "\{\"name\":\"{name}\",\"length_cm\":{length}}")
+  id = if reply.status() == 201 { reply.text_at("id") } else { "" }
+  (reply, Pipe { id, name, revision: 0, length })
+}
+
+// Returns the reply, and the pipe as it should be unless the name is in use.
+pub fn send_rename(pipe: Pipe, name: Str, sam: TestClient) -> (Reply, Pipe) {
+  (sam.patch(pipe.path(), "\{\"name\":\"{name}\"}"), Pipe { ..pipe, name })
 }
