@@ -3,7 +3,7 @@
 import error
 import ./layer { Splice }
 import ./property { Shape, Value }
-import ./records { Checked, Properties, Record }
+import ./records { Finding, Place, Properties, Record }
 import ./region { Region, Span }
 import ./survey { Distance, Length, Survey }
 import ./track { Track }
@@ -192,15 +192,15 @@ pub fn apply(
   claim if is_fair { succeeds or records.check_quotas failed _ }
 
   measured_length = reroutes.first()?.pipe_length else known.length
-  var checked = List<Checked>()
+  var checked = List<Finding>()
   for i, record in batch {
     invariant checked.size == i
     invariant every k in 0..i {
       batch[k].is_valid(:record, measured_length, properties)
-        and checked[k].stands_for(batch[k], properties)
+        and checked[k].is_of(batch[k], properties)
     }
 
-    checked.push(record.check(i, :record, measured_length, properties))
+    checked.push(record.check_finding(i, measured_length, properties))
   }
 
   old_pipe = what_is_left(measured_length, reroutes)
@@ -208,10 +208,10 @@ pub fn apply(
   for i, each in checked {
     invariant places.size == i
     invariant every k in 0..i {
-      has_place(batch[k], reroutes) and is_place_of(places[k], checked[k], reroutes)
+      has_place(batch[k], reroutes) and is_place_of(places[k], checked[k].place, reroutes)
     }
 
-    place = place_today(each, reroutes, old_pipe)
+    place = place_today(each.place, reroutes, old_pipe)
     if place.is_empty() {
       reason = error.conflict("that place has been replaced by new pipe", code: "place_replaced")
       fail records.refusal(i, reason)
@@ -235,7 +235,7 @@ pub fn apply(
     name = batch[i].property
     mentions = newer.get(name) else continue
     if not named.has(name) {
-      named[name] = named_today(mentions, each.form.shape, reroutes, known.length)
+      named[name] = named_today(mentions, each.place.form.shape, reroutes, known.length)
     }
 
     if changes_any(known, name, each, places[i], named[name]) {
@@ -257,7 +257,7 @@ pub fn apply(
   }
 }
 
-fn apply_to_spans(edit known: Survey, name: Text, record: Checked, place: [Span]) {
+fn apply_to_spans(edit known: Survey, name: Text, finding: Finding, place: [Span]) {
   claim known.length == old known.length
   claim every other: Text {
     every spot: Int {
@@ -265,7 +265,7 @@ fn apply_to_spans(edit known: Survey, name: Text, record: Checked, place: [Span]
         had_it = (old known).at(other, spot).has(value)
         known.at(other, spot).has(value)
           == if other == name and region.covers(place, spot) {
-            layer.has_after(record.change, record.form, value, had_it)
+            layer.has_after(:record(finding.value), finding.place.form, value, had_it)
           } else {
             had_it
           }
@@ -275,7 +275,7 @@ fn apply_to_spans(edit known: Survey, name: Text, record: Checked, place: [Span]
 
   // A spot that already had the value is left as it was.
   claim every spot: Int {
-    if record.change is :record(given) and (old known).at(name, spot).has(given) {
+    if (old known).at(name, spot).has(finding.value) {
       every value: Value {
         known.at(name, spot).has(value) == (old known).at(name, spot).has(value)
       }
@@ -283,7 +283,7 @@ fn apply_to_spans(edit known: Survey, name: Text, record: Checked, place: [Span]
   }
 
   for span in place {
-    known.apply(name, record.form, span.from_cm, span.to_cm, record.change)
+    known.apply(name, finding.place.form, span.from_cm, span.to_cm, :record(finding.value))
   }
 }
 
@@ -311,7 +311,7 @@ fn what_is_left(measured_length: Size, reroutes: [Splice]) -> Region {
   left
 }
 
-spec fn is_place_of(place: [Span], measured: Checked, reroutes: [Splice]) -> Bool {
+spec fn is_place_of(place: [Span], measured: Place, reroutes: [Splice]) -> Bool {
   every spot: Int {
     region.covers(place, spot)
       == came_from(reroutes, measured.form.shape, spot, measured.from, measured.to)
@@ -319,7 +319,7 @@ spec fn is_place_of(place: [Span], measured: Checked, reroutes: [Splice]) -> Boo
 }
 
 // Returns the spots that a record is about today. There are none if it has nowhere to go.
-fn place_today(measured: Checked, reroutes: [Splice], old_pipe: Region) -> List<Span> {
+fn place_today(measured: Place, reroutes: [Splice], old_pipe: Region) -> List<Span> {
   proved require is_old_pipe(old_pipe, reroutes)
   proved require measured.form.shape is :stretch or measured.to == measured.from + 1
   claim result.is_empty() != is_left(reroutes, measured.form.shape, measured.from, measured.to)
@@ -469,14 +469,12 @@ fn edge_today(measured: Size, shape: Shape, reroutes: [Splice]) -> Size {
 fn changes_any(
   known: Survey,
   name: Text,
-  record: Checked,
+  finding: Finding,
   place: [Span],
   marked: Track<Bool>,
 ) -> Bool {
   claim result == any spot in 0..marked.length {
-    region.covers(place, spot)
-      and marked.at(spot)
-      and not (record.change is :record(value) and known.at(name, spot).has(value))
+    region.covers(place, spot) and marked.at(spot) and not known.at(name, spot).has(finding.value)
   }
 
   claim result or every spot: Int { not region.covers(place, spot) or 0 <= spot < marked.length }
@@ -484,8 +482,7 @@ fn changes_any(
   // Most records are clear of the marks, and needn't go over the whole layer.
   if not is_any_marked(place, marked) { return false }
 
-  :record(value) = record.change else panic("an erasure is never carried")
-  changed = known.having(name, record.form, value)
+  changed = known.having(name, finding.place.form, finding.value)
     .combine(marked, (has_it, is_marked) => is_marked and not has_it)
   is_any_marked(place, changed)
 }

@@ -38,6 +38,7 @@ fn Record.spots(self, shape: Shape, length: Length) -> (Size, Size)? {
   }
 }
 
+// Only the claims take this. The code has a function for each.
 pub type Purpose = record | erase
 
 pub type Properties = store.Table<Text, Property>
@@ -52,6 +53,15 @@ pub spec fn Record.is_valid(self, purpose: Purpose, length: Int, properties: Pro
   }
 
   is_on_pipe and if @value is some(given) { defined.values.has(given) } else { purpose is :erase }
+}
+
+pub spec fn are_valid(
+  batch: [Record],
+  purpose: Purpose,
+  length: Int,
+  properties: Properties,
+) -> Bool {
+  every record in batch { record.is_valid(purpose, length, properties) }
 }
 
 // The record names a point or a value, and no spot of its place has such a thing to erase.
@@ -101,84 +111,123 @@ pub spec fn is_applied(
   }
 }
 
-// Applies the records in order. If one is refused, the survey may have the ones before it.
-pub fn apply(edit known: Survey, batch: [Record], purpose: Purpose, properties: Properties) {
-  spec is_valid = every record in batch { record.is_valid(purpose, old known.length, properties) }
+// No spot has changed but those that the batch names.
+spec fn changes_only_named(batch: [Record], before: Survey, after: Survey) -> Bool {
+  every name: Text {
+    every spot: Int {
+      after.at(name, spot) == before.at(name, spot)
+        or any record in batch { record.is_about(name, spot) }
+    }
+  }
+}
+
+// Records a batch in order. If a record is refused, the survey may have the ones before it.
+pub fn record_all(edit known: Survey, batch: [Record], properties: Properties) {
+  spec is_valid = are_valid(batch, :record, old known.length, properties)
   claim if succeeds {
-    is_valid and is_applied(batch, purpose, properties, old known, known)
+    is_valid and is_applied(batch, :record, properties, old known, known)
   }
 
   // A valid batch is only refused if it would overfill the pipe.
   claim if is_valid { succeeds or check_quotas failed _ }
-
-  // A spot that no record names is left alone.
-  claim every name: Text {
-    every spot: Int {
-      known.at(name, spot) == (old known).at(name, spot)
-        or any record in batch { record.is_about(name, spot) }
-    }
-  }
+  claim changes_only_named(batch, old known, known)
 
   for i, record in batch {
-    invariant every k in 0..i { batch[k].is_valid(purpose, old known.length, properties) }
-    invariant is_applied(batch[..i], purpose, properties, old known, known)
-    invariant every name: Text {
-      every spot: Int {
-        known.at(name, spot) == (old known).at(name, spot)
-          or any earlier in batch { earlier.is_about(name, spot) }
-      }
-    }
+    invariant every k in 0..i { batch[k].is_valid(:record, old known.length, properties) }
+    invariant is_applied(batch[..i], :record, properties, old known, known)
+    invariant changes_only_named(batch, old known, known)
 
-    Checked { form, from, to, change } = record.check(i, purpose, known.length, properties)
-    known.apply(record.property, form, from, to, change)
+    Finding { place, value } = record.check_finding(i, known.length, properties)
+    known.apply(record.property, place.form, place.from, place.to, :record(value))
 
     // One record can add its value to many runs, so this can't wait for the end of the batch.
     check_quotas(known)
   }
 }
 
-// Checks every record of an erasure, and then that none of them misses.
-pub fn check_erasure(known: Survey, batch: [Record], properties: Properties) {
-  claim succeeds == every record in batch {
+// Each record is valid, and finds the point or the value that it names, if any.
+pub spec fn can_be_erased(batch: [Record], known: Survey, properties: Properties) -> Bool {
+  every record in batch {
     record.is_valid(:erase, known.length, properties) and not record.misses(known)
   }
+}
 
-  for i, record in batch { _ = record.check(i, :erase, known.length, properties) }
+// Erases a batch in order. If the pipe gets too full, the survey may have lost some of it.
+pub fn erase_all(edit known: Survey, batch: [Record], properties: Properties) {
+  spec is_fair = can_be_erased(batch, old known, properties)
+  claim if succeeds {
+    is_fair and is_applied(batch, :erase, properties, old known, known)
+  }
+
+  claim if is_fair { succeeds or check_quotas failed _ }
+  claim changes_only_named(batch, old known, known)
+
+  places = check_erasure(known, batch, properties)
   for i, record in batch {
-    Checked { form, from, to, .. } = record.check(i, :erase, known.length, properties)
+    invariant is_applied(batch[..i], :erase, properties, old known, known)
+    invariant changes_only_named(batch, old known, known)
+
+    Place { form, from, to } = places[i]
+    change: Edit = if record.value is some(value) { :erase(value) } else { :erase_all }
+    known.apply(record.property, form, from, to, change)
+    check_quotas(known)  // An erasure can split a stretch in two.
+  }
+}
+
+// Checks every record of an erasure, and then that none of them misses. Returns their places.
+fn check_erasure(known: Survey, batch: [Record], properties: Properties) -> List<Place> {
+  claim succeeds == can_be_erased(batch, known, properties)
+  claim if succeeds {
+    result.size == batch.size and every i, place in result { place.is_of(batch[i], properties) }
+  }
+
+  var places = List<Place>()
+  for i, record in batch {
+    invariant places.size == i
+    invariant every k in 0..i {
+      batch[k].is_valid(:erase, known.length, properties) and places[k].is_of(batch[k], properties)
+    }
+
+    places.push(record.check(i, known.length, properties))
+  }
+
+  for i, record in batch {
+    invariant every k in 0..i { not batch[k].misses(known) }
+
+    Place { form, from, to } = places[i]
     only_clears = form.shape is :stretch and record.value is none
     if not (only_clears or known.has_within(record.property, from, to, record.value)) {
       reason = error.conflict("there's no such record at that place", code: "nothing_to_erase")
       fail refusal(i, reason)
     }
   }
+
+  places
 }
 
-// What a valid record does to the spots from `from` up to `to`.
-pub data Checked { form: Form, from: Size, to: Size, change: Edit }
+// The spots from `from` up to `to`, of a property that has this form.
+pub data Place { form: Form, from: Size, to: Size }
 
-// This has the record's place and value, and the form of its property.
-pub spec fn Checked.stands_for(self, record: Record, properties: Properties) -> Bool {
-  is_same_place = match (record.from_cm, record.to_cm, record.at_cm) {
+// This has just the spots that the record names, and the form of its property.
+pub spec fn Place.is_of(self, record: Record, properties: Properties) -> Bool {
+  has_same_spots = match (record.from_cm, record.to_cm, record.at_cm) {
     (some(from), some(to), none) => @from == from and @to == to
     (none, none, some(at)) => @from == at and @to == at + 1
     else => false
   }
 
-  is_same_place
-    and properties.row(record.property)?.form == @form
-    and @change is :record(value)
-    and record.value == value
+  has_same_spots and properties.row(record.property)?.form == @form
 }
 
-// Checks the record at this position of a batch, for a pipe of this length.
-pub fn Record.check(
-  self,
-  position: Int,
-  purpose: Purpose,
-  length: Length,
-  properties: Properties,
-) -> Checked {
+// A value that's to be recorded at a place. An erasure has only places.
+pub data Finding { place: Place, value: Value }
+
+pub spec fn Finding.is_of(self, record: Record, properties: Properties) -> Bool {
+  @place.is_of(record, properties) and record.value == @value
+}
+
+// Checks the record at this position of a batch, for a pipe of this length. It may have no value.
+fn Record.check(self, position: Int, length: Length, properties: Properties) -> Place {
   defined = properties.get(@property) else fail refusal(
     position,
     error.bad_request("there's no such property", code: "no_such_property"),
@@ -186,21 +235,23 @@ pub fn Record.check(
 
   shape = defined.form.shape
   (from, to) = @spots(shape, length) else fail refusal(position, bad_place(shape, length))
-  change = edit_for(@value, defined, purpose) else fail refusal(
-    position,
-    error.bad_request("give a value that the property allows", code: "bad_value"),
-  )
-
-  Checked { form: defined.form, from, to, change }
+  if @value is some(given) and not defined.values.has(given) { fail refusal(position, bad_value()) }
+  Place { form: defined.form, from, to }
 }
 
-fn edit_for(value: Value?, defined: Property, purpose: Purpose) -> Edit? {
-  match (purpose, value) {
-    (:record, some(given)) if defined.values.has(given) => :record(given)
-    (:erase, some(given)) if defined.values.has(given) => :erase(given)
-    (:erase, none) => :erase_all
-    else => none
-  }
+// The same for a record that's to be recorded, and so has to have a value.
+pub fn Record.check_finding(
+  self,
+  position: Int,
+  length: Length,
+  properties: Properties,
+) -> Finding {
+  place = @check(position, length, properties)
+  Finding { place, value: @value else fail refusal(position, bad_value()) }
+}
+
+fn bad_value() -> error.Error {
+  error.bad_request("give a value that the property allows", code: "bad_value")
 }
 
 fn bad_place(shape: Shape, length: Length) -> error.Error {

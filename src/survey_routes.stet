@@ -84,7 +84,7 @@ fn erase(
   database.write(request, caller, (state, tx) => {
     access.permit(tx, :survey)
     saved = history.keep(edit state, tx, :erase, id, body.bytes, it => {
-      works.save_findings(edit it, id, findings, :erase)
+      works.erase(edit it, id, findings)
     })
 
     http.json_of(200, summary(id, saved))

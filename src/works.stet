@@ -8,7 +8,7 @@ import ./layer { Splice }
 import ./newer_work
 import ./pipe { Cut, LogEntry, MeasuredOn, Note, Pipe, Reroute, SplitOff, Undo, Work }
 import ./property { Label }
-import ./records { Batch, Purpose }
+import ./records { Batch }
 import ./state { State }
 import ./survey { Distance, Length, Pieces, Survey }
 
@@ -37,42 +37,34 @@ spec fn is_saved(after: State, id: Text, was: Pipe, known: Survey, work: Work) -
 pub data Findings { revision: MeasuredOn, records: Batch }
 pub Findings is Json
 
-// Records or erases a batch, and returns the pipe as it's saved.
-pub fn save_findings(edit state: State, id: Text, findings: Findings, purpose: Purpose) -> Pipe {
-  claim if succeeds {
-    pipe_at(old state, id, findings.revision) is some(was)
-      and (every record in findings.records {
-        record.is_valid(purpose, was.survey.length, state.properties)
-      })
-      and records.is_applied(findings.records, purpose, state.properties, was.survey, result.survey)
-      and result.name == was.name
-      and result.revision == was.revision
-      and state.pipes.row(id) == result
-  }
+// The pipe is saved as this, with the name and revision that it had, and nothing else has changed.
+spec fn saves_only_survey(before: State, after: State, id: Text, saved: Pipe) -> Bool {
+  before.pipes.row(id) is some(was)
+    and saved.name == was.name
+    and saved.revision == was.revision
+    and after.pipes.row(id) == saved
+    and changes_only(before, after, id)
+    and identical(after.log, before.log)
+}
+
+// Erases a batch, and returns the pipe as it's saved.
+pub fn erase(edit state: State, id: Text, findings: Findings) -> Pipe {
+  claim if succeeds { saves_only_survey(old state, state, id, result) }
 
   // An accepted erasure found every point and value that it named.
-  claim if succeeds and purpose is :erase and (old state).pipes.row(id) is some(was) {
-    every record in findings.records { not record.misses(was.survey) }
-  }
-
   claim if succeeds {
-    changes_only(old state, state, id) and identical(state.log, (old state).log)
+    pipe_at(old state, id, findings.revision) is some(was)
+      and records.can_be_erased(findings.records, was.survey, state.properties)
+      and records.is_applied(findings.records, :erase, state.properties, was.survey, result.survey)
   }
 
   claim if pipe_at(old state, id, findings.revision) is some(was)
-      and every record in findings.records {
-        record.is_valid(purpose, was.survey.length, state.properties)
-          and not (purpose is :erase and record.misses(was.survey))
-      } {
+      and records.can_be_erased(findings.records, was.survey, state.properties) {
     succeeds or records.check_quotas failed _ or State.check_name failed _
   }
 
   var surveyed = state.pipe_as_measured(id, findings.revision)
-  if purpose is :erase {
-    records.check_erasure(surveyed.survey, findings.records, state.properties)
-  }
-
-  records.apply(edit surveyed.survey, findings.records, purpose, state.properties)
+  records.erase_all(edit surveyed.survey, findings.records, state.properties)
   state.save_pipe(id, surveyed, findings.revision)
   surveyed
 }
@@ -86,9 +78,7 @@ pub fn record(edit state: State, id: Text, new: NewRecords) -> Pipe {
   spec is_late = new.carry_forward and pipe_at(old state, id, new.revision) is none
   claim if succeeds and not is_late {
     pipe_at(old state, id, new.revision) is some(was)
-      and (every each in new.records {
-        each.is_valid(:record, was.survey.length, state.properties)
-      })
+      and records.are_valid(new.records, :record, was.survey.length, state.properties)
       and records.is_applied(new.records, :record, state.properties, was.survey, result.survey)
   }
 
@@ -107,20 +97,11 @@ pub fn record(edit state: State, id: Text, new: NewRecords) -> Pipe {
     carry.keeps_newer_work(newer, reroutes, state.properties, was.survey, result.survey)
   }
 
-  claim if succeeds {
-    (old state).pipes.row(id) is some(was)
-      and result.name == was.name
-      and result.revision == was.revision
-      and state.pipes.row(id) == result
-      and changes_only(old state, state, id)
-      and identical(state.log, (old state).log)
-  }
+  claim if succeeds { saves_only_survey(old state, state, id, result) }
 
   claim if not is_late
       and pipe_at(old state, id, new.revision) is some(was)
-      and every each in new.records {
-        each.is_valid(:record, was.survey.length, state.properties)
-      } {
+      and records.are_valid(new.records, :record, was.survey.length, state.properties) {
     succeeds or records.check_quotas failed _ or State.check_name failed _
   }
 
@@ -137,7 +118,10 @@ pub fn record(edit state: State, id: Text, new: NewRecords) -> Pipe {
 
   NewRecords { revision, records: batch, carry_forward } = new
   if not carry_forward or state.pipes.read(id, it => it.revision) == Int(revision) {
-    return save_findings(edit state, id, Findings { revision, records: batch }, :record)
+    var surveyed = state.pipe_as_measured(id, revision)
+    records.record_all(edit surveyed.survey, batch, state.properties)
+    state.save_pipe(id, surveyed, revision)
+    return surveyed
   }
 
   var surveyed = state.pipes.get(id) else fail error.not_found()
