@@ -3,6 +3,7 @@ import error
 import json { Json }
 import server/store
 import ./layer { Edit, Layer, Stretch }
+import ./pipe { MeasuredOn }
 import ./property { Form, Property, PropertyName, Shape, Value }
 import ./survey { Distance, Length, Survey }
 
@@ -18,7 +19,11 @@ pub data Record {
 // A null is refused, so that a client's missing value doesn't erase every value.
 pub Record is Json { null_is_none = false }
 
-pub type Batch = List<Record> where it.size <= 100, "must have at most 100 records"
+pub type Records = List<Record> where it.size <= 100, "must have at most 100 records"
+
+// What a surveyor sends to be recorded or erased.
+pub data Batch { revision: MeasuredOn, records: Records }
+pub Batch is Json
 
 // Whether a record names this property and this spot.
 pub spec fn Record.is_about(self, name: Text, spot: Int) -> Bool {

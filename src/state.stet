@@ -60,6 +60,19 @@ pub const database = saved_state.Database<State>.new()
 // How long an Idempotency-Key is honored, since a device can be offline for weeks.
 pub const key_days = 30
 
+// The saved pipe, if it's at this revision.
+pub spec fn pipe_at(state: State, id: Text, revision: MeasuredOn) -> Pipe? {
+  if state.pipes.row(id)?.revision == Int(revision) { state.pipes.row(id) } else { none }
+}
+
+// Nothing has changed but this pipe, and perhaps the log.
+pub spec fn changes_only(before: State, after: State, id: Text) -> Bool {
+  after.pipes.differs_only_at(before.pipes, id)
+    and identical(after.properties, before.properties)
+    and identical(after.views, before.views)
+    and after.pipes_version == before.pipes_version  // It goes up as the change ends.
+}
+
 // Returns a pipe, unless distances were measured on another revision, since they may now be
 // somewhere else.
 pub fn State.pipe_as_measured(self, id: Text, measured_on: MeasuredOn) -> Pipe {

@@ -4,13 +4,13 @@ import json { Json }
 import server/http { Body, Request, Response, SignedIn }
 import server/verbs { Verbs }
 import ./access
+import ./batches
 import ./history
 import ./lengths { Lengths }
-import ./pipe { Pipe }
+import ./pipe { MeasuredOn, Pipe }
 import ./pipe_routes { Summary, summary }
-import ./records { Record }
+import ./records { Batch, Record, Records }
 import ./state { database }
-import ./works { Findings, NewRecords }
 
 pub fn add_routes(edit router: http.Router<Text>) {
   router.read("GET /pipes/:id/records", list)
@@ -57,6 +57,10 @@ fn measure(_: SignedIn<Text>, request: Request, id: Str, name: Str) -> Lengths {
   })
 }
 
+// An erasure is refused for `carry_forward`, so that isn't in a Batch. This lists a Batch's fields,
+// since `format.Flat` would change which field a body with two faults is refused for.
+data NewRecords is Json { revision: MeasuredOn, records: Records, carry_forward: Bool = false }
+
 fn record(
   caller: SignedIn<Text>,
   request: Request,
@@ -67,24 +71,23 @@ fn record(
   database.write(request, caller, (state, tx) => {
     access.permit(tx, :survey)
     saved = history.keep(edit state, tx, :record, id, body.bytes, it => {
-      works.record(edit it, id, new)
+      batches.record(
+        edit it,
+        id,
+        Batch { revision: new.revision, records: new.records },
+        new.carry_forward,
+      )
     })
 
     http.json_of(200, summary(id, saved))
   })
 }
 
-fn erase(
-  caller: SignedIn<Text>,
-  request: Request,
-  id: Str,
-  body: Body,
-  findings: Findings,
-) -> Response {
+fn erase(caller: SignedIn<Text>, request: Request, id: Str, body: Body, batch: Batch) -> Response {
   database.write(request, caller, (state, tx) => {
     access.permit(tx, :survey)
     saved = history.keep(edit state, tx, :erase, id, body.bytes, it => {
-      works.erase(edit it, id, findings)
+      batches.erase(edit it, id, batch)
     })
 
     http.json_of(200, summary(id, saved))
