@@ -1,9 +1,9 @@
 // Saves a batch of records or erasures on a pipe. The claims say what the tables hold afterwards,
 // and what a valid batch may be refused for.
 import error
-import ./carry
+import ./late
 import ./layer { Splice }
-import ./newer_work
+import ./newer_batches
 import ./pipe { MeasuredOn, Pipe, Reroute, Work }
 import ./records { Batch }
 import ./state { State, changes_only, pipe_at }
@@ -52,17 +52,17 @@ pub fn record(edit state: State, id: Text, batch: Batch, carry_forward: Bool) ->
 
   claim if succeeds and is_late and (old state).pipes.row(id) is some(was) {
     reroutes_since(old state, id, was, batch.revision) is some(reroutes)
-      and carry.can_be_carried(batch.records, reroutes, was.survey.length, state.properties)
-      and carry.is_applied(batch.records, reroutes, state.properties, was.survey, result.survey)
+      and late.can_be_carried(batch.records, reroutes, was.survey.length, state.properties)
+      and late.is_applied(batch.records, reroutes, state.properties, was.survey, result.survey)
   }
 
-  // It replaces nothing that the newer work recorded, and brings back nothing that it erased.
+  // It replaces nothing that a newer batch recorded, and brings back nothing that one erased.
   claim if succeeds
       and is_late
       and (old state).pipes.row(id) is some(was)
       and reroutes_since(old state, id, was, batch.revision) is some(reroutes) {
-    newer = newer_work.find(old state, id, batch)
-    carry.keeps_newer_work(newer, reroutes, state.properties, was.survey, result.survey)
+    newer = newer_batches.find(old state, id, batch)
+    newer_batches.are_kept(newer, reroutes, state.properties, was.survey, result.survey)
   }
 
   claim if succeeds { saves_only_survey(old state, state, id, result) }
@@ -76,10 +76,10 @@ pub fn record(edit state: State, id: Text, batch: Batch, carry_forward: Bool) ->
   claim if is_late
       and (old state).pipes.row(id) is some(was)
       and reroutes_since(old state, id, was, batch.revision) returns some(reroutes)
-      and carry.can_be_carried(batch.records, reroutes, was.survey.length, state.properties)
-      and newer_work.find(old state, id, batch) returns newer
+      and late.can_be_carried(batch.records, reroutes, was.survey.length, state.properties)
+      and newer_batches.find(old state, id, batch) returns newer
       and every each in batch.records {
-        not carry.contradicts(each, newer, reroutes, state.properties, was.survey)
+        not newer_batches.contradicts(each, newer, reroutes, state.properties, was.survey)
       } {
     succeeds or records.check_quotas failed _ or State.check_name failed _
   }
@@ -98,8 +98,8 @@ pub fn record(edit state: State, id: Text, batch: Batch, carry_forward: Bool) ->
     code: "stale_revision",
   )
 
-  newer = newer_work.find(state, id, batch)
-  carry.apply(edit surveyed.survey, batch.records, reroutes, newer, state.properties)
+  newer = newer_batches.find(state, id, batch)
+  late.record_all(edit surveyed.survey, batch.records, reroutes, newer, state.properties)
   state.save_pipe(id, surveyed, MeasuredOn(Int(revision) + reroutes.size))
   surveyed
 }

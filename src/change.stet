@@ -12,7 +12,7 @@ pub data Change {
   at: Moment,
   by: Text,
   kind: Kind,
-  request: Text,  // the JSON that was sent, in which src/newer_work.stet finds a batch's places
+  request: Text,  // the JSON that was sent, where src/newer_batches.stet finds a batch's places
   pipe: Text,
   second_pipe: Text? = none,  // if a cut left two, or such a cut was undone
   earlier: Earlier? = none,   // none if the pipe didn't exist before

@@ -231,6 +231,26 @@ pub spec fn Finding.is_of(self, record: Record, properties: Properties) -> Bool 
   @place.is_of(record, properties) and record.value == @value
 }
 
+pub spec fn are_findings_of(findings: [Finding], batch: [Record], properties: Properties) -> Bool {
+  findings.size == batch.size and every i, each in findings { each.is_of(batch[i], properties) }
+}
+
+// Checks every record of a batch that's to be recorded, for a pipe of this length.
+pub fn check_findings(batch: [Record], length: Length, properties: Properties) -> List<Finding> {
+  claim succeeds == are_valid(batch, :record, length, properties)
+  claim if succeeds { are_findings_of(result, batch, properties) }
+
+  var findings = List<Finding>()
+  for i, record in batch {
+    invariant are_valid(batch[..i], :record, length, properties)
+    invariant are_findings_of(findings, batch[..i], properties)
+
+    findings.push(record.check_finding(i, length, properties))
+  }
+
+  findings
+}
+
 // Checks the record at this position of a batch, for a pipe of this length. It may have no value.
 fn Record.check(self, position: Int, length: Length, properties: Properties) -> Place {
   defined = properties.get(@property) else fail refusal(
@@ -245,12 +265,7 @@ fn Record.check(self, position: Int, length: Length, properties: Properties) -> 
 }
 
 // The same for a record that's to be recorded, and so has to have a value.
-pub fn Record.check_finding(
-  self,
-  position: Int,
-  length: Length,
-  properties: Properties,
-) -> Finding {
+fn Record.check_finding(self, position: Int, length: Length, properties: Properties) -> Finding {
   place = @check(position, length, properties)
   Finding { place, value: @value else fail refusal(position, bad_value()) }
 }

@@ -3,9 +3,6 @@
 import error
 import json { Json }
 import server/saved_state { Tx }
-import ./carry
-import ./layer { Splice }
-import ./newer_work
 import ./pipe { Cut, LogEntry, MeasuredOn, Note, Pipe, Reroute, SplitOff, Undo, Work }
 import ./property { Label }
 import ./records
