@@ -7,6 +7,7 @@ import ./newer_batches
 import ./pipe { MeasuredOn, Pipe, Reroute, Work }
 import ./records { Batch }
 import ./state { State, changes_only, pipe_at }
+import ./survey { Survey }
 
 // The pipe is saved as this, with the name and revision that it had, and nothing else has changed.
 spec fn saves_only_survey(before: State, after: State, id: Text, saved: Pipe) -> Bool {
@@ -42,65 +43,74 @@ pub fn erase(edit state: State, id: Text, batch: Batch) -> Pipe {
 
 // Records a batch that may be late, and returns the pipe as it's saved.
 pub fn record(edit state: State, id: Text, batch: Batch, carry_forward: Bool) -> Pipe {
-  // No distance is shifted unless the surveyor asked for that, and it's of an earlier revision.
-  spec is_late = carry_forward and pipe_at(old state, id, batch.revision) is none
-  claim if succeeds and not is_late {
-    pipe_at(old state, id, batch.revision) is some(was)
-      and records.are_valid(batch.records, :record, was.survey.length, state.properties)
-      and records.is_applied(batch.records, :record, state.properties, was.survey, result.survey)
-  }
-
-  claim if succeeds and is_late and (old state).pipes.row(id) is some(was) {
-    reroutes_since(old state, id, was, batch.revision) is some(reroutes)
-      and late.can_be_carried(batch.records, reroutes, was.survey.length, state.properties)
-      and late.is_applied(batch.records, reroutes, state.properties, was.survey, result.survey)
-  }
-
-  // It replaces nothing that a newer batch recorded, and brings back nothing that one erased.
-  claim if succeeds
-      and is_late
-      and (old state).pipes.row(id) is some(was)
-      and reroutes_since(old state, id, was, batch.revision) is some(reroutes) {
-    newer = newer_batches.find(old state, id, batch)
-    newer_batches.are_kept(newer, reroutes, state.properties, was.survey, result.survey)
-  }
-
   claim if succeeds { saves_only_survey(old state, state, id, result) }
 
-  claim if not is_late
-      and pipe_at(old state, id, batch.revision) is some(was)
-      and records.are_valid(batch.records, :record, was.survey.length, state.properties) {
+  // No distance is shifted unless the surveyor asked for that, and it's of an earlier revision.
+  spec is_late = carry_forward and pipe_at(old state, id, batch.revision) is none
+  claim if succeeds and not is_late { is_recorded_in_time(old state, id, batch, result.survey) }
+  claim if succeeds and is_late { is_recorded_late(old state, id, batch, result.survey) }
+
+  claim if fits_in_time(old state, id, batch) or (is_late and fits_late(old state, id, batch)) {
     succeeds or records.check_quotas failed _ or State.check_name failed _
   }
 
-  claim if is_late
-      and (old state).pipes.row(id) is some(was)
-      and reroutes_since(old state, id, was, batch.revision) returns some(reroutes)
-      and late.can_be_carried(batch.records, reroutes, was.survey.length, state.properties)
-      and newer_batches.find(old state, id, batch) returns newer
-      and every each in batch.records {
-        not newer_batches.contradicts(each, newer, reroutes, state.properties, was.survey)
-      } {
-    succeeds or records.check_quotas failed _ or State.check_name failed _
+  if carry_forward and state.pipes.read(id, it => it.revision) != Int(batch.revision) {
+    record_late(edit state, id, batch)
+  } else {
+    record_in_time(edit state, id, batch)
   }
+}
 
-  revision = batch.revision
-  if not carry_forward or state.pipes.read(id, it => it.revision) == Int(revision) {
-    var surveyed = state.pipe_as_measured(id, revision)
-    records.record_all(edit surveyed.survey, batch.records, state.properties)
-    state.save_pipe(id, surveyed, revision)
-    return surveyed
-  }
+// The batch names the pipe's revision, and each record is valid.
+spec fn fits_in_time(state: State, id: Text, batch: Batch) -> Bool {
+  pipe_at(state, id, batch.revision) is some(was)
+    and records.are_valid(batch.records, :record, was.survey.length, state.properties)
+}
 
+spec fn is_recorded_in_time(before: State, id: Text, batch: Batch, saved: Survey) -> Bool {
+  fits_in_time(before, id, batch)
+    and before.pipes.row(id) is some(was)
+    and records.is_applied(batch.records, :record, before.properties, was.survey, saved)
+}
+
+fn record_in_time(edit state: State, id: Text, batch: Batch) -> Pipe {
+  var surveyed = state.pipe_as_measured(id, batch.revision)
+  records.record_all(edit surveyed.survey, batch.records, state.properties)
+  state.save_pipe(id, surveyed, batch.revision)
+  surveyed
+}
+
+// The pipe has only had reroutes since, and each record has a place and contradicts no newer batch.
+spec fn fits_late(state: State, id: Text, batch: Batch) -> Bool {
+  was = state.pipes.row(id) else return false
+  reroutes = reroutes_since(state, id, was, batch.revision) else return false
+  newer = newer_batches.find(state, id, batch)
+  late.can_be_carried(batch.records, reroutes, was.survey.length, state.properties)
+    and every each in batch.records {
+      not newer_batches.contradicts(each, newer, reroutes, state.properties, was.survey)
+    }
+}
+
+// It lands on the pipe where it was measured, and leaves alone all that a newer batch named.
+spec fn is_recorded_late(before: State, id: Text, batch: Batch, saved: Survey) -> Bool {
+  was = before.pipes.row(id) else return false
+  reroutes = reroutes_since(before, id, was, batch.revision) else return false
+  newer = newer_batches.find(before, id, batch)
+  late.can_be_carried(batch.records, reroutes, was.survey.length, before.properties)
+    and late.is_applied(batch.records, reroutes, before.properties, was.survey, saved)
+    and newer_batches.are_kept(newer, reroutes, before.properties, was.survey, saved)
+}
+
+fn record_late(edit state: State, id: Text, batch: Batch) -> Pipe {
   var surveyed = state.pipes.get(id) else fail error.not_found()
-  reroutes = reroutes_since(state, id, surveyed, revision) else fail error.conflict(
+  reroutes = reroutes_since(state, id, surveyed, batch.revision) else fail error.conflict(
     "the pipe is at revision {surveyed.revision}, and didn't get there from yours by reroutes alone, so check your distances against its log",
     code: "stale_revision",
   )
 
   newer = newer_batches.find(state, id, batch)
   late.record_all(edit surveyed.survey, batch.records, reroutes, newer, state.properties)
-  state.save_pipe(id, surveyed, MeasuredOn(Int(revision) + reroutes.size))
+  state.save_pipe(id, surveyed, MeasuredOn(Int(batch.revision) + reroutes.size))
   surveyed
 }
 
