@@ -1,14 +1,13 @@
 // Logging in and out, and the accounts that administrators hand out. Nobody signs up by themselves.
 import error
 import json { Json }
-import sha256
 import server/account
 import server/http { Anyone, Created, NoLimit, Reply, Request, Response, SignedIn, Staff }
 import server/members
-import server/saved_state { Tx }
 import server/verbs { Verbs }
 import ./access { Role }
-import ./state { database, key_days, State }
+import ./repeats
+import ./state { database }
 
 pub fn add_routes(edit router: http.Router<Text>) {
   router.write("POST /logout", log_out)
@@ -38,19 +37,9 @@ fn change_password(caller: SignedIn<Text>, request: Request, given: Passwords) -
   Passwords { old_password, new_password } = given
   key = request.header_bytes("idempotency-key")
   members.new_password(request, caller, old_password, new_password, database, (draft, member) => {
-    if key is some(sent) { use_password_key(edit draft.state, draft.tx, sent) }
+    if key is some(sent) { repeats.use_password_key(edit draft.state, draft.tx, sent) }
     http.json_of(200, person(member))
   })
-}
-
-// The store does this for any other write, but `members.new_password` ignores the key.
-fn use_password_key(edit state: State, tx: Tx, key: [u8]) {
-  own_key = (tx.user_id, sha256.sha256(key))
-  if state.password_keys.get(own_key) is some(used) and tx.now - used <= 24h * key_days {
-    fail error.conflict("this key has already changed your password", code: "already_done")
-  }
-
-  state.password_keys.put(own_key, tx.now)
 }
 
 data Person is Json { id: Text, name: Text, role: Role, disabled: Bool }

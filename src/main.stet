@@ -16,7 +16,8 @@ import ./gap_routes
 import ./history_routes
 import ./pipe_routes
 import ./property_routes
-import ./state { database, key_days }
+import ./repeats
+import ./state { database }
 import ./survey_routes
 import ./view_routes
 import ./work_routes
@@ -48,16 +49,9 @@ fn main() {
     logged_params: ["id", "name"],
   }
 
-  store_options = saved_state.Options {
-    idempotency_key_ttl: 24h * key_days,
-
-    // This counts all the keys that are kept, so it has room for today's beside the earlier days'.
-    max_idempotency_keys_per_caller: 100_000 * (key_days + 1),
-  }
-
   // Check the settings first, since opening the data may upgrade it, and that can't be undone.
   http_config.validate(host)
-  with saved_state.Store = database.open(store_options) {
+  with saved_state.Store = database.open(repeats.store_options()) {
     members.add_admin_from_env("ADMIN_NAME", "ADMIN_PASSWORD", database, Role.administrator.rank)
     cores.each(config.core_count(port), _ => {
       http.serve(

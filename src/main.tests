@@ -56,7 +56,7 @@ test "each route refuses strangers, and the roles that it isn't for" {
   access_test.run(with_network, set_up_staff, [:shared("/*")])
 }
 
-// This sends thousands of generated requests, and fails if one breaks a rule in state.stet, causes
+// This sends thousands of generated requests, and fails if one breaks a rule on the data, causes
 // a panic or gets a 500.
 test "no sequence of requests breaks a rule" (seed: request_search.Seed) {
   set_time_limit(5m)
