@@ -23,6 +23,13 @@ pub fn Change.pipes(self) -> List<Text> {
   if @second_pipe is some(second) { [@pipe, second] } else { [@pipe] }
 }
 
+// Returns a body as a change's `request`. Whitespace is left out, since it could make a small
+// change take a lot of room.
+pub fn fields_sent(body: [u8]) -> Text {
+  if body.is_empty() { return "\{}" }
+  json.parse(body).tree().json() catch _ { panic("the route has read the body as JSON") }
+}
+
 // How a change moved the distances along its pipe. `rejoined` is the undoing of a cut.
 pub type Course = unmoved | rerouted(Reroute) | cut(Cut) | rejoined(Cut)
 
@@ -164,15 +171,3 @@ pub fn Change.rewound(self, take later: Pair) -> Pair {
 }
 
 pub fn Change.course(self) -> Course { @earlier?.course else :unmoved }
-
-// Returns the pipe that undoing the change leaves. Its revision never goes back, and goes up if
-// distances move, so those that were measured before the undo aren't applied after it.
-pub fn Change.undone(self, take now: Pair) -> Pipe? {
-  revision = now.first?.revision
-  var restored = try @rewound(now).first
-  if revision is some(current) {
-    restored.revision = if @course() is :unmoved { current } else { current + 1 }
-  }
-
-  restored
-}

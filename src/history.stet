@@ -1,11 +1,9 @@
-// The history has a numbered change for every accepted write to a pipe.
-import error
-import json
+// The history has a numbered change for every accepted write to a pipe. An undo adds its own, in
+// src/state/undo.stet.
 import server/saved_state { Tx }
-import ./change { Change, Course, Kind, Pair }
-import ./pipe { Note, Pipe }
+import ./change { Change, Course, Kind, Pair, fields_sent }
+import ./pipe { Pipe }
 import ./state { State }
-import ./works
 
 // Makes a write to a pipe, and adds its change to the history. `body` is the request's.
 pub fn keep<R: Owned, E>(
@@ -26,24 +24,6 @@ pub fn keep<R: Owned, E>(
   reply
 }
 
-// Undoes a change, and adds the undo's own change to the history.
-pub fn undo(edit state: State, tx: Tx, number: Int, note: Note, body: [u8]) {
-  mistake = state.changes.get(number) else fail error.not_found()
-  before = state.pipes_of(mistake)
-  works.undo(edit state, tx, number, note)
-  earlier = change.difference(before, mistake.course().reversed(), state.pipes_of(mistake))
-  state.add_change(Change {
-    at: tx.now,
-    by: tx.user_id,
-    kind: :undo,
-    request: fields_sent(body),
-    pipe: mistake.pipe,
-    second_pipe: mistake.second_pipe,
-    earlier,
-    undoes: number,
-  })
-}
-
 // The log says how a pipe has moved, if it has gone on from this revision.
 fn course_since(state: State, id: Text, revision: Int?) -> Course {
   next = (revision else return :unmoved) + 1
@@ -54,12 +34,6 @@ fn course_since(state: State, id: Text, revision: Int?) -> Course {
     some(:split_off(_) | :undo(_)) =>
       panic("a new pipe has no revision, and an undo its own course")
   }
-}
-
-// Leaves out the whitespace, which could make a small change take a lot of room.
-fn fields_sent(body: [u8]) -> Text {
-  if body.is_empty() { return "\{}" }
-  json.parse(body).tree().json() catch _ { panic("the route has read the body as JSON") }
 }
 
 // Returns a pipe as it was just after change `number`, or none if it didn't exist then.

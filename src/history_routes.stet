@@ -6,7 +6,6 @@ import server/http { Body, Created, Later, Reply, Request, Response, SignedIn }
 import server/verbs { Verbs }
 import ./access
 import ./change { Change, Kind }
-import ./history
 import ./pipe { Note }
 import ./pipe_routes { PageSize }
 import ./records { Record }
@@ -91,8 +90,7 @@ fn undo(
   NewUndo { note } = if body.bytes.is_empty() { NewUndo {} } else { new.read() }
   database.write(request, caller, (state, tx) => {
     access.permit(tx, :survey)
-    access.permit(tx, access.needed_to_undo(error.found(state.changes.get(number)).kind))
-    history.undo(edit state, tx, number, note, body.bytes)
+    state.undo(tx, number, note, body.bytes)
     Created(details(state, state.last_change())).respond()
   })
 }

@@ -6,7 +6,7 @@ import server/saved_state { Tx }
 import server/store
 import ./access
 import ./change { Change, Pair }
-import ./pipe { Cut, LogEntry, MeasuredOn, Pipe, Reroute, SplitOff, Undo, Work }
+import ./pipe { Cut, LogEntry, MeasuredOn, Note, Pipe, Reroute, SplitOff, Undo, Work }
 import ./property { Label, Property }
 import ./survey { Pieces }
 import ./view { View }

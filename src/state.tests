@@ -391,7 +391,7 @@ test "a surveyor removes a pipe only by undoing its cut, and never undoes a dele
   var state = after_two_changes(deletes)
   for number in [2, 1] {
     before = copy state
-    history.undo(edit state, as_ann(), number, "", [])
+    state.undo(as_ann(), number, "", [])
     expect (first_broken(role, before, state) is none)
       == if deletes and number == 2 { role is :administrator } else { role is not :planner }
   }
@@ -402,7 +402,7 @@ const not_undone = "an undo puts back what its pipes' newest standing change fou
 test "an undo doesn't discard a later change that stands, or take one back twice" {
   before = after_two_changes(deletes: false)
   var after = copy before
-  for number in [2, 1] { history.undo(edit after, as_ann(), number, "", []) }
+  for number in [2, 1] { after.undo(as_ann(), number, "", []) }
   (of_rename, of_cut) = (error.found(after.changes.get(3)), error.found(after.changes.get(4)))
 
   var skipping = copy after
@@ -411,7 +411,7 @@ test "an undo doesn't discard a later change that stands, or take one back twice
   expect first_broken(:administrator, before, skipping) == not_undone
 
   var once = copy before
-  history.undo(edit once, as_ann(), 2, "", [])
+  once.undo(as_ann(), 2, "", [])
   var twice = copy once
   twice.add_change(of_rename)
   expect first_broken(:administrator, once, twice) == not_undone
@@ -420,7 +420,7 @@ test "an undo doesn't discard a later change that stands, or take one back twice
 test "an undo restores its pipes exactly, and touches no other" {
   before = after_two_changes(deletes: false)
   var after = copy before
-  history.undo(edit after, as_ann(), 2, "", [])
+  after.undo(as_ann(), 2, "", [])
   (id, is_renamed) = (each("q", "p"), each(false, true))
   _ = after.pipes.update(id, it => {
     if is_renamed { it.name = "North" } else { it.survey = Survey(it.survey.length) }

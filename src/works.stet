@@ -3,7 +3,7 @@
 import error
 import json { Json }
 import server/saved_state { Tx }
-import ./pipe { Cut, LogEntry, MeasuredOn, Note, Pipe, Reroute, SplitOff, Undo, Work }
+import ./pipe { Cut, LogEntry, MeasuredOn, Note, Pipe, Reroute, SplitOff, Work }
 import ./property { Label }
 import ./records
 import ./state { State, changes_only, pipe_at }
@@ -203,21 +203,6 @@ fn cut_survey(whole: Survey, from: Distance, to: Distance) -> (Survey, Survey?) 
   Pieces { upstream, downstream } = whole.cut(from, to)
   if upstream is some(first) { return (first, downstream) }
   (downstream else fail error.bad_request("a cut has to leave some pipe", code: "bad_place"), none)
-}
-
-// Takes a change back, and logs that if the change was a reroute or a cut.
-pub fn undo(edit state: State, tx: Tx, number: Int, note: Note) {
-  mistake = state.changes.get(number) else fail error.not_found()
-  had_pipe = state.pipes.has(mistake.pipe)
-  restored = state.take_back(number)
-  if mistake.course() is :unmoved { return }
-  if not had_pipe {
-    panic("a pipe whose newest standing change is a work exists")
-  }
-
-  work = Work.undo(Undo { undoes: number })
-  entry = LogEntry { at: tx.now, by: tx.user_id, note, work }
-  state.log.insert((mistake.pipe, restored.revision), entry)
 }
 
 // Moves a pipe on to its next revision, and saves the log entry that explains it.

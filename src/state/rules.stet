@@ -295,7 +295,8 @@ fn undo_is_carried_out(before: State, after: State) -> Bool {
     and before.is_undoable(number, mistake)
     and before.in_the_way(number, mistake) is none
     and before.has_properties_lost_by(number, mistake)
-    and after.pipes_of(mistake) == Pair { first: mistake.undone(before.pipes_of(mistake)) }
+    and after.pipes_of(mistake)
+      == Pair { first: pipe_after_undo(mistake, before.pipes_of(mistake)) }
 }
 
 // The past is worked out by rewinding changes, so this is what keeps it from ever changing.

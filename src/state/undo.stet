@@ -1,9 +1,11 @@
-// Takes a change back, and says which changes still stand.
+// Undoes a change, from its refusals to its entry in the history, and says which changes still
+// stand.
 part of state
 
-// Puts back the pipe that a change found, and removes a second pipe that it made. Returns the pipe.
-pub fn State.take_back(edit self, number: Int) -> Pipe {
-  // No later work is discarded, nothing is undone twice, and no other pipe is touched.
+// Puts back the pipe that change `number` found, and removes a second pipe that it made. The undo
+// is itself a change, and `body` is its request's.
+pub fn State.undo(edit self, tx: Tx, number: Int, note: Note, body: [u8]) {
+  // No later change is discarded, nothing is undone twice, and no other pipe is touched.
   claim if succeeds {
     (old @changes).row(number) is some(made)
       and not (old self).is_undone(number)
@@ -17,6 +19,46 @@ pub fn State.take_back(edit self, number: Int) -> Pipe {
   }
 
   mistake = @changes.get(number) else fail error.not_found()
+  access.permit(tx, access.needed_to_undo(mistake.kind))
+  @check_is_newest(number, mistake)
+
+  before = @pipes_of(mistake)
+  restored = pipe_after_undo(mistake, before) else panic("only an add or an undo finds no pipe")
+  if mistake.second_pipe is some(second) { @pipes.remove(second) }
+  @check_name(mistake.pipe, restored)
+  if not @has_properties_lost_by(number, mistake) {
+    fail error.conflict(
+      "that would bring back a value of a property that has been deleted",
+      code: "property_gone",
+    )
+  }
+
+  if mistake.course() is not :unmoved {
+    // The rules allow this entry only for a pipe that was there. It always is, since its deletion
+    // would stand in the way, but their proof starts from any rows at all, and so needs this test.
+    if before.first is none {
+      panic("a pipe whose newest standing change is a work exists")
+    }
+
+    entry = LogEntry { at: tx.now, by: tx.user_id, note, work: :undo(Undo { undoes: number }) }
+    @log.insert((mistake.pipe, restored.revision), entry)
+  }
+
+  @pipes.put(mistake.pipe, restored)
+  @add_change(Change {
+    at: tx.now,
+    by: tx.user_id,
+    kind: :undo,
+    request: change.fields_sent(body),
+    pipe: mistake.pipe,
+    second_pipe: mistake.second_pipe,
+    earlier: change.difference(before, mistake.course().reversed(), @pipes_of(mistake)),
+    undoes: number,
+  })
+}
+
+// Refuses an add, and any change but the newest that stands on its pipes.
+fn State.check_is_newest(self, number: Int, mistake: Change) {
   if not @is_undoable(number, mistake) {
     fail error.conflict(
       "an add, an undo or a change that's already undone can't be undone",
@@ -27,18 +69,17 @@ pub fn State.take_back(edit self, number: Int) -> Pipe {
   if @in_the_way(number, mistake) is some(later) {
     fail error.conflict("change {later} came later, so undo that first", code: "not_latest")
   }
+}
 
-  restored = mistake.undone(@pipes_of(mistake)) else panic("only an add or an undo finds no pipe")
-  if mistake.second_pipe is some(second) { @pipes.remove(second) }
-  @check_name(mistake.pipe, restored)
-  if not @has_properties_lost_by(number, mistake) {
-    fail error.conflict(
-      "that would bring back a value of a property that has been deleted",
-      code: "property_gone",
-    )
+// Returns the pipe that undoing a change leaves. Its revision never goes back, and goes up if
+// distances move, so those that were measured before the undo aren't applied after it.
+fn pipe_after_undo(mistake: Change, take now: Pair) -> Pipe? {
+  revision = now.first?.revision
+  var restored = try mistake.rewound(now).first
+  if revision is some(current) {
+    restored.revision = if mistake.course() is :unmoved { current } else { current + 1 }
   }
 
-  @pipes.put(mistake.pipe, restored)
   restored
 }
 
