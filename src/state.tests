@@ -95,7 +95,8 @@ test "only administrators define properties" {
 
 test "a property that's in use stays, and keeps its form" {
   points = Property { ..note, form: Form { ..note.form, shape: :point } }
-  expect not is_allowed(:administrator, state => state.properties.put("note", points))
+  expect broken_rule(:administrator, state => state.properties.put("note", points))
+    == "a definition only gains choices, or changes whether it must cover a pipe"
 
   (drops_pipe, drops_view) = (each(false, true), each(false, true))
   allowed = is_allowed(:administrator, state => {
@@ -172,7 +173,12 @@ test "a pipe's length and revision change only with an entry in its log" {
   expect allowed == (revision == 2 and is_logged)
 
   unexplained = Pipe { name: "Mill Lane", survey: Survey(1), revision: 1 }
-  expect not is_allowed(:surveyor, state => state.pipes.put("q", unexplained))
+  expect broken_rule(:surveyor, state => state.pipes.put("q", unexplained))
+    == "a pipe's revision is the number of entries in its log"
+
+  shorter = Pipe { ..pipe_with("note", note.form), survey: noted(99, [(0, 50)]) }
+  expect broken_rule(:surveyor, state => state.pipes.put("p", shorter))
+    == "each cut or reroute takes a pipe to its next revision"
 }
 
 test "each cut or reroute takes a pipe to its next revision" {

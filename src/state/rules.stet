@@ -96,11 +96,11 @@ pub State is saved_state.Stored {
 }
 
 fn property_rules(before: State, after: State, edit tx: Tx) {
-  still_fits = after.properties.all_changes(before.properties, (name, was, now) => {
-    was is none or was?.form == now?.form or not after.uses_property(name)
+  stays_if_used = after.properties.all_changes(before.properties, (name, was, now) => {
+    was is none or now is not none or not after.uses_property(name)
   })
 
-  tx.guard_rule("a property that's in use stays, and keeps its form", still_fits)
+  tx.guard_rule("a property that's in use stays", stays_if_used)
 
   is_dated = after.properties.all_changes(before.properties, (_, was, now) => {
     (now else return true).defined_after == (was?.defined_after else before.last_change())
@@ -126,19 +126,11 @@ fn pipe_rules(before: State, after: State, edit tx: Tx) {
 }
 
 fn log_rules(before: State, after: State, edit tx: Tx) {
-  is_logged = after.pipes.all_changes(before.pipes, (id, was, now) => {
-    saved = now else return true
-    keeps_length = if was is some(earlier) {
-      earlier.survey.length == saved.survey.length
-    } else {
-      true
-    }
-
-    saved.revision == after.log.count_under(id)
-      and (keeps_length or was?.revision != saved.revision)
+  counts_entries = after.pipes.all_changes(before.pipes, (id, _, now) => {
+    (now else return true).revision == after.log.count_under(id)
   })
 
-  tx.guard_rule("a pipe's length and revision change only with an entry in its log", is_logged)
+  tx.guard_rule("a pipe's revision is the number of entries in its log", counts_entries)
 }
 
 fn view_rules(after: State, edit tx: Tx) {
