@@ -43,8 +43,8 @@ fn Record.spots(self, shape: Shape, length: Length) -> (Size, Size)? {
   }
 }
 
-// Only the claims take this. The code has a function for each.
-pub type Purpose = record | erase
+// What a claim says is done with a batch. The code has a function for each.
+pub spec type Purpose = record | erase
 
 pub type Properties = store.Table<Text, Property>
 
