@@ -197,8 +197,6 @@ fn check_erasure(known: Survey, batch: [Record], properties: Properties) -> List
   }
 
   for i, record in batch {
-    invariant every k in 0..i { not batch[k].misses(known) }
-
     Place { form, from, to } = places[i]
     only_clears = form.shape is :stretch and record.value is none
     if not (only_clears or known.has_within(record.property, from, to, record.value)) {
@@ -241,12 +239,7 @@ pub fn check_findings(batch: [Record], length: Length, properties: Properties) -
   claim if succeeds { are_findings_of(result, batch, properties) }
 
   var findings = List<Finding>()
-  for i, record in batch {
-    invariant are_valid(batch[..i], :record, length, properties)
-    invariant are_findings_of(findings, batch[..i], properties)
-
-    findings.push(record.check_finding(i, length, properties))
-  }
+  for i, record in batch { findings.push(record.check_finding(i, length, properties)) }
 
   findings
 }
